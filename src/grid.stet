@@ -1,0 +1,98 @@
+// The drawing as rows and columns, the way that a terminal shows it.
+import unicode
+import ./messages
+
+// Both count from 1.
+pub data Position { line_number: Int, column: Int }
+
+Position is Shown {
+  fn text(self) -> Text { "{@line_number}:{@column}" }
+}
+
+pub data BadDrawing { position: Position, explanation: Text }
+
+// `marks` has one ASCII character for each column, so that readers needn't know about box-drawing
+// or wide characters. Each reader erases what it has understood, and what's left over is a mistake.
+pub type Row {
+  pub readonly line_number: Int,
+  pub readonly marks: List<u8>,
+  source: Text,
+  offsets: List<Int>,  // Where each column begins in `source`, and then where the last one ends.
+}
+
+// Columns from `first` to `last`, including both.
+pub data Span { first: Int, last: Int }
+
+table mark_for(character: Char) -> u8 {
+  '│' or '┃' or '║' or '┆' or '┊' or '╎' => '|'
+  '─' or '━' or '═' or '┄' or '┈' or '╌' => '-'
+  '┌'..='╋' or '╒'..='╰'                 => '+'
+  '▶' or '►' or '▷' or '→'               => '>'
+  '◀' or '◄' or '◁' or '←'               => '<'
+  ' '..='~'                              => u8(Int(character))
+  else                                   => if character.is_space() { ' ' } else { 'x' }
+}
+
+// Leaves out blank lines and comments.
+pub fn read_rows(drawing: Str) -> List<Row> {
+  var rows = List<Row>()
+  for index, line in drawing.trim_prefix("\u{feff}").lines() {
+    content = unicode.trim(line)
+    if content.is_empty() or content.starts_with("#") { continue }
+    rows.push(read_row(line.trim_end(), index + 1))
+  }
+
+  rows
+}
+
+fn read_row(line: Str, line_number: Int) -> Row {
+  var marks = List<u8>(), offsets: List<Int> = [0], offset = 0
+  for grapheme in unicode.graphemes(line) {
+    (character, _) = grapheme.bytes.decode_char(0) else panic("a grapheme is never empty")
+    if character.is_unsafe_to_print() {
+      fail BadDrawing {
+        position: Position { line_number, column: marks.size + 1 },
+        explanation: "a tab or a control character has no fixed width; line things up with spaces",
+      }
+    }
+
+    offset += grapheme.size
+    for _ in 0..unicode.display_width(grapheme) {
+      marks.push(mark_for(character))
+      offsets.push(offset)
+    }
+  }
+
+  Row { line_number, marks, source: line, offsets }
+}
+
+// The page is blank on both sides of a row.
+pub fn Row.at(self, column: Int) -> u8 { @marks.get(column) else ' ' }
+
+pub fn Row.position(self, column: Int) -> Position {
+  Position { line_number: @line_number, column: column + 1 }
+}
+
+pub fn Row.mistake(self, column: Int, explanation: Str) -> BadDrawing {
+  BadDrawing { position: @position(column), explanation }
+}
+
+pub fn Row.erase(edit self, first: Int, last: Int) {
+  for column in first..=last { @marks[column] = ' ' }
+}
+
+// From the first mark that's left to the last, or none if the row is blank.
+pub fn Row.ink(self) -> Span? {
+  first = try @marks.find_where(mark => mark != ' ')
+  Span { first, last: try @marks.find_last_where(mark => mark != ' ') }
+}
+
+// What's written from `first` to `last`, leaving out what has been erased.
+pub fn Row.words(self, first: Int, last: Int) -> Text {
+  var text = ""
+  for column in first..=last {
+    text.add(if @at(column) == ' ' { " " } else { @source[@offsets[column]..@offsets[column + 1]] })
+  }
+
+  messages.normalize(text)
+}
