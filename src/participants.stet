@@ -1,0 +1,86 @@
+// Finds the participants' names at the top of the drawing, and the line that hangs from each.
+import ./grid { BadDrawing, Position, Row, Span }
+import ./messages
+
+pub data Participant { name: Text, column: Int }
+
+// Returns the participants from left to right. It removes the rows that name them, at the top and
+// perhaps again at the bottom, so that only the conversation is left.
+pub fn take_from(edit rows: List<Row>) -> List<Participant> {
+  names_at = rows.find_where(row => not is_box_edge(row)) else fail BadDrawing {
+    position: Position { line_number: 1, column: 1 },
+    explanation: "the diagram has no participants",
+  }
+
+  is_underlined = rows.get(names_at + 1) is some(next) and is_box_edge(next)
+  height = names_at + if is_underlined { 2 } else { 1 }
+  participants = attach_lines(rows[names_at], rows.get(height)?.marks else [])
+
+  footer_at = rows.size - height
+  if footer_at > height and repeats(rows[..height], rows[footer_at..]) { rows.truncate(footer_at) }
+  rows.remove_range(0, height)
+  participants
+}
+
+fn is_box_edge(row: Row) -> Bool { row.marks.all(mark => "+-.,'` ".has(mark)) }
+
+// A name may have single spaces in it. Two spaces, or the side of a box, end it.
+fn name_spans(row: Row) -> List<Span> {
+  var spans = List<Span>()
+  for column, mark in row.marks {
+    if mark is ' ' | '|' { continue }
+
+    previous = if row.at(column - 1) == ' ' { column - 2 } else { column - 1 }
+    if edit spans.last() is some(span) and span.last == previous {
+      span.last = column
+    } else {
+      spans.push(Span { first: column, last: column })
+    }
+  }
+
+  spans
+}
+
+fn attach_lines(row: Row, below: [u8]) -> List<Participant> {
+  var participants = List<Participant>()
+  for span in name_spans(row) {
+    name = row.words(span.first, span.last)
+
+    // A short name can't always be centered on its line, so allow a column to either side.
+    var lines = List<Int>()
+    for column in span.first - 1..=span.last + 1 {
+      if below.get(column) == '|' and participants.last()?.column != column { lines.push(column) }
+    }
+
+    [column] = lines else fail row.mistake(
+      span.first,
+      "expected one vertical line just below the name \"{name}\", but found {lines.size}",
+    )
+    if not messages.is_loggable_name(name) {
+      fail row.mistake(span.first, "a name can't begin with \"#\", or contain \":\" or \"->\"")
+    }
+
+    if participants.any(other => other.name == name) {
+      fail row.mistake(span.first, "two participants are named \"{name}\"")
+    }
+
+    participants.push(Participant { name, column })
+  }
+
+  if participants.is_empty() { fail row.mistake(0, "expected the participants' names") }
+  participants
+}
+
+fn names(row: Row) -> List<Text> {
+  name_spans(row).map(span => row.words(span.first, span.last))
+}
+
+fn repeats(header: [Row], footer: [Row]) -> Bool {
+  for index, row in header {
+    other = footer[index]
+    is_alike = if is_box_edge(row) { is_box_edge(other) } else { names(row) == names(other) }
+    if not is_alike { return false }
+  }
+
+  true
+}
