@@ -81,6 +81,12 @@ pub fn Row.erase(edit self, first: Int, last: Int) {
   for column in first..=last { @marks[column] = ' ' }
 }
 
+pub fn Row.is_erased(self, column: Int) -> Bool {
+  @marks.get(column) == ' ' and not unicode.trim(@drawn(column)).is_empty()
+}
+
+fn Row.drawn(self, column: Int) -> Str { @source[@offsets[column]..@offsets[column + 1]] }
+
 // From the first mark that's left to the last, or none if the row is blank.
 pub fn Row.ink(self) -> Span? {
   first = try @marks.find_where(mark => mark != ' ')
@@ -91,7 +97,7 @@ pub fn Row.ink(self) -> Span? {
 pub fn Row.words(self, first: Int, last: Int) -> Text {
   var text = ""
   for column in first..=last {
-    text.add(if @at(column) == ' ' { " " } else { @source[@offsets[column]..@offsets[column + 1]] })
+    text.add(if @at(column) == ' ' { " " } else { @drawn(column) })
   }
 
   messages.normalize(text)

@@ -1,0 +1,147 @@
+// Reads the arrows and their labels, from rows that hold nothing else but the participants' lines.
+import ./grid { Row, Span }
+import ./messages { Message }
+import ./participants { Participant }
+import ./routes { Arrow }
+
+// An arrow's end may be this many columns from its line, which leaves room for one space.
+const reach = 2
+
+// A label with one of these in it is more likely a broken arrow, or two arrows on one row.
+const line_fragments: List<Text> = [
+  "|", "->", "<-", "- >", "< -", "==>", "<==", "..>", "<..", "---", " -- ", "- -", "===", "....",
+  "+-", "-+",
+]
+
+// Indexes into the list of participants.
+data Ends { left: Int, right: Int }
+
+// Text on a row of its own, which has to label the arrow on the next row.
+data Caption { text: Text, span: Span }
+
+// Returns the arrow on each row, if it has one.
+pub fn read(take rows: List<Row>, participants: [Participant]) -> List<Arrow?> {
+  for edit row in rows { erase_lines(edit row, participants) }
+
+  var arrows = List<Arrow?>(), caption: Caption? = none
+  for index, row in rows {
+    var found = read_arrow(row, participants)
+    if caption.take() is some(above) {
+      edit arrow = found else fail stray(rows[index - 1], above)
+      if not (arrow.message.label.is_empty() and is_above(above, row)) {
+        fail stray(rows[index - 1], above)
+      }
+
+      arrow.message.label = above.text
+    }
+
+    if found is none and row.ink() is some(span) {
+      caption = Caption { text: label_text(row, span), span }
+    }
+
+    arrows.push(found)
+  }
+
+  if caption is some(last) { fail stray(rows[rows.size - 1], last) }
+  arrows
+}
+
+fn stray(row: Row, caption: Caption) -> grid.BadDrawing {
+  row.mistake(caption.span.first, "\"{caption.text}\" isn't just above an arrow that lacks a label")
+}
+
+fn is_above(caption: Caption, row: Row) -> Bool {
+  row.ink() is some(span) and caption.span.first <= span.last and span.first <= caption.span.last
+}
+
+fn is_stroke(mark: u8) -> Bool { mark is '-' | '=' | '.' }
+
+// With the lines gone, an arrow is the same whether it's drawn over them, under them or through
+// "+".
+fn erase_lines(edit row: Row, participants: [Participant]) {
+  for participant in participants {
+    column = participant.column
+    is_on_shaft = is_stroke(row.at(column - 1)) or is_stroke(row.at(column + 1))
+    if row.at(column) == '|' or (row.at(column) == '+' and is_on_shaft) {
+      row.erase(column, column)
+    }
+  }
+}
+
+// Returns none if the row has no arrowhead at either end.
+fn read_arrow(row: Row, participants: [Participant]) -> Arrow? {
+  span = try row.ink()
+  left_head = head_width(row, span.first, '<', 1)
+  right_head = head_width(row, span.last, '>', -1)
+  if left_head == 0 and right_head == 0 { return none }
+  if left_head > 0 and right_head > 0 {
+    fail row.mistake(span.first, "a row can hold one arrow, with one head")
+  }
+
+  ends = ends_of(span, participants)
+    else fail row.mistake(span.first, "both ends of an arrow have to reach a participant's line")
+  tail = if right_head > 0 { span.first } else { span.last }
+  if not is_stroke(row.at(tail)) {
+    fail row.mistake(tail, "a label goes on its arrow or above it, and not beside it")
+  }
+
+  shaft = Span { first: span.first + left_head, last: span.last - right_head }
+  left = participants[ends.left].name
+  right = participants[ends.right].name
+  (sender, receiver) = if right_head > 0 { (left, right) } else { (right, left) }
+  message = Message { sender, receiver, label: label_on(row, shaft) }
+  Arrow { message, line_number: row.line_number }
+}
+
+// How many columns the head at `tip` takes, or 0 if there's none. `inward` steps toward the tail.
+fn head_width(row: Row, tip: Int, head: u8, inward: Int) -> Int {
+  var column = tip
+  while row.at(column) == head { column += inward }
+
+  neck = if row.at(column) == ' ' { column + inward } else { column }
+  if is_stroke(row.at(neck)) { (column - tip).abs() } else { 0 }
+}
+
+// The participants at the two ends of an arrow that covers `span`.
+fn ends_of(span: Span, participants: [Participant]) -> Ends? {
+  left = try participants.find_last_where(each => span.first - reach <= each.column <= span.first)
+  right = try participants.find_where(each => span.last <= each.column <= span.last + reach)
+  Ends { left, right }
+}
+
+// The text in the middle of a shaft. A word that a space sets off keeps its own dashes and dots.
+fn label_on(row: Row, shaft: Span) -> Text {
+  var first = shaft.first, last = shaft.last
+  while first <= last and (is_stroke(row.at(first)) or row.at(first) == ' ') { first += 1 }
+  while first <= last and (is_stroke(row.at(last)) or row.at(last) == ' ') { last -= 1 }
+  if first > last { return "" }
+
+  for column in first..=last {
+    points_at_line = (row.at(column) == '>' and row.is_erased(column + 1))
+      or (row.at(column) == '<' and row.is_erased(column - 1))
+    if points_at_line {
+      fail row.mistake(column, "a row can hold one arrow, with one head")
+    }
+  }
+
+  label_text(row, Span {
+    first: word_end(row, first, shaft.first, -1),
+    last: word_end(row, last, shaft.last, 1),
+  })
+}
+
+// Extends a label from `column` over the strokes beside it, if a space parts them from the shaft.
+fn word_end(row: Row, column: Int, shaft_end: Int, outward: Int) -> Int {
+  var end = column
+  while end != shaft_end and is_stroke(row.at(end + outward)) { end += outward }
+  if end == shaft_end or row.is_erased(end + outward) { column } else { end }
+}
+
+fn label_text(row: Row, span: Span) -> Text {
+  marks = concat([" ", row.marks[span.first..span.last + 1], " "])
+  if line_fragments.any(fragment => marks.contains(fragment)) {
+    fail row.mistake(span.first, "this is neither a label nor one whole arrow")
+  }
+
+  row.words(span.first, span.last)
+}

@@ -1,0 +1,87 @@
+import ./participants { take_from }
+
+// Returns the messages that are drawn below a header of two lines, or else the mistake.
+fn drawn(body: Str) -> Text {
+  var rows = grid.read_rows("A         B         C\n|         |         |\n{body}")
+  found = take_from(edit rows)
+  arrows = read(rows, found) catch e { return "{e.position}: {e.explanation}" }
+  arrows.filter_map(arrow => arrow?.message.log_line()).join("; ")
+}
+
+test "an arrow goes from its tail to its head" {
+  expect drawn("|-- hi -->|         |") == "A -> B: hi"
+  expect drawn("|         |<-- hi --|") == "C -> B: hi"
+  expect drawn("|-------->|") == "A -> B"
+}
+
+test "the style of an arrow doesn't matter" {
+  row = each(
+    "|<--ok----|",
+    "|<- ok - -|",
+    "|< - ok - |",
+    "| <- ok - |",
+    "|<<= ok ==|",
+    "|<.. ok ..|",
+    "<--- ok --+",
+    "│◀── ok ──┤",
+  )
+  expect drawn(row) == "B -> A: ok"
+}
+
+test "an arrow that passes over a line doesn't involve its participant" {
+  row = each(
+    "|-- hi ------------>|",
+    "|-- hi ---|-------->|",
+    "|---------+-- hi -->|",
+    "|---------|--hi---->|",
+    "|-------- hi ------>|",
+    "|------ hi|-------->|",
+    "|- hi - - | - - - ->|",
+    "├── hi ───┼────────►│",
+  )
+  expect drawn(row) == "A -> C: hi"
+  expect drawn("|<--------|-- hi ---|") == "C -> A: hi"
+}
+
+test "a label keeps its punctuation, wherever it falls" {
+  label = each("-1", "--force", "wait...", "a+b", "List<T>", "x <= 5", "get-user", "GET /a?b=")
+  before = "-".repeat(each(1..=16 - label.size))
+  after = "-".repeat(17 - label.size - before.size)
+  expect drawn("|{before} {label} {after}>") == "A -> C: {label}"
+  expect drawn("|{label}\n|------------------>|") == "A -> C: {label}"
+}
+
+test "a label may be above its arrow, and have a line through it" {
+  expect drawn("|     get | user    |\n|------------------>|") == "A -> C: get user"
+  expect drawn("| a rather long one |\n|-------->|         |") == "A -> B: a rather long one"
+}
+
+test "wide characters take two columns" { expect drawn("|- 注文 ->|         |") == "A -> B: 注文" }
+
+test "an arrow that misses a line is refused" {
+  expect drawn(each("|----->   |", "|---------|->       |", "|-------->| and ->"))
+    == "3:2: both ends of an arrow have to reach a participant's line"
+  expect drawn("|  ------>|") == "3:4: both ends of an arrow have to reach a participant's line"
+}
+
+test "two arrows on a row aren't taken for one long one" {
+  expect drawn(each("|-------->|-------->|", "|-- a --->|-- b --->|", "|------ a>|-------->|"))
+    == "3:10: a row can hold one arrow, with one head"
+  expect drawn(each("|<------->|", "|<--------|-------->|"))
+    == "3:2: a row can hold one arrow, with one head"
+}
+
+test "text beside an arrow doesn't lengthen it" {
+  expect drawn("| hello   |-------->|")
+    == "3:3: a label goes on its arrow or above it, and not beside it"
+}
+
+test "a broken arrow isn't taken for a label" {
+  row = each("|---------|", "|-- abc --|", "|- - - - -|", "|-------->| note", "| hi       |")
+  expect drawn("{row}\n|-------->|").ends_with("this is neither a label nor one whole arrow")
+}
+
+test "text that labels nothing is refused" {
+  below = each("", "|         |", "| more    |", "|-- x --->|", "|         |-------->|")
+  expect drawn("| hi      |\n{below}") == "3:3: \"hi\" isn't just above an arrow that lacks a label"
+}
