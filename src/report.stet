@@ -1,0 +1,42 @@
+// Words the result of a check.
+import unicode
+import ./messages { Message }
+import ./routes { Walk }
+
+pub data Unexpected { message: Message, line_number: Int }
+
+pub type Verdict = matches | ends_early | unexpected(Unexpected)
+
+pub data FileNames { diagram: Text, log: Text }
+
+// `accepted` is the number of messages that `walk` has accounted for.
+pub fn text(verdict: Verdict, accepted: Int, walk: Walk, names: FileNames) -> Text {
+  counted = accepted.with_noun("message", "messages")
+  match verdict {
+    :matches => "match: the log follows the diagram ({counted})\n"
+    :ends_early => "mismatch: the log ends too early, after {counted}\n\n"
+      + beside_choices(names.log, "(no more messages)", walk, names.diagram)
+    :unexpected(found) => "mismatch: message {(accepted + 1).with_commas()} is unexpected\n\n"
+      + beside_choices(
+        "{names.log}:{found.line_number}",
+        found.message.log_line(),
+        walk,
+        names.diagram,
+      )
+  }
+}
+
+// A table with what the log has on the left, and what could have come next on the right.
+fn beside_choices(location: Str, found: Str, walk: Walk, diagram_name: Str) -> Text {
+  var choices = walk.next_arrows()
+    .map(arrow => ("{diagram_name}:{arrow.line_number}", arrow.message.log_line()))
+  if walk.can_end() { choices.push((diagram_name, "(no more messages)")) }
+
+  var rows: List<List<Text>> = [["LOG", "FOUND", "|", "DIAGRAM", "COULD HAVE COME NEXT"]]
+  for index, (drawn_at, choice) in choices {
+    left: List<Text> = if index == 0 { [location, found] } else { ["", ""] }
+    rows.push(left + ["|", drawn_at, choice])
+  }
+
+  unicode.format_table(rows, [])
+}
