@@ -1,5 +1,5 @@
-// Reads the arrows and their labels, from rows that hold nothing else but the participants' lines.
-import ./grid { Row, Span }
+// Reads the arrows and their labels, from rows where everything else has been erased.
+import ./grid { Row, Span, is_stroke }
 import ./messages { Message }
 import ./participants { Participant }
 import ./routes { Arrow }
@@ -20,9 +20,7 @@ data Ends { left: Int, right: Int }
 data Caption { text: Text, span: Span }
 
 // Returns the arrow on each row, if it has one.
-pub fn read(take rows: List<Row>, participants: [Participant]) -> List<Arrow?> {
-  for edit row in rows { erase_lines(edit row, participants) }
-
+pub fn read(rows: [Row], participants: [Participant]) -> List<Arrow?> {
   var arrows = List<Arrow?>(), caption: Caption? = none
   for index, row in rows {
     var found = read_arrow(row, participants)
@@ -52,20 +50,6 @@ fn stray(row: Row, caption: Caption) -> grid.BadDrawing {
 
 fn is_above(caption: Caption, row: Row) -> Bool {
   row.ink() is some(span) and caption.span.first <= span.last and span.first <= caption.span.last
-}
-
-fn is_stroke(mark: u8) -> Bool { mark is '-' | '=' | '.' }
-
-// With the lines gone, an arrow is the same whether it's drawn over them, under them or through
-// "+".
-fn erase_lines(edit row: Row, participants: [Participant]) {
-  for participant in participants {
-    column = participant.column
-    is_on_shaft = is_stroke(row.at(column - 1)) or is_stroke(row.at(column + 1))
-    if row.at(column) == '|' or (row.at(column) == '+' and is_on_shaft) {
-      row.erase(column, column)
-    }
-  }
 }
 
 // Returns none if the row has no arrowhead at either end.

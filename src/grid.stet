@@ -33,6 +33,9 @@ table mark_for(character: Char) -> u8 {
   else                                   => if character.is_space() { ' ' } else { 'x' }
 }
 
+// Whether a horizontal line can be drawn with this mark.
+pub fn is_stroke(mark: u8) -> Bool { mark is '-' | '=' | '.' }
+
 // Leaves out blank lines and comments.
 pub fn read_rows(drawing: Str) -> List<Row> {
   var rows = List<Row>()

@@ -1,11 +1,11 @@
 // Finds the participants' names at the top of the drawing, and the line that hangs from each.
-import ./grid { BadDrawing, Position, Row, Span }
+import ./grid { BadDrawing, Position, Row, Span, is_stroke }
 import ./messages
 
 pub data Participant { name: Text, column: Int }
 
 // Returns the participants from left to right. It removes the rows that name them, at the top and
-// perhaps again at the bottom, so that only the conversation is left.
+// perhaps again at the bottom, and erases their lines, so that only the conversation is left.
 pub fn take_from(edit rows: List<Row>) -> List<Participant> {
   names_at = rows.find_where(row => not is_box_edge(row)) else fail BadDrawing {
     position: Position { line_number: 1, column: 1 },
@@ -19,7 +19,20 @@ pub fn take_from(edit rows: List<Row>) -> List<Participant> {
   footer_at = rows.size - height
   if footer_at > height and repeats(rows[..height], rows[footer_at..]) { rows.truncate(footer_at) }
   rows.remove_range(0, height)
+  for edit row in rows { erase_lines(edit row, participants) }
   participants
+}
+
+// With the lines gone, an arrow is the same whether it's drawn over them, under them or through
+// "+".
+fn erase_lines(edit row: Row, participants: [Participant]) {
+  for participant in participants {
+    column = participant.column
+    is_on_shaft = is_stroke(row.at(column - 1)) or is_stroke(row.at(column + 1))
+    if row.at(column) == '|' or (row.at(column) == '+' and is_on_shaft) {
+      row.erase(column, column)
+    }
+  }
 }
 
 fn is_box_edge(row: Row) -> Bool { row.marks.all(mark => "+-.,'` ".has(mark)) }
