@@ -8,10 +8,7 @@ import ./routes { Arrow }
 const reach = 2
 
 // A label with one of these in it is more likely a broken arrow, or two arrows on one row.
-const line_fragments: List<Text> = [
-  "|", "->", "<-", "- >", "< -", "==>", "<==", "..>", "<..", "---", " -- ", "- -", "===", "....",
-  "+-", "-+",
-]
+const line_fragments: List<Text> = ["|", "---", " -- ", "- -", "===", "....", "+-", "-+"]
 
 // Indexes into the list of participants.
 data Ends { left: Int, right: Int }
@@ -123,8 +120,11 @@ fn word_end(row: Row, column: Int, shaft_end: Int, outward: Int) -> Int {
 
 fn label_text(row: Row, span: Span) -> Text {
   marks = concat([" ", row.marks[span.first..span.last + 1], " "])
-  if line_fragments.any(fragment => marks.contains(fragment)) {
-    fail row.mistake(span.first, "this is neither a label nor one whole arrow")
+  if grid.has_arrowhead(marks) or line_fragments.any(fragment => marks.contains(fragment)) {
+    fail row.mistake(
+      span.first,
+      "this isn't a label, one whole arrow, or part of a loop, opt or alt",
+    )
   }
 
   row.words(span.first, span.last)

@@ -78,7 +78,8 @@ test "text beside an arrow doesn't lengthen it" {
 
 test "a broken arrow isn't taken for a label" {
   row = each("|---------|", "|-- abc --|", "|- - - - -|", "|-------->| note", "| hi       |")
-  expect drawn("{row}\n|-------->|").ends_with("this is neither a label nor one whole arrow")
+  expect drawn("{row}\n|-------->|")
+    .ends_with("this isn't a label, one whole arrow, or part of a loop, opt or alt")
 }
 
 test "text that labels nothing is refused" {

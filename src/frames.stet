@@ -121,3 +121,48 @@ fn edge_text(row: Row, left: Int, right: Int) -> Span? {
 fn opens_branch(row: Row, text: Span) -> Bool {
   row.at(text.first) == '[' or has_word(row, text.first, "else")
 }
+
+// Erases a frame, once it has checked that no arrow would be lost or misplaced by that. The frames
+// around it have to be erased first.
+pub fn erase(edit rows: [Row], frame: Frame) {
+  name = frame.describe(rows)
+  if frame.kind is :alternative and frame.dividers.is_empty() {
+    fail rows[frame.top].mistake(frame.left, "an alt needs an else; for a single branch, use opt")
+  }
+
+  if frame.kind is not :alternative and frame.dividers.first() is some(divider) {
+    fail rows[divider].mistake(frame.left, "only an alt has branches, and this divides {name}")
+  }
+
+  for index in frame.top..=frame.bottom {
+    edit row = rows[index]
+    check_sides(row, frame, name)
+    if row.at(frame.left) == '+' and row.at(frame.right) == '+' {
+      check_edge(row, frame, is_top: index == frame.top)
+      row.erase(frame.left, frame.right)
+    } else {
+      for side in [frame.left, frame.right] { row.erase(side, side) }
+    }
+  }
+}
+
+fn check_sides(row: Row, frame: Frame, name: Str) {
+  for side in [frame.left, frame.right] {
+    if row.at(side) is not ('|' | '+') { fail row.mistake(side, "expected the side of {name}") }
+  }
+
+  ink = row.ink() else panic("the sides were just seen")
+  if ink.first < frame.left { fail row.mistake(ink.first, "this is outside {name}") }
+  if ink.last > frame.right { fail row.mistake(ink.last, "this is outside {name}") }
+}
+
+fn check_edge(row: Row, frame: Frame, is_top: Bool) {
+  text = edge_text(row, frame.left, frame.right) else return
+  if grid.has_arrowhead(row.marks) {
+    fail row.mistake(text.first, "an arrow can't share a row with a frame's edge")
+  }
+
+  if not (is_top or opens_branch(row, text)) {
+    fail row.mistake(text.first, "expected \"else\", a [condition] or nothing on this edge")
+  }
+}

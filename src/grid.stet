@@ -36,6 +36,10 @@ table mark_for(character: Char) -> u8 {
 // Whether a horizontal line can be drawn with this mark.
 pub fn is_stroke(mark: u8) -> Bool { mark is '-' | '=' | '.' }
 
+const arrowheads: List<Text> = ["->", "<-", "- >", "< -", "==>", "<==", "..>", "<.."]
+
+pub fn has_arrowhead(marks: [u8]) -> Bool { arrowheads.any(head => marks.contains(head)) }
+
 // Leaves out blank lines and comments.
 pub fn read_rows(drawing: Str) -> List<Row> {
   var rows = List<Row>()

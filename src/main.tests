@@ -78,3 +78,45 @@ test "input that can't be used is neither a match nor a mismatch" with scenarios
     expect run_command("flow").exit_code == 2
   })
 }
+
+const shop: [u8] = embed "../examples/shop.txt"
+const good_log: [u8] = embed "../examples/good.log"
+const bad_log: [u8] = embed "../examples/bad.log"
+
+test "an unexpected message is shown beside every arrow that could have come next" with scenarios {
+  stdout = """
+    mismatch: message 3 is unexpected
+
+    LOG    FOUND                        |  DIAGRAM  COULD HAVE COME NEXT
+    bad:3  Client -> Server: rate shop  |  flow:12  Client -> Server: add item
+                                        |  flow:18  Client -> Store: rate shop
+                                        |  flow:21  Client -> Server: logout
+
+    """
+  with_tool(shop.utf8_lossy(), () => {
+    write_file("good", good_log)
+    write_file("bad", bad_log)
+    expect run_command("flow good")
+      == CommandResult { stdout: "match: the log follows the diagram (10 messages)\n" }
+    expect run_command("flow bad") == CommandResult { exit_code: 1, stdout }
+  })
+}
+
+test "frames that partly overlap are rejected with both positions" with scenarios {
+  drawing = """
+         A         B
+         |         |
+    +- loop -------|--+
+    |    |-- a --->|  |
+    | +- opt ------|--|--+
+    | |  |-- b --->|  |  |
+    +-|--|---------|--+  |
+      |  |-- c --->|     |
+      +--|---------|-----+
+    """
+  with_tool(drawing, () => {
+    expect run_command("flow -") == refusal(
+      "flow:5:3: frames partly overlap: the loop from 3:1 to 7:19 and the opt from 5:3 to 9:22"
+    )
+  })
+}

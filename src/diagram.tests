@@ -1,0 +1,56 @@
+const header = "    A         B\n    |         |\n"
+
+fn mistake_in(body: Str) -> Text {
+  _ = read(header + body) catch e { return "{e.position}: {e.explanation}" }
+  "none"
+}
+
+// A frame on lines 3 to 6, with `row` on line 4.
+fn framed(keyword: Str, row: Str) -> Text {
+  "+- {keyword.pad_end(4)} ----------+\n{row}\n|   |         |   |\n+-----------------+"
+}
+
+test "only an alt has branches, and it has at least two" {
+  expect mistake_in(framed("alt", "+- else ----------+")) == "none"
+  expect mistake_in(framed("alt", "|   |-- a --->|   |"))
+    == "3:1: an alt needs an else; for a single branch, use opt"
+  expect mistake_in(framed("loop", "+- else ----------+"))
+    == "4:1: only an alt has branches, and this divides the loop from 3:1 to 6:19"
+  expect mistake_in(framed("alt", "+- and -----------+"))
+    == "4:4: expected \"else\", a [condition] or nothing on this edge"
+}
+
+test "a frame of an unknown kind is refused" {
+  expect mistake_in(framed(each("par", "lop", ""), "|   |-- a --->|   |"))
+    == "3:1: this isn't a label, one whole arrow, or part of a loop, opt or alt"
+}
+
+test "an arrow on a frame's edge isn't lost" {
+  expect mistake_in(framed("alt", "+- else - a ->|---+"))
+    == "4:4: an arrow can't share a row with a frame's edge"
+}
+
+test "an arrow can't be partly inside a frame, or beside it" {
+  top = "  +- opt -+   |\n"
+  bottom = "\n  +-------+   |"
+  expect mistake_in(top + "  | |-- a --->|" + bottom)
+    == "4:11: expected the side of the opt from 3:3 to 5:11"
+  expect mistake_in(top + "  | |- a -|-->|" + bottom)
+    == "4:14: this is outside the opt from 3:3 to 5:11"
+  beside = "    |         | +-opt-+\n    |-- a --->| |     |\n    |         | +-----+"
+  expect mistake_in(beside) == "4:6: this is outside the opt from 3:17 to 5:23"
+}
+
+test "a frame can't be in two branches" {
+  body = """
+    +- alt -----------+
+    | +- loop ------+ |
+    +- else --------+-+
+    | | |-- a --->| | |
+    | +-------------+ |
+    +-----------------+
+    """
+  expect mistake_in(body)
+    == "4:3: a frame partly overlaps a branch of another: "
+      + "the alt from 3:1 to 8:19 and the loop from 4:3 to 7:17"
+}
