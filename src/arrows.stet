@@ -16,22 +16,24 @@ data Ends { left: Int, right: Int }
 // Text on a row of its own, which has to label the arrow on the next row.
 data Caption { text: Text, span: Span }
 
-// Returns the arrow on each row, if it has one.
-pub fn read(rows: [Row], participants: [Participant]) -> List<Arrow?> {
+// Returns the arrow that begins on each row, if there is one.
+pub fn read(take rows: List<Row>, participants: [Participant]) -> List<Arrow?> {
   var arrows = List<Arrow?>(), caption: Caption? = none
-  for index, row in rows {
-    var found = read_arrow(row, participants)
+  for index in 0..rows.size {
+    is_below_caption = caption is some(above) and is_above(above, rows[index])
+    var found =
+      take_hook(edit rows[index..], participants) else read_arrow(rows[index], participants)
     if caption.take() is some(above) {
       edit arrow = found else fail stray(rows[index - 1], above)
-      if not (arrow.message.label.is_empty() and is_above(above, row)) {
+      if not (is_below_caption and arrow.message.label.is_empty()) {
         fail stray(rows[index - 1], above)
       }
 
       arrow.message.label = above.text
     }
 
-    if found is none and row.ink() is some(span) {
-      caption = Caption { text: label_text(row, span), span }
+    if found is none and rows[index].ink() is some(span) {
+      caption = Caption { text: label_text(rows[index], span), span }
     }
 
     arrows.push(found)
@@ -74,6 +76,51 @@ fn read_arrow(row: Row, participants: [Participant]) -> Arrow? {
   Arrow { message, line_number: row.line_number }
 }
 
+// Reads and erases a participant's arrow to itself, if one begins on the first of these rows:
+//
+//     |--+
+//     |  | label
+//     |<-+
+fn take_hook(edit rows: [Row], participants: [Participant]) -> Arrow? {
+  tail = (try rows[0].ink()).first
+  if not is_stroke(rows[0].at(tail)) { return none }
+  owner = try line_left_of(tail, participants)
+
+  last = 1 + try rows[1..].find_where(row => not row.marks.trim_start().starts_with("|"))
+  back = try way_back(rows[last])
+  turn = back.last
+  is_joined = rows[0].at(turn) is '+' | '.' and rows[1..last].all(row => row.at(turn) == '|')
+  if not is_joined or line_left_of(back.first, participants) != owner { return none }
+
+  var label = label_on(rows[0], Span { first: tail, last: turn - 1 })
+  rows[0].erase(tail, turn)
+  rows[last].erase(back.first, turn)
+  for edit row in rows[..last + 1] {
+    row.erase(turn, turn)
+    span = row.ink() else continue
+    label += " " + label_text(row, span)
+    row.erase(span.first, span.last)
+  }
+
+  name = participants[owner].name
+  message = Message { sender: name, receiver: name, label: label.trim() }
+  Arrow { message, line_number: rows[0].line_number }
+}
+
+// The last row of a hook, from its head to its corner.
+fn way_back(row: Row) -> Span? {
+  first = (try row.ink()).first
+  head = head_width(row, first, '<', 1)
+  if head == 0 { return none }
+
+  var last = first + head
+  while last < row.marks.size and is_shaft(row.at(last)) { last += 1 }
+  if row.at(last) is '+' | '\'' { Span { first, last } } else { none }
+}
+
+// A shaft has gaps where it's dashed, and where it passes a participant's line.
+fn is_shaft(mark: u8) -> Bool { is_stroke(mark) or mark == ' ' }
+
 // How many columns the head at `tip` takes, or 0 if there's none. `inward` steps toward the tail.
 fn head_width(row: Row, tip: Int, head: u8, inward: Int) -> Int {
   var column = tip
@@ -85,16 +132,20 @@ fn head_width(row: Row, tip: Int, head: u8, inward: Int) -> Int {
 
 // The participants at the two ends of an arrow that covers `span`.
 fn ends_of(span: Span, participants: [Participant]) -> Ends? {
-  left = try participants.find_last_where(each => span.first - reach <= each.column <= span.first)
+  left = try line_left_of(span.first, participants)
   right = try participants.find_where(each => span.last <= each.column <= span.last + reach)
   Ends { left, right }
+}
+
+fn line_left_of(column: Int, participants: [Participant]) -> Int? {
+  participants.find_last_where(each => column - reach <= each.column <= column)
 }
 
 // The text in the middle of a shaft. A word that a space sets off keeps its own dashes and dots.
 fn label_on(row: Row, shaft: Span) -> Text {
   var first = shaft.first, last = shaft.last
-  while first <= last and (is_stroke(row.at(first)) or row.at(first) == ' ') { first += 1 }
-  while first <= last and (is_stroke(row.at(last)) or row.at(last) == ' ') { last -= 1 }
+  while first <= last and is_shaft(row.at(first)) { first += 1 }
+  while first <= last and is_shaft(row.at(last)) { last -= 1 }
   if first > last { return "" }
 
   for column in first..=last {

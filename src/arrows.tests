@@ -86,3 +86,19 @@ test "text that labels nothing is refused" {
   below = each("", "|         |", "| more    |", "|-- x --->|", "|         |-------->|")
   expect drawn("| hi      |\n{below}") == "3:3: \"hi\" isn't just above an arrow that lacks a label"
 }
+
+test "a participant can send a message to itself" {
+  hook = each(
+    "|--+\n|  | try again\n|<-+",
+    "|--. try  |\n|<-' again|",
+    "|try again|\n├──┐      │\n│◀─┘      │",
+    "|--- try again --+\n|<--------|------+",
+  )
+  expect drawn("{hook}\n|-- ok -->|") == "A -> A: try again; A -> B: ok"
+}
+
+test "a hook has to be whole, and return to the line that it left" {
+  rest = each("", "|<---------------+", "|           |\n|<-----------+", "|         |<-+")
+  expect drawn("|------------+\n{rest}")
+    == "3:2: this isn't a label, one whole arrow, or part of a loop, opt or alt"
+}
