@@ -15,7 +15,7 @@ test "only an alt has branches, and it has at least two" {
   expect mistake_in(framed("alt", "|   |-- a --->|   |"))
     == "3:1: an alt needs an else; for a single branch, use opt"
   expect mistake_in(framed("loop", "+- else ----------+"))
-    == "4:1: only an alt has branches, and this divides the loop from 3:1 to 6:19"
+    == "4:1: only an alt has branches, and this divides the loop at 3:1"
   expect mistake_in(framed("alt", "+- and -----------+"))
     == "4:4: expected \"else\", a [condition] or nothing on this edge"
 }
@@ -33,12 +33,10 @@ test "an arrow on a frame's edge isn't lost" {
 test "an arrow can't be partly inside a frame, or beside it" {
   top = "  +- opt -+   |\n"
   bottom = "\n  +-------+   |"
-  expect mistake_in(top + "  | |-- a --->|" + bottom)
-    == "4:11: expected the side of the opt from 3:3 to 5:11"
-  expect mistake_in(top + "  | |- a -|-->|" + bottom)
-    == "4:14: this is outside the opt from 3:3 to 5:11"
+  expect mistake_in(top + "  | |-- a --->|" + bottom) == "4:11: expected the side of the opt at 3:3"
+  expect mistake_in(top + "  | |- a -|-->|" + bottom) == "4:14: this is outside the opt at 3:3"
   beside = "    |         | +-opt-+\n    |-- a --->| |     |\n    |         | +-----+"
-  expect mistake_in(beside) == "4:6: this is outside the opt from 3:17 to 5:23"
+  expect mistake_in(beside) == "4:6: this is outside the opt at 3:17"
 }
 
 test "a frame can't be in two branches" {
@@ -51,6 +49,5 @@ test "a frame can't be in two branches" {
     +-----------------+
     """
   expect mistake_in(body)
-    == "4:3: a frame partly overlaps a branch of another: "
-      + "the alt from 3:1 to 8:19 and the loop from 4:3 to 7:17"
+    == "4:3: a frame partly overlaps a branch of another: " + "the alt at 3:1 and the loop at 4:3"
 }

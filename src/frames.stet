@@ -13,11 +13,11 @@ pub table Kind | keyword: Str {
 // The rows and columns of its edges. A divider is a row that splits it into branches.
 pub data Frame { kind: Kind, top: Int, bottom: Int, left: Int, right: Int, dividers: List<Int> }
 
+// A frame's position is its top left corner. Where frames overlap, a crossing can look just like
+// one of the other corners, but the title marks this one.
 pub fn Frame.start(self, rows: [Row]) -> Position { rows[@top].position(@left) }
 
-pub fn Frame.describe(self, rows: [Row]) -> Text {
-  "the {@kind.keyword} from {@start(rows)} to {rows[@bottom].position(@right)}"
-}
+pub fn Frame.describe(self, rows: [Row]) -> Text { "the {@kind.keyword} at {@start(rows)}" }
 
 // Returns the frames in the order that they begin. The participants' lines have to be erased first.
 pub fn find(rows: [Row]) -> List<Frame> {

@@ -1,7 +1,11 @@
 fn found(drawing: Str) -> Text {
   rows = grid.read_rows(drawing)
   frames = find(rows) catch e { return "{e.position}: {e.explanation}" }
-  frames.map(frame => frame.describe(rows)).join("; ")
+  frames
+    .map(frame => {
+      "the {frame.kind.keyword} from {frame.start(rows)} to {rows[frame.bottom].position(frame.right)}"
+    })
+    .join("; ")
 }
 
 test "a title may be written in several ways" {

@@ -115,8 +115,7 @@ test "frames that partly overlap are rejected with both positions" with scenario
       +--|---------|-----+
     """
   with_tool(drawing, () => {
-    expect run_command("flow -") == refusal(
-      "flow:5:3: frames partly overlap: the loop from 3:1 to 7:19 and the opt from 5:3 to 9:22"
-    )
+    expect run_command("flow -")
+      == refusal("flow:5:3: frames partly overlap: the loop at 3:1 and the opt at 5:3")
   })
 }
