@@ -132,6 +132,13 @@ fn head_width(row: Row, tip: Int, head: u8, inward: Int) -> Int {
 
 // The participants at the two ends of an arrow that covers `span`.
 fn ends_of(span: Span, participants: [Participant]) -> Ends? {
+  // An arrow never involves a participant whose line it passes over.
+  claim if result is some(ends) {
+    every index, passed in participants {
+      if span.first < passed.column < span.last { index != ends.left and index != ends.right }
+    }
+  }
+
   left = try line_left_of(span.first, participants)
   right = try participants.find_where(each => span.last <= each.column <= span.last + reach)
   Ends { left, right }

@@ -12,6 +12,7 @@ pub table Kind | keyword: Str {
 
 // The rows and columns of its edges. A divider is a row that splits it into branches.
 pub data Frame { kind: Kind, top: Int, bottom: Int, left: Int, right: Int, dividers: List<Int> }
+  where top < bottom and left < right
 
 // A frame's position is its top left corner. Where frames overlap, a crossing can look just like
 // one of the other corners, but the title marks this one.

@@ -10,6 +10,19 @@ pub table Reason | explanation: Str {
 // `first` and `second` are indexes of frames.
 pub data Clash { first: Int, second: Int, reason: Reason }
 
+spec fn is_inside(inner: Frame, outer: Frame) -> Bool {
+  outer.top < inner.top
+    and inner.bottom < outer.bottom
+    and outer.left < inner.left
+    and inner.right < outer.right
+    and every row in outer.dividers { row < inner.top or inner.bottom < row }
+}
+
+// One frame is wholly above the other, or wholly inside one of its branches.
+pub spec fn fit_together(a: Frame, b: Frame) -> Bool {
+  a.bottom < b.top or b.bottom < a.top or is_inside(a, b) or is_inside(b, a)
+}
+
 // `later` begins on one of the rows of `earlier`.
 fn clash_between(earlier: Frame, later: Frame) -> Reason? {
   if earlier.right < later.left or later.right < earlier.left { return :side_by_side }
@@ -23,6 +36,17 @@ fn clash_between(earlier: Frame, later: Frame) -> Reason? {
 
 pub fn find_clash(frames: [Frame]) -> Clash? {
   require every index in 1..frames.size { frames[index - 1].top <= frames[index].top }
+
+  claim if result is some(clash) {
+    0 <= clash.first < clash.second < frames.size
+      and not fit_together(frames[clash.first], frames[clash.second])
+  }
+
+  claim if result is none {
+    every a in 0..frames.size {
+      every b in a + 1..frames.size { fit_together(frames[a], frames[b]) }
+    }
+  }
 
   for first, earlier in frames {
     for second in first + 1..frames.size {
