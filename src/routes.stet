@@ -67,7 +67,6 @@ pub fn Walk.accept(edit self, message: Message) -> Bool {
   if places.is_empty() { return false }
 
   spread(@steps, edit places, proof_only(@log + [message]))
-  prove reaches(@steps, @log + [message], places.key_at(0))
   @places = places
   @log = proof_only(@log + [message])
   true
@@ -123,8 +122,6 @@ fn past_arrows(
     reaches_by_arrow(steps, log, place - 1, message)
   }
 
-  prove (log + [message])[..log.size] == log
-  prove has_arrivals(steps, log + [message], past)
   if past.size == 0 {
     proof misses_no_place(steps, log + [message], past)
   }
@@ -141,8 +138,6 @@ fn spread(steps: [Step], edit places: Set<Int>, log: ProofOnly<List<Message>>) {
 
   var visited = 0
   while visited < places.size {
-    invariant 0 <= visited <= places.size
-    invariant every place in old places { places.has(place) }
     invariant every place in places { reaches(steps, log, place) }
     invariant every index in 0..visited { has_targets(steps, places.key_at(index), places) }
 

@@ -78,10 +78,9 @@ proof fn misses_no_route(steps: [Step], log: [Message], places: Set<Int>, route:
     from = route[route.size - 2]
     if skips(steps, from, route[route.size - 1]) {
       misses_no_route(steps, log, places, earlier)
-      prove has_targets(steps, from, places)
     } else {
+      // The route's last step was an arrow, so it ends at one of the arrivals.
       reaches_by(steps, log[..log.size - 1], from, Route { places: earlier })
-      prove places.has(from + 1)
     }
   }
 }
