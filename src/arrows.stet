@@ -73,6 +73,7 @@ fn read_arrow(row: Row, participants: [Participant]) -> Arrow? {
   right = participants[ends.right].name
   (sender, receiver) = if right_head > 0 { (left, right) } else { (right, left) }
   message = Message { sender, receiver, label: label_on(row, shaft) }
+  check_unbroken(row, shaft)
   Arrow { message, line_number: row.line_number }
 }
 
@@ -185,5 +186,15 @@ fn label_text(row: Row, span: Span) -> Text {
     )
   }
 
+  check_unbroken(row, span)
   row.words(span.first, span.last)
+}
+
+// A gap of three columns parts two things, unless it's a line with a space on each side.
+fn check_unbroken(row: Row, span: Span) {
+  for column in span.first + 1..span.last {
+    if row.marks[column - 1..column + 2] == "   ".bytes and not row.is_erased(column) {
+      fail row.mistake(column - 1, "this gap is too wide to be inside one arrow or one label")
+    }
+  }
 }

@@ -102,3 +102,13 @@ test "a hook has to be whole, and return to the line that it left" {
   expect drawn("|------------+\n{rest}")
     == "3:2: this isn't a label, one whole arrow, or part of a loop, opt or alt"
 }
+
+test "things with a wide gap between them aren't joined" {
+  body = each(
+    "|--       |-------->|",
+    "|-----x   |-------->|",
+    "| ...     |-------->|",
+    "| hi      |         | a note\n|-------->|",
+  )
+  expect drawn(body).ends_with("this gap is too wide to be inside one arrow or one label")
+}
