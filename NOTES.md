@@ -16,3 +16,16 @@
 4. The message that I'm shown is the first that no route explains, and beside it are all the arrows
    that could have come next, and no others.
 5. Nothing that I drew is silently dropped. What can't be read is rejected with its position.
+
+## Other rules
+- The log is read only as far as its first unexpected message. An unreadable line before that is an
+  error, and isn't skipped.
+- A frame's position is its top left corner. Columns are counted as a terminal shows them, from 1.
+- An `alt` needs at least two branches, which may be empty. No other frame may have a divider.
+- A frame that crosses an `alt`'s divider partly overlaps it, and is rejected with both positions.
+- Other kinds of frame, such as `par` and `break`, are rejected, as are notes and activation bars.
+- Case matters in names and labels, but not in keywords. How an accent is encoded doesn't matter.
+- Names are distinct, don't begin with `#`, and don't contain `:` or `->`.
+- An arrow may stop one space short of a line. An arrow with two heads is rejected.
+- A drawn label can't contain what looks like a piece of a line, such as `|`, `->` or `---`. Neither
+  a label nor an arrow can have a gap of three spaces in it.
