@@ -37,7 +37,9 @@ test "an arrow that passes over a line doesn't involve its participant" {
     "|-------- hi ------>|",
     "|------ hi|-------->|",
     "|- hi - - | - - - ->|",
+    "|- hi - - + - - - ->|",
     "├── hi ───┼────────►│",
+    "├─ ─ ─ ── ┼ hi ─ ──►│",
   )
   expect drawn(row) == "A -> C: hi"
   expect drawn("|<--------|-- hi ---|") == "C -> A: hi"

@@ -98,8 +98,7 @@ fn trace_down(rows: [Row], kind: Kind, top: Int, left: Int, right: Int) -> Frame
     if row.at(left) == ' ' and row.at(right) == ' ' { return none }
     if row.at(left) != '+' or row.at(right) != '+' { continue }
 
-    goes_on =
-      rows.get(index + 1) is some(below) and below.at(left) == '|' and below.at(right) == '|'
+    goes_on = rows.get(index + 1) is some(below) and continues_frame(below, left, right)
     is_divider = goes_on or (edge_text(row, left, right) is some(text) and opens_branch(row, text))
     if not is_divider {
       return Frame { kind, top, bottom: index, left, right, dividers }
@@ -109,6 +108,16 @@ fn trace_down(rows: [Row], kind: Kind, top: Int, left: Int, right: Int) -> Frame
   }
 
   none
+}
+
+// Whether the row below an edge is more of the same frame: its sides, or after an empty branch, its
+// next edge.
+fn continues_frame(row: Row, left: Int, right: Int) -> Bool {
+  if row.at(left) == '|' and row.at(right) == '|' { return true }
+  if row.at(left) != '+' or row.at(right) != '+' { return false }
+
+  text = edge_text(row, left, right) else return true
+  opens_branch(row, text)
 }
 
 // Where the writing on a horizontal edge is, if it has any.

@@ -46,6 +46,19 @@ test "a divider has else, a condition in brackets, or nothing on it" {
     == [Frame { kind: :alternative, top: 0, bottom: 5, left: 0, right: 13, dividers: [1, 2, 3] }]
 }
 
+test "a divider with nothing on it may open an empty branch" {
+  drawing = """
+    +- alt ------+
+    +------------+
+    +- else -----+
+    +------------+
+    +------------+
+    +- opt ------+
+    +------------+
+    """
+  expect found(drawing) == "the alt from 1:1 to 5:14; the opt from 6:1 to 7:14"
+}
+
 test "a keyword in a label doesn't make a frame" {
   expect found(each("--- loop -->", "a + opt + b", "+- options -+", "--+ alt")) == ""
 }

@@ -92,7 +92,7 @@ pub fn Row.is_erased(self, column: Int) -> Bool {
   @marks.get(column) == ' ' and not unicode.trim(@drawn(column)).is_empty()
 }
 
-fn Row.drawn(self, column: Int) -> Str { @source[@offsets[column]..@offsets[column + 1]] }
+pub fn Row.drawn(self, column: Int) -> Str { @source[@offsets[column]..@offsets[column + 1]] }
 
 // From the first mark that's left to the last, or none if the row is blank.
 pub fn Row.ink(self) -> Span? {

@@ -28,11 +28,20 @@ pub fn take_from(edit rows: List<Row>) -> List<Participant> {
 fn erase_lines(edit row: Row, participants: [Participant]) {
   for participant in participants {
     column = participant.column
-    is_on_shaft = is_stroke(row.at(column - 1)) or is_stroke(row.at(column + 1))
-    if row.at(column) == '|' or (row.at(column) == '+' and is_on_shaft) {
-      row.erase(column, column)
-    }
+    if row.at(column) == '|' or is_joint(row, column) { row.erase(column, column) }
   }
+}
+
+// Whether something joins or crosses a line here. A "+" could also be part of a label.
+fn is_joint(row: Row, column: Int) -> Bool {
+  if row.at(column) != '+' { return false }
+  if row.drawn(column) != "+" { return true }  // It's a box-drawing character.
+
+  is_among_dashes = [-1, 1].all(side => {
+    row.at(column + side) == ' ' and is_stroke(row.at(column + 2 * side))
+  })
+
+  is_among_dashes or is_stroke(row.at(column - 1)) or is_stroke(row.at(column + 1))
 }
 
 fn is_box_edge(row: Row) -> Bool { row.marks.all(mark => "+-.,'` ".has(mark)) }
