@@ -23,6 +23,9 @@
 - A frame's position is its top left corner. Columns are counted as a terminal shows them, from 1.
 - An `alt` needs at least two branches, which may be empty. No other frame may have a divider.
 - A frame that crosses an `alt`'s divider partly overlaps it, and is rejected with both positions.
+- Where three or more frames clash and some share an edge, the picture may not say which corner is
+  whose. Two frames are still named, but one of them may be a neighbor of those at fault.
+- A bare edge with a title right below it, in the same columns, ends one frame and begins another.
 - Other kinds of frame, such as `par` and `break`, are rejected, as are notes and activation bars.
 - Case matters in names and labels, but not in keywords. How an accent is encoded doesn't matter.
 - Names are distinct, don't begin with `#`, and don't contain `:` or `->`.

@@ -51,3 +51,60 @@ test "a frame can't be in two branches" {
   expect mistake_in(body)
     == "4:3: a frame partly overlaps a branch of another: " + "the alt at 3:1 and the loop at 4:3"
 }
+
+test "a frame that ends on another's divider overlaps it" {
+  body = """
+    +- loop ------------+
+    |   |-- a --->|     |
+    | +- alt -----|-----|--+
+    | | |-- b --->|     |  |
+    +-+- else ----------+--+
+      | |-- c --->|        |
+      +--------------------+
+    """
+  expect mistake_in(body) == "5:3: frames partly overlap: the loop at 3:1 and the alt at 5:3"
+}
+
+test "a divider doesn't close an alt" {
+  divider = each("+- else ----------+", "+-----------------+")
+  top = "+- alt -----------+\n+- else ----------+\n"
+  expect mistake_in(top + divider + "\n|   |-- a --->|   |")
+    == "3:1: this alt isn't closed; it needs sides and bottom corners in columns 1 and 19"
+}
+
+test "an edge that crosses a frame doesn't divide it" {
+  body = """
+      +- loop --------+
+      |+- opt -------+|
+    +-++- opt -------++-+
+    | |+-------------+| |
+    | +---------------+ |
+    +-------------------+
+    """
+  expect mistake_in(body).ends_with("frames partly overlap: the loop at 3:3 and the opt at 5:1")
+}
+
+test "a corner may be right beside a line that joins its edge" {
+  body = """
+       ++ alt --------+
+       ++ else -------+
+       +--------------+
+      +- loop ---------+
+      |++ opt --------+|
+      |||-- a --->|   ||
+      |+--------------+|
+      +----------------+
+    """
+  expect mistake_in(body) == "none"
+}
+
+test "a frame can't begin on the bottom edge of an empty branch" {
+  body = """
+    +- alt -----------+
+    +- else ----------+
+    +-----------------+
+    +- opt -+---------+
+    +-------+
+    """
+  expect mistake_in(body) == "6:1: frames partly overlap: the alt at 3:1 and the opt at 6:1"
+}

@@ -109,11 +109,11 @@ pub fn Page.text(self) -> Text {
 }
 
 // For the report of a test that fails.
-pub fn Page.print_near(self, line_number: Int) {
-  for line in max(line_number - 3, 0)..min(line_number + 2, @lines.size) {
-    Console.print(@line_text(line))
-  }
+pub fn Page.print_lines(self, from: Int, to: Int) {
+  for line in max(from, 0)..min(to, @lines.size) { Console.print(@line_text(line)) }
 }
+
+pub fn Page.print_near(self, line_number: Int) { @print_lines(line_number - 3, line_number + 2) }
 
 fn Page.add_empty_line(edit self) -> Int {
   @lines.push(List.filled(page_width, Cell.blank))

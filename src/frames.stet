@@ -2,7 +2,7 @@
 //
 // Frames that overlap are drawn over one another, so this goes by their corners alone. Whether the
 // rest of a frame is whole is only asked once they're known to nest.
-import ./grid { Position, Row, Span, is_stroke }
+import ./grid { BadDrawing, Position, Row, Span, is_stroke }
 
 pub table Kind | keyword: Str {
   repeated     | "loop"
@@ -54,19 +54,27 @@ fn frame_titled(rows: [Row], kind: Kind, top: Int, keyword_at: Int) -> Frame? {
   var rights = corners(rows, top, keyword_at, row.marks.size)
   if rights.is_empty() { return none }
 
-  // The nearest corners are likeliest, unless the edge runs on through them.
-  lefts.sort_by(column => has_stroke(row, column, -1))
-  rights.sort_by(column => has_stroke(row, column, 1))
+  // The nearest corners are likeliest, unless lines run on through them.
+  lefts.sort_by(column => is_run_through(rows, top, column, outward: -1))
+  rights.sort_by(column => is_run_through(rows, top, column, outward: 1))
+  var broken: Frame? = none  // If nothing better is found, erasing this says where it's broken.
   for left in lefts {
     for right in rights {
-      if trace_down(rows, kind, top, left, right) is some(frame) { return frame }
+      frame = trace_down(rows, kind, top, left, right) else continue
+      if rows[top..frame.bottom].all(each => may_have_sides(each, left, right)) { return frame }
+      if broken is none { broken = frame }
     }
   }
 
-  fail row.mistake(
-    lefts[0],
+  if broken is none { fail unclosed(row, kind, lefts[0], rights[0]) }
+  broken
+}
+
+fn unclosed(top: Row, kind: Kind, left: Int, right: Int) -> BadDrawing {
+  top.mistake(
+    left,
     "this {kind.keyword} isn't closed; it needs sides and bottom corners in columns "
-      + "{lefts[0] + 1} and {rights[0] + 1}",
+      + "{left + 1} and {right + 1}",
   )
 }
 
@@ -91,33 +99,57 @@ fn has_stroke(row: Row, column: Int, side: Int) -> Bool {
   is_stroke(row.at(if row.is_erased(column + side) { column + 2 * side } else { column + side }))
 }
 
-fn trace_down(rows: [Row], kind: Kind, top: Int, left: Int, right: Int) -> Frame? {
-  var dividers = List<Int>()
-  for index in top + 1..rows.size {
-    row = rows[index]
-    if row.at(left) == ' ' and row.at(right) == ' ' { return none }
-    if row.at(left) != '+' or row.at(right) != '+' { continue }
-
-    goes_on = rows.get(index + 1) is some(below) and continues_frame(below, left, right)
-    is_divider = goes_on or (edge_text(row, left, right) is some(text) and opens_branch(row, text))
-    if not is_divider {
-      return Frame { kind, top, bottom: index, left, right, dividers }
-    }
-
-    dividers.push(index)
-  }
-
-  none
+// Whether a line leaves a "+" in a way that it wouldn't leave a top corner: upward, or outward.
+fn is_run_through(rows: [Row], top: Int, column: Int, outward: Int) -> Bool {
+  runs_up = rows.get(top - 1) is some(above) and above.at(column) is '|' | '+'
+  runs_up or has_stroke(rows[top], column, outward) or rows[top].at(column + outward) == '+'
 }
 
-// Whether the row below an edge is more of the same frame: its sides, or after an empty branch, its
-// next edge.
-fn continues_frame(row: Row, left: Int, right: Int) -> Bool {
-  if row.at(left) == '|' and row.at(right) == '|' { return true }
-  if row.at(left) != '+' or row.at(right) != '+' { return false }
+// Follows both sides as far as they go. The last edge that joins them is the bottom, whatever is
+// written on it, since that may belong to another frame.
+fn trace_down(rows: [Row], kind: Kind, top: Int, left: Int, right: Int) -> Frame? {
+  var edges = List<Int>()
+  for index in top + 1..rows.size {
+    row = rows[index]
+    if not edges.is_empty() and not may_have_sides(row, left, right) { break }
+    if row.at(left) == ' ' and row.at(right) == ' ' { break }
+    if row.at(left) != '+' or row.at(right) != '+' { continue }
 
-  text = edge_text(row, left, right) else return true
-  opens_branch(row, text)
+    fewest_edges = if kind is :alternative { 2 } else { 1 }
+    is_complete =
+      edges.size >= fewest_edges and not has_branch_title(rows[edges[edges.size - 1]], left, right)
+    if is_complete and begins_frame(rows, index, left, right) { break }
+
+    edges.push(index)
+  }
+
+  bottom = try edges.pop()
+
+  // An edge that runs on past a side is another frame's, which only crosses this one.
+  edges.retain(
+    edge => not has_stroke(rows[edge], left, -1) and not has_stroke(rows[edge], right, 1)
+  )
+  Frame { kind, top, bottom, left, right, dividers: edges }
+}
+
+// Whether this is the top of a new frame in just these columns.
+fn begins_frame(rows: [Row], index: Int, left: Int, right: Int) -> Bool {
+  row = rows[index]
+  text = edge_text(row, left, right) else return false
+  has_nearer_corner = row.marks[left..text.first].trim_chars("+").has('+')
+  is_own = not opens_branch(row, text) and not has_nearer_corner
+  hangs_from_above = rows[index - 1].at(left) == '|' or rows[index - 1].at(right) == '|'
+  has_sides = rows.get(index + 1) is some(below) and may_have_sides(below, left, right)
+  is_own and has_sides and not hangs_from_above and not has_stroke(row, right, 1)
+}
+
+// Whether a frame's sides are in these columns, or could be hidden there by another frame's edge.
+fn may_have_sides(row: Row, left: Int, right: Int) -> Bool {
+  [left, right].all(side => match row.at(side) {
+    '|' | '+' => true
+    ' ' => false
+    else => row.marks[..side].has('+') and row.marks[side..].has('+')
+  })
 }
 
 // Where the writing on a horizontal edge is, if it has any.
@@ -132,10 +164,15 @@ fn opens_branch(row: Row, text: Span) -> Bool {
   row.at(text.first) == '[' or has_word(row, text.first, "else")
 }
 
+fn has_branch_title(row: Row, left: Int, right: Int) -> Bool {
+  edge_text(row, left, right) is some(text) and opens_branch(row, text)
+}
+
 // Erases a frame, once it has checked that no arrow would be lost or misplaced by that. The frames
 // around it have to be erased first.
 pub fn erase(edit rows: [Row], frame: Frame) {
   name = frame.describe(rows)
+  check_closed(rows, frame)
   if frame.kind is :alternative and frame.dividers.is_empty() {
     fail rows[frame.top].mistake(frame.left, "an alt needs an else; for a single branch, use opt")
   }
@@ -153,6 +190,17 @@ pub fn erase(edit rows: [Row], frame: Frame) {
     } else {
       for side in [frame.left, frame.right] { row.erase(side, side) }
     }
+  }
+}
+
+// The last edge has to look like a bottom, and not like a divider.
+fn check_closed(rows: [Row], frame: Frame) {
+  is_titled = has_branch_title(rows[frame.bottom], frame.left, frame.right)
+  goes_on = rows.get(frame.bottom + 1) is some(below)
+    and below.at(frame.left) == '|'
+    and below.at(frame.right) == '|'
+  if is_titled or goes_on {
+    fail unclosed(rows[frame.top], frame.kind, frame.left, frame.right)
   }
 }
 

@@ -59,6 +59,18 @@ test "a divider with nothing on it may open an empty branch" {
   expect found(drawing) == "the alt from 1:1 to 5:14; the opt from 6:1 to 7:14"
 }
 
+test "a plus in a title isn't a corner, even if others line up with it" {
+  drawing = """
+    +- loop 1+ ---+
+    |      a + b  |
+    |             |
+    +-------------+
+    +- loop 1+ ---+
+    +-------------+
+    """
+  expect found(drawing) == "the loop from 1:1 to 4:15; the loop from 5:1 to 6:15"
+}
+
 test "a keyword in a label doesn't make a frame" {
   expect found(each("--- loop -->", "a + opt + b", "+- options -+", "--+ alt")) == ""
 }

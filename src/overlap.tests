@@ -1,0 +1,156 @@
+// Draws frames of every kind on top of one another, and checks which are named in the refusal.
+import random
+import ./diagram
+import ./drawing { Page }
+
+// `edges` are the lines of its top, any dividers and its bottom. `titles` has the writing on each.
+data Sketch { edges: List<Int>, titles: List<Text>, left: Int, right: Int }
+
+const first_line = 4  // This is below the names, even if they're in boxes.
+const line_count = 16
+
+// These are clear of the participants' lines, and leave room for a title between any two.
+const sides: List<Int> = [0, 7, 20, 27, 41, 48, 61, 68]
+
+fn some_of(edit rng: random.Rng, choices: [Int], count: Int) -> List<Int> {
+  var shuffled = copy choices
+  rng.shuffle(edit shuffled)
+  shuffled[..count].sorted()
+}
+
+fn any_sketch(edit rng: random.Rng, free_lines: [Int], free_sides: [Int]) -> Sketch {
+  var titles: List<Text> = [["loop", "opt", "alt"][rng.below(3)]]
+  if titles[0] == "alt" {
+    for _ in 0..=rng.below(2) { titles.push(["else", "[no]", ""][rng.below(3)]) }
+  }
+
+  titles.push("")
+  edges = some_of(edit rng, free_lines, titles.size)
+  columns = some_of(edit rng, free_sides, 2)
+  Sketch { edges, titles, left: columns[0], right: columns[1] }
+}
+
+fn Sketch.top(self) -> Int { @edges[0] }
+fn Sketch.bottom(self) -> Int { @edges[@edges.size - 1] }
+fn Sketch.name(self) -> Text { "the {@titles[0]} at {@top() + 1}:{@left + 1}" }
+
+fn Sketch.written_lines(self) -> List<Int> {
+  var lines = List<Int>()
+  for index, line in @edges {
+    if not @titles[index].is_empty() { lines.push(line) }
+  }
+
+  lines
+}
+
+// If so, one title would be written over the other.
+fn hides_title(a: Sketch, b: Sketch) -> Bool {
+  a.left == b.left and a.written_lines().any(line => b.written_lines().has(line))
+}
+
+// A bare divider with a title right below it, in the same columns, is also the picture of one frame
+// that ends and another that begins.
+fn seems_to_follow(later: Sketch, earlier: Sketch) -> Bool {
+  index = earlier.edges.find(later.top() - 1) else return false
+  is_bare_divider = index < earlier.edges.size - 1 and earlier.titles[index].is_empty()
+  is_bare_divider and later.left == earlier.left and later.right == earlier.right
+}
+
+fn Sketch.surrounds(self, other: Sketch) -> Bool {
+  for index in 1..@edges.size {
+    if @edges[index - 1] < other.top() and other.bottom() < @edges[index] {
+      return @left < other.left and other.right < @right
+    }
+  }
+
+  false
+}
+
+fn clashes(a: Sketch, b: Sketch) -> Bool {
+  shares_a_line = max(a.top(), b.top()) <= min(a.bottom(), b.bottom())
+  shares_a_line and not a.surrounds(b) and not b.surrounds(a)
+}
+
+fn page_of(sketches: [Sketch], seed: u64) -> Page {
+  var page = Page(seed)
+  while page.lines.size < first_line + line_count { _ = page.add_line() }
+  for sketch in sketches {
+    page.draw_box(sketch.top(), sketch.bottom(), sketch.left, sketch.right)
+    for line in sketch.edges { page.draw_edge(line, sketch.left, sketch.right) }
+  }
+
+  for sketch in sketches {
+    for index, line in sketch.edges { page.write(line, sketch.left + 2, sketch.titles[index]) }
+  }
+
+  page
+}
+
+fn any_sketches(edit rng: random.Rng, count: Int, may_share_edges: Bool) -> List<Sketch> {
+  var sketches = List<Sketch>(), free_sides = copy sides
+
+  // With fewer lines to choose from, edges often meet.
+  var free_lines =
+    List.filled_by(if may_share_edges { 10 } else { line_count }, i => first_line + i)
+  while sketches.size < count {
+    sketch = any_sketch(edit rng, free_lines, free_sides)
+    is_unclear = sketches.any(other => {
+      hides_title(sketch, other) or seems_to_follow(sketch, other) or seems_to_follow(other, sketch)
+    })
+
+    if is_unclear { continue }
+    if not may_share_edges {
+      free_lines.retain(line => not sketch.edges.has(line))
+      free_sides.retain(side => side != sketch.left and side != sketch.right)
+    }
+
+    sketches.push(sketch)
+  }
+
+  sketches
+}
+
+// Expects a refusal just if some frames clash, and that it names a pair that `may_be_named`.
+fn check(sketches: [Sketch], seed: u64, may_be_named: fn(Sketch, Sketch) -> Bool) {
+  var has_clash = false, endings = List<Text>()
+  for index, a in sketches {
+    for b in sketches[index + 1..] {
+      if clashes(a, b) { has_clash = true }
+      if may_be_named(a, b) {
+        endings += [": {a.name()} and {b.name()}", ": {b.name()} and {a.name()}"]
+      }
+    }
+  }
+
+  page = page_of(sketches, seed)
+  var is_right = not has_clash
+  _ = diagram.read(page.text()) catch e {
+    is_right = has_clash and endings.any(ending => e.explanation.ends_with(ending))
+    if not is_right { Console.print(e.explanation) }
+  }
+
+  if not is_right { page.print_lines(first_line, first_line + line_count) }
+  expect is_right
+}
+
+test "two frames of any kind pass only if they don't clash, or else both are named" (seed: u64) {
+  var rng = random.new(seed)
+  for _ in 0..20 {
+    check(any_sketches(edit rng, 2, may_share_edges: true), seed, clashes)
+  }
+}
+
+test "of several frames that cross, two that do clash are named" (seed: u64) {
+  var rng = random.new(seed)
+  for _ in 0..20 {
+    check(any_sketches(edit rng, 3 + rng.below(2), may_share_edges: false), seed, clashes)
+  }
+}
+
+// Where edges lie on one another, the picture may not say which corner is whose.
+test "of several frames that may share edges, two are named" (seed: u64) {
+  var rng = random.new(seed)
+  for _ in 0..20 {
+    check(any_sketches(edit rng, 3 + rng.below(2), may_share_edges: true), seed, (_, _) => true)
+  }
+}
