@@ -32,3 +32,6 @@
 - An arrow may stop one space short of a line. An arrow with two heads is rejected.
 - A drawn label can't contain what looks like a piece of a line, such as `|`, `->` or `---`. Neither
   a label nor an arrow can have a gap of three spaces in it.
+- A word at either end of a label, in an arrow, that's made only of that arrow's own stroke is part
+  of the arrow. So `cat -` goes above a `--->` arrow, or in a `===>` one.
+- On a participant's line, a `+` beside a `-`, or between two dashes, is a crossing and not text.

@@ -33,7 +33,7 @@ pub fn read(take rows: List<Row>, participants: [Participant]) -> List<Arrow?> {
     }
 
     if found is none and rows[index].ink() is some(span) {
-      caption = Caption { text: label_text(rows[index], span), span }
+      caption = read_caption(rows[index], span, participants)
     }
 
     arrows.push(found)
@@ -41,6 +41,16 @@ pub fn read(take rows: List<Row>, participants: [Participant]) -> List<Arrow?> {
 
   if caption is some(last) { fail stray(rows[rows.size - 1], last) }
   arrows
+}
+
+fn read_caption(row: Row, span: Span, participants: [Participant]) -> Caption {
+  text = label_text(row, span)
+  is_shaft_alone = is_stroke(row.at(span.first)) and is_stroke(row.at(span.last))
+  if is_shaft_alone and ends_of(span, participants) is not none {
+    fail row.mistake(span.first, "this arrow has no head")
+  }
+
+  Caption { text, span }
 }
 
 fn stray(row: Row, caption: Caption) -> grid.BadDrawing {
@@ -54,8 +64,8 @@ fn is_above(caption: Caption, row: Row) -> Bool {
 // Returns none if the row has no arrowhead at either end.
 fn read_arrow(row: Row, participants: [Participant]) -> Arrow? {
   span = try row.ink()
-  left_head = head_width(row, span.first, '<', 1)
-  right_head = head_width(row, span.last, '>', -1)
+  left_head = row.head_width(span.first, '<', 1)
+  right_head = row.head_width(span.last, '>', -1)
   if left_head == 0 and right_head == 0 { return none }
   if left_head > 0 and right_head > 0 {
     fail row.mistake(span.first, "a row can hold one arrow, with one head")
@@ -94,6 +104,8 @@ fn take_hook(edit rows: [Row], participants: [Participant]) -> Arrow? {
   if not is_joined or line_left_of(back.first, participants) != owner { return none }
 
   var label = label_on(rows[0], Span { first: tail, last: turn - 1 })
+  check_unbroken(rows[0], Span { first: tail, last: turn })
+  check_unbroken(rows[last], back)
   rows[0].erase(tail, turn)
   rows[last].erase(back.first, turn)
   for edit row in rows[..last + 1] {
@@ -111,25 +123,19 @@ fn take_hook(edit rows: [Row], participants: [Participant]) -> Arrow? {
 // The last row of a hook, from its head to its corner.
 fn way_back(row: Row) -> Span? {
   first = (try row.ink()).first
-  head = head_width(row, first, '<', 1)
+  head = row.head_width(first, '<', 1)
   if head == 0 { return none }
 
   var last = first + head
   while last < row.marks.size and is_shaft(row.at(last)) { last += 1 }
-  if row.at(last) is '+' | '\'' { Span { first, last } } else { none }
+  if row.at(last) is not ('+' | '\'') { return none }
+
+  is_bare = label_on(row, Span { first: first + head, last: last - 1 }).is_empty()
+  if is_bare { Span { first, last } } else { none }
 }
 
 // A shaft has gaps where it's dashed, and where it passes a participant's line.
 fn is_shaft(mark: u8) -> Bool { is_stroke(mark) or mark == ' ' }
-
-// How many columns the head at `tip` takes, or 0 if there's none. `inward` steps toward the tail.
-fn head_width(row: Row, tip: Int, head: u8, inward: Int) -> Int {
-  var column = tip
-  while row.at(column) == head { column += inward }
-
-  neck = if row.at(column) == ' ' { column + inward } else { column }
-  if is_stroke(row.at(neck)) { (column - tip).abs() } else { 0 }
-}
 
 // The participants at the two ends of an arrow that covers `span`.
 fn ends_of(span: Span, participants: [Participant]) -> Ends? {
@@ -151,9 +157,15 @@ fn line_left_of(column: Int, participants: [Participant]) -> Int? {
 
 // The text in the middle of a shaft. A word that a space sets off keeps its own dashes and dots.
 fn label_on(row: Row, shaft: Span) -> Text {
+  // Only the strokes that the shaft begins and ends with are its own, so "-- cd .. --" keeps its
+  // dots.
+  pieces = row.marks[shaft.first..shaft.last + 1].words().list()
+  ends = concat([pieces.first() else [], pieces.last() else []])
+  shaft_marks = " ".bytes + ends.filter(mark => is_stroke(mark))
+
   var first = shaft.first, last = shaft.last
-  while first <= last and is_shaft(row.at(first)) { first += 1 }
-  while first <= last and is_shaft(row.at(last)) { last -= 1 }
+  while first <= last and shaft_marks.has(row.at(first)) { first += 1 }
+  while first <= last and shaft_marks.has(row.at(last)) { last -= 1 }
   if first > last { return "" }
 
   for column in first..=last {

@@ -38,6 +38,8 @@ test "an arrow that passes over a line doesn't involve its participant" {
     "|------ hi|-------->|",
     "|- hi - - | - - - ->|",
     "|- hi - - + - - - ->|",
+    "+= hi = = += = = = =>",
+    "|.. hi ...+........>|",
     "├── hi ───┼────────►│",
     "├─ ─ ─ ── ┼ hi ─ ──►│",
   )
@@ -46,7 +48,21 @@ test "an arrow that passes over a line doesn't involve its participant" {
 }
 
 test "a label keeps its punctuation, wherever it falls" {
-  label = each("-1", "--force", "wait...", "a+b", "List<T>", "x <= 5", "get-user", "GET /a?b=")
+  label = each(
+    "-1",
+    "--force",
+    "wait...",
+    "a+b",
+    "List<T>",
+    "x <= 5",
+    "get-user",
+    "GET /a?b=",
+    "i += 1",
+    "a.+",
+    "cd ..",
+    "x =",
+    "...",
+  )
   before = "-".repeat(each(1..=16 - label.size))
   after = "-".repeat(17 - label.size - before.size)
   expect drawn("|{before} {label} {after}>") == "A -> C: {label}"
@@ -84,6 +100,11 @@ test "a broken arrow isn't taken for a label" {
     .ends_with("this isn't a label, one whole arrow, or part of a loop, opt or alt")
 }
 
+test "an arrow with no head isn't taken for the next one's label" {
+  row = each("|= = = = =|", "| . . . . |", "|== yes ==|", "|- hello -|")
+  expect drawn("{row}\n|-------->|").ends_with("this arrow has no head")
+}
+
 test "text that labels nothing is refused" {
   below = each("", "|         |", "| more    |", "|-- x --->|", "|         |-------->|")
   expect drawn("| hi      |\n{below}") == "3:3: \"hi\" isn't just above an arrow that lacks a label"
@@ -100,7 +121,13 @@ test "a participant can send a message to itself" {
 }
 
 test "a hook has to be whole, and return to the line that it left" {
-  rest = each("", "|<---------------+", "|           |\n|<-----------+", "|         |<-+")
+  rest = each(
+    "",
+    "|<---------------+",
+    "|           |\n|<-----------+",
+    "|         |<-+",
+    "|<-- ... ----+",
+  )
   expect drawn("|------------+\n{rest}")
     == "3:2: this isn't a label, one whole arrow, or part of a loop, opt or alt"
 }
@@ -110,6 +137,8 @@ test "things with a wide gap between them aren't joined" {
     "|--       |-------->|",
     "|-----x   |-------->|",
     "| ...     |-------->|",
+    "|--    --+\n|<-------+",
+    "|--------+\n|<-     -+",
     "| hi      |         | a note\n|-------->|",
   )
   expect drawn(body).ends_with("this gap is too wide to be inside one arrow or one label")

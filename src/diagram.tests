@@ -28,6 +28,11 @@ test "a frame of an unknown kind is refused" {
 test "an arrow on a frame's edge isn't lost" {
   expect mistake_in(framed("alt", "+- else - a ->|---+"))
     == "4:4: an arrow can't share a row with a frame's edge"
+
+  arrow = each(". . . .>|", "= = = =>-", "== a => |", "<= a ===|")
+  expect mistake_in(framed("alt", "+[b]| {arrow}---+"))
+    == "4:2: an arrow can't share a row with a frame's edge"
+  expect mistake_in(framed("alt", "+- [x <= 5] --|---+")) == "none"
 }
 
 test "an arrow can't be partly inside a frame, or beside it" {

@@ -12,7 +12,10 @@ pub type Part = send(Send) | optional(List<Part>) | repeated(List<Part>) | one_o
 const participant_count = 3
 const max_nesting = 3
 const names: List<Text> = ["A", "B", "Bob", "Web App", "db-1", "Loop", "注文", "caf\u{e9}"]
-const labels: List<Text> = ["go", "opt", "a b", "", "-1", "a + b", "List<T>", "wait...", "発送"]
+
+const labels: List<Text> = [
+  "go", "opt", "a b", "", "-1", "a + b", "List<T>", "wait...", "i += 1", "cd ..", "発送",
+]
 
 pub fn any_send(edit rng: random.Rng) -> Send {
   Send {
@@ -161,8 +164,10 @@ fn Page.draw_names(edit self, is_boxed: Bool) {
 }
 
 // Draws from `first` to `last`. A dashed shaft has a stroke at each end.
-fn Page.draw_shaft(edit self, line: Int, first: Int, last: Int) {
-  mark = "--=.".bytes[@rng.below(4)]
+fn Page.draw_shaft(edit self, line: Int, first: Int, last: Int, label: Str) {
+  // Nobody could tell the dots of "cd .." from a dotted shaft.
+  marks = if label.ends_with(" ..") { "--=" } else { "--=." }
+  mark = marks.bytes[@rng.below(marks.size)]
   is_dashed = mark == '-' and @chance()
   for column in first..=last {
     if not is_dashed or (column - first) % 2 == 0 or column == last { @stroke(line, column, mark) }
@@ -188,10 +193,10 @@ fn Page.draw_straight(edit self, send: Send) -> Columns {
   first = left + 1 + @rng.below(2)
   last = right - 1 - @rng.below(2)
   if send.from < send.to {
-    @draw_shaft(line, first, last - 1)
+    @draw_shaft(line, first, last - 1, send.label)
     @lines[line][last] = :mark('>')
   } else {
-    @draw_shaft(line, first + 1, last)
+    @draw_shaft(line, first + 1, last, send.label)
     @lines[line][first] = :mark('<')
   }
 

@@ -216,11 +216,24 @@ fn check_sides(row: Row, frame: Frame, name: Str) {
 
 fn check_edge(row: Row, frame: Frame, is_top: Bool) {
   text = edge_text(row, frame.left, frame.right) else return
-  if grid.has_arrowhead(row.marks) {
+  if grid.has_arrowhead(row.marks) or points_at_line(row, text) {
     fail row.mistake(text.first, "an arrow can't share a row with a frame's edge")
   }
 
   if not (is_top or opens_branch(row, text)) {
     fail row.mistake(text.first, "expected \"else\", a [condition] or nothing on this edge")
   }
+}
+
+// A head with a single stroke, as in "x <= 5", is only an arrow's if it ends at a participant's
+// line.
+fn points_at_line(row: Row, text: Span) -> Bool {
+  for column in text.first..=text.last {
+    for (head, outward) in [(u8('<'), -1), (u8('>'), 1)] {
+      is_at_line = row.is_erased(column + outward) or row.is_erased(column + 2 * outward)
+      if is_at_line and row.head_width(column, head, inward: -outward) > 0 { return true }
+    }
+  }
+
+  false
 }

@@ -36,7 +36,10 @@ table mark_for(character: Char) -> u8 {
 // Whether a horizontal line can be drawn with this mark.
 pub fn is_stroke(mark: u8) -> Bool { mark is '-' | '=' | '.' }
 
-const arrowheads: List<Text> = ["->", "<-", "- >", "< -", "==>", "<==", "..>", "<.."]
+const arrowheads: List<Text> = [
+  "->", "- >", "==>", "= =>", "..>", ". .>",
+  "<-", "< -", "<==", "<= =", "<..", "<. .",
+]
 
 pub fn has_arrowhead(marks: [u8]) -> Bool { arrowheads.any(head => marks.contains(head)) }
 
@@ -93,6 +96,15 @@ pub fn Row.is_erased(self, column: Int) -> Bool {
 }
 
 pub fn Row.drawn(self, column: Int) -> Str { @source[@offsets[column]..@offsets[column + 1]] }
+
+// How many columns the head at `tip` takes, or 0 if there's none. `inward` steps toward the tail.
+pub fn Row.head_width(self, tip: Int, head: u8, inward: Int) -> Int {
+  var column = tip
+  while @at(column) == head { column += inward }
+
+  neck = if @at(column) == ' ' { column + inward } else { column }
+  if is_stroke(@at(neck)) { (column - tip).abs() } else { 0 }
+}
 
 // From the first mark that's left to the last, or none if the row is blank.
 pub fn Row.ink(self) -> Span? {
