@@ -53,6 +53,8 @@ pub type Page {
   pub names: List<Text>,
   pub columns: List<Int>,        // Where each participant's line is.
   pub arrows: List<Arrow> = [],  // What has been drawn, from the top down.
+  pub name_lines: Set<Int> = Set(),
+  pub edge_lines: Set<Int> = Set(),
   pub uses_box_characters: Bool,
   rng: random.Rng,
 }
@@ -118,6 +120,12 @@ pub fn Page.print_lines(self, from: Int, to: Int) {
 
 pub fn Page.print_near(self, line_number: Int) { @print_lines(line_number - 3, line_number + 2) }
 
+pub fn Page.print_changes(self, original: Page) {
+  for line, cells in @lines {
+    if cells != original.lines[line] { @print_near(line + 1) }
+  }
+}
+
 fn Page.add_empty_line(edit self) -> Int {
   @lines.push(List.filled(page_width, Cell.blank))
   @lines.size - 1
@@ -154,7 +162,7 @@ fn Page.stroke(edit self, line: Int, column: Int, mark: u8) {
 
 fn Page.draw_names(edit self, is_boxed: Bool) {
   top = @lines.size
-  for _ in 0..if is_boxed { 3 } else { 1 } { _ = @add_empty_line() }
+  for _ in 0..if is_boxed { 3 } else { 1 } { @name_lines.add(@add_empty_line()) }
   for index in 0..participant_count {
     name = @names[index]
     left = @columns[index] - width(name) / 2
@@ -279,7 +287,9 @@ fn Page.draw_frame(edit self, titles: [Text], branches: [List<Part>]) -> Columns
   var right = max(content.right, left + 14) + 1 + @rng.below(3)
   if @columns.has(right) { right += 1 }
 
-  @draw_box(edges[0], @add_line(), left, right)
+  bottom = @add_line()
+  @edge_lines.extend(edges + [bottom])
+  @draw_box(edges[0], bottom, left, right)
   @write(edges[0], left + 2, @pick(titles))
   for divider in edges[1..] {
     @draw_edge(divider, left, right)

@@ -1,8 +1,7 @@
 // Compares what the program makes of a random drawing with a slow model that never sees it.
 import random
 import ./diagram
-import ./drawing { Page, Part, Send, any_parts, any_send, page_width }
-import ./grid { BadDrawing }
+import ./drawing { Page, Part, Send, any_parts, any_send }
 import ./messages { Message }
 import ./routes { Walk }
 
@@ -103,26 +102,5 @@ test "two frames pass only if they nest or follow, and otherwise both are named"
     }
 
     expect is_allowed
-  }
-}
-
-test "a damaged drawing is read, or else refused at a place on the page" (seed: u64) {
-  var rng = random.new(seed)
-  page = Page.of(any_parts(edit rng, List.filled_by(3, _ => any_send(edit rng))), seed)
-  for _ in 0..20 {
-    var damaged = copy page
-    for _ in 0..=rng.below(3) {
-      edit line = damaged.lines[rng.below(page.lines.size)]
-      column = rng.below(line.size)
-      if rng.below(4) == 0 {
-        _ = line.remove(column)
-      } else {
-        line[column] = :mark(" |+-<>.'[x".bytes[rng.below(10)])
-      }
-    }
-
-    _ = diagram.read(damaged.text()) catch BadDrawing { position, .. } {
-      expect 1 <= position.line_number <= page.lines.size and 1 <= position.column <= page_width
-    }
   }
 }

@@ -1,0 +1,95 @@
+// Damages random drawings. Each has to be refused with a position, or else read with nothing lost.
+import random
+import ./diagram
+import ./drawing { Page, any_parts, any_send, page_width }
+import ./grid { BadDrawing }
+import ./messages { Message }
+import ./routes { Arrow, Step }
+
+fn any_page(edit rng: random.Rng, seed: u64) -> Page {
+  Page.of(any_parts(edit rng, List.filled_by(3, _ => any_send(edit rng))), seed)
+}
+
+// Changes or removes one column of one line, and returns that line. Most of a page is blank, so
+// half the time this aims at something that's drawn.
+fn damage(edit page: Page, edit rng: random.Rng) -> Int {
+  line = rng.below(page.lines.size)
+  edit cells = page.lines[line]
+  drawn = List.filled_by(cells.size, column => column).filter(column => cells[column] != :blank)
+  column = if rng.below(2) == 0 and not drawn.is_empty() {
+    drawn[rng.below(drawn.size)]
+  } else {
+    rng.below(cells.size)
+  }
+
+  if rng.below(4) == 0 {
+    _ = cells.remove(column)
+  } else {
+    cells[column] = :mark(" |+-=<>.'[x".bytes[rng.below(11)])
+  }
+
+  line
+}
+
+// Returns none if the page is refused.
+fn read(page: Page) -> List<Step>? {
+  diagram.read(page.text()) catch BadDrawing { position, .. } {
+    expect 1 <= position.line_number <= page.lines.size and 1 <= position.column <= page_width
+    return none
+  }
+}
+
+// The characters that can't be part of a line or an arrowhead.
+fn writing(text: Str) -> List<Char> {
+  text.char_list().filter(character => {
+    not " |+-=.<>'▶►→◀◄←".chars.has(character) and character is not '─'..='╿'
+  })
+}
+
+test "all that's written between the frames' edges is in some label, in order" (seed: u64) {
+  var rng = random.new(seed)
+  page = any_page(edit rng, seed)
+  for _ in 0..20 {
+    var damaged = copy page
+    for _ in 0..=rng.below(3) { _ = damage(edit damaged, edit rng) }
+    steps = read(damaged) else continue
+
+    var drawn = List<Char>(), labels = List<Char>()
+    for line in 0..page.lines.size {
+      if not (page.name_lines.has(line) or page.edge_lines.has(line)) {
+        drawn += writing(damaged.line_text(line))
+      }
+    }
+
+    for step in steps {
+      if step is :arrow(arrow) { labels += writing(arrow.message.label) }
+    }
+
+    if labels != drawn { damaged.print_changes(page) }
+    expect labels == drawn
+  }
+}
+
+// The steps without their labels, and without their names unless it `keeps_names`.
+fn outline(steps: [Step], keeps_names: Bool) -> List<Step> {
+  steps.map(step => {
+    :arrow(arrow) = step else return step
+    blank = Message { sender: "", receiver: "", label: "" }
+    message = if keeps_names { Message { ..arrow.message, label: "" } } else { blank }
+    :arrow(Arrow { ..arrow, message })
+  })
+}
+
+test "one slip never loses, adds or redirects an arrow, a frame or a branch" (seed: u64) {
+  var rng = random.new(seed)
+  page = any_page(edit rng, seed)
+  whole = diagram.read(page.text())
+  for _ in 0..20 {
+    var damaged = copy page
+    keeps_names = not page.name_lines.has(damage(edit damaged, edit rng))
+    steps = read(damaged) else continue
+    is_alike = outline(steps, keeps_names) == outline(whole, keeps_names)
+    if not is_alike { damaged.print_changes(page) }
+    expect is_alike
+  }
+}
