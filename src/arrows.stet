@@ -1,7 +1,7 @@
 // Reads the arrows and their labels, from rows where everything else has been erased.
 import ./grid { Row, Span, is_stroke }
 import ./messages { Message }
-import ./participants { Participant }
+import ./participants { Participant, are_distinct }
 import ./routes { Arrow }
 
 // An arrow's end may be this many columns from its line, which leaves room for one space.
@@ -16,26 +16,95 @@ data Ends { left: Int, right: Int }
 // Text on a row of its own, which has to label the arrow on the next row.
 data Caption { text: Text, span: Span }
 
+// An arrow to oneself, and the index of its last row.
+data Hook { arrow: Arrow, bottom: Int }
+
+// Whether `name` owns the nearest line that's at `column` or beyond it, with at most a space
+// between. `outward` is -1 to look left, and 1 to look right.
+spec fn owns_line(participants: [Participant], name: Str, column: Int, outward: Int) -> Bool {
+  any owner in participants {
+    owner.name == name
+      and 0 <= (owner.column - column) * outward <= 2
+      and every other in participants {
+        not (0 <= (other.column - column) * outward < (owner.column - column) * outward)
+      }
+  }
+}
+
+// The row is an arrow with its tail at the sender's line, and its head at the receiver's.
+pub spec fn is_straight(row: Row, participants: [Participant], message: Message) -> Bool {
+  span = row.ink() else return false
+  points_right = row.at(span.first) is '-' | '=' | '.'
+    and row.at(span.last) == '>'
+    and owns_line(participants, message.sender, span.first, -1)
+    and owns_line(participants, message.receiver, span.last, 1)
+  points_left = row.at(span.last) is '-' | '=' | '.'
+    and row.at(span.first) == '<'
+    and owns_line(participants, message.sender, span.last, 1)
+    and owns_line(participants, message.receiver, span.first, -1)
+  points_right or points_left
+}
+
+// An arrow leaves the sender's line on row `top`, and comes back to it on row `bottom`.
+pub spec fn is_hook(
+  rows: [Row],
+  top: Int,
+  bottom: Int,
+  participants: [Participant],
+  message: Message,
+) -> Bool {
+  if not (0 <= top < bottom < rows.size) { return false }
+
+  out = rows[top].ink() else return false
+  back = rows[bottom].ink() else return false
+  message.sender == message.receiver
+    and rows[top].at(out.first) is '-' | '=' | '.'
+    and rows[bottom].at(back.first) == '<'
+    and owns_line(participants, message.sender, out.first, -1)
+    and owns_line(participants, message.receiver, back.first, -1)
+    and every index in top + 1..bottom {
+      rows[index].ink() is some(side) and rows[index].at(side.first) == '|'
+    }
+}
+
 // Returns the arrow that begins on each row, if there is one.
-pub fn read(take rows: List<Row>, participants: [Participant]) -> List<Arrow?> {
-  var arrows = List<Arrow?>(), caption: Caption? = none
-  for index in 0..rows.size {
-    is_below_caption = caption is some(above) and is_above(above, rows[index])
-    var found =
-      take_hook(edit rows[index..], participants) else read_arrow(rows[index], participants)
+pub fn read(rows: [Row], participants: [Participant]) -> List<Arrow?> {
+  proved require are_distinct(participants)
+  claim if succeeds { result.size == rows.size }
+
+  // Each arrow goes from the line at its tail to the line at its head.
+  claim if succeeds {
+    every index, found in result {
+      if found is some(arrow) {
+        arrow.line_number == rows[index].line_number
+          and (is_straight(rows[index], participants, arrow.message)
+            or any bottom in index..rows.size {
+              is_hook(rows, index, bottom, participants, arrow.message)
+            })
+      }
+    }
+  }
+
+  var arrows = List<Arrow?>(), caption: Caption? = none, next_free = 0
+  for index, row in rows {
+    if index < next_free {
+      arrows.push(none)
+      continue
+    }
+
+    hook = read_hook(rows, index, participants)
+    if hook is some(taken) { next_free = taken.bottom + 1 }
+    var found = hook?.arrow else read_arrow(row, participants)
     if caption.take() is some(above) {
       edit arrow = found else fail stray(rows[index - 1], above)
-      if not (is_below_caption and arrow.message.label.is_empty()) {
+      if not (is_above(above, row) and arrow.message.label.is_empty()) {
         fail stray(rows[index - 1], above)
       }
 
       arrow.message.label = above.text
     }
 
-    if found is none and rows[index].ink() is some(span) {
-      caption = read_caption(rows[index], span, participants)
-    }
-
+    if found is none and row.ink() is some(span) { caption = read_caption(row, span, participants) }
     arrows.push(found)
   }
 
@@ -44,6 +113,8 @@ pub fn read(take rows: List<Row>, participants: [Participant]) -> List<Arrow?> {
 }
 
 fn read_caption(row: Row, span: Span, participants: [Participant]) -> Caption {
+  proved require are_distinct(participants)
+
   text = label_text(row, span)
   is_shaft_alone = is_stroke(row.at(span.first)) and is_stroke(row.at(span.last))
   if is_shaft_alone and ends_of(span, participants) is not none {
@@ -63,6 +134,20 @@ fn is_above(caption: Caption, row: Row) -> Bool {
 
 // Returns none if the row has no arrowhead at either end.
 fn read_arrow(row: Row, participants: [Participant]) -> Arrow? {
+  proved require are_distinct(participants)
+  claim if succeeds and result is some(arrow) {
+    arrow.line_number == row.line_number and is_straight(row, participants, arrow.message)
+  }
+
+  // The message never names a participant whose line the arrow passes over.
+  claim if succeeds and result is some(arrow) and row.ink() is some(ink) {
+    every passed in participants {
+      if ink.first < passed.column < ink.last {
+        arrow.message.sender != passed.name and arrow.message.receiver != passed.name
+      }
+    }
+  }
+
   span = try row.ink()
   left_head = row.head_width(span.first, '<', 1)
   right_head = row.head_width(span.last, '>', -1)
@@ -87,37 +172,51 @@ fn read_arrow(row: Row, participants: [Participant]) -> Arrow? {
   Arrow { message, line_number: row.line_number }
 }
 
-// Reads and erases a participant's arrow to itself, if one begins on the first of these rows:
+// Reads a participant's arrow to itself, if one begins on row `top`:
 //
 //     |--+
 //     |  | label
 //     |<-+
-fn take_hook(edit rows: [Row], participants: [Participant]) -> Arrow? {
-  tail = (try rows[0].ink()).first
-  if not is_stroke(rows[0].at(tail)) { return none }
-  owner = try line_left_of(tail, participants)
-
-  last = 1 + try rows[1..].find_where(row => not row.marks.trim_start().starts_with("|"))
-  back = try way_back(rows[last])
-  turn = back.last
-  is_joined = rows[0].at(turn) is '+' | '.' and rows[1..last].all(row => row.at(turn) == '|')
-  if not is_joined or line_left_of(back.first, participants) != owner { return none }
-
-  var label = label_on(rows[0], Span { first: tail, last: turn - 1 })
-  check_unbroken(rows[0], Span { first: tail, last: turn })
-  check_unbroken(rows[last], back)
-  rows[0].erase(tail, turn)
-  rows[last].erase(back.first, turn)
-  for edit row in rows[..last + 1] {
-    row.erase(turn, turn)
-    span = row.ink() else continue
-    label += " " + label_text(row, span)
-    row.erase(span.first, span.last)
+fn read_hook(rows: [Row], top: Int, participants: [Participant]) -> Hook? {
+  proved require are_distinct(participants)
+  claim if succeeds and result is some(hook) {
+    is_hook(rows, top, hook.bottom, participants, hook.arrow.message)
+      and hook.arrow.line_number == rows[top].line_number
   }
 
+  tail = (try rows[top].ink()).first
+  if not is_stroke(rows[top].at(tail)) { return none }
+  owner = try line_left_of(tail, participants)
+
+  bottom = top + 1 + try rows[top + 1..].find_where(row => not begins_with_side(row))
+  back = try way_back(rows[bottom])
+  turn = back.last
+  is_joined =
+    rows[top].at(turn) is '+' | '.' and rows[top + 1..bottom].all(row => row.at(turn) == '|')
+  if not is_joined or line_left_of(back.first, participants) != owner { return none }
+
   name = participants[owner].name
-  message = Message { sender: name, receiver: name, label: label.trim() }
-  Arrow { message, line_number: rows[0].line_number }
+  label = hook_label(copy rows[top..bottom + 1], Span { first: tail, last: turn }, back)
+  message = Message { sender: name, receiver: name, label }
+  Hook { arrow: Arrow { message, line_number: rows[top].line_number }, bottom }
+}
+
+fn begins_with_side(row: Row) -> Bool { row.ink() is some(span) and row.at(span.first) == '|' }
+
+// All that's written on a hook's rows. `out` and `back` are its first and last rows' lines.
+fn hook_label(take rows: List<Row>, out: Span, back: Span) -> Text {
+  last = rows.size - 1
+  var label = label_on(rows[0], Span { first: out.first, last: out.last - 1 })
+  check_unbroken(rows[0], out)
+  check_unbroken(rows[last], back)
+  rows[0].erase(out.first, out.last)
+  rows[last].erase(back.first, back.last)
+  for edit row in rows {
+    row.erase(out.last, out.last)
+    if row.ink() is some(span) { label += " " + label_text(row, span) }
+  }
+
+  label.trim()
 }
 
 // The last row of a hook, from its head to its corner.
@@ -139,6 +238,19 @@ fn is_shaft(mark: u8) -> Bool { is_stroke(mark) or mark == ' ' }
 
 // The participants at the two ends of an arrow that covers `span`.
 fn ends_of(span: Span, participants: [Participant]) -> Ends? {
+  proved require are_distinct(participants)
+
+  // An arrow is only refused if one of its ends has no line within reach.
+  claim (result is not none)
+    == (participants.any(each => 0 <= span.first - each.column <= 2)
+      and participants.any(each => 0 <= each.column - span.last <= 2))
+  claim if result is some(ends) {
+    0 <= ends.left < participants.size
+      and 0 <= ends.right < participants.size
+      and owns_line(participants, participants[ends.left].name, span.first, -1)
+      and owns_line(participants, participants[ends.right].name, span.last, 1)
+  }
+
   // An arrow never involves a participant whose line it passes over.
   claim if result is some(ends) {
     every index, passed in participants {

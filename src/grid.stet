@@ -99,6 +99,8 @@ pub fn Row.drawn(self, column: Int) -> Str { @source[@offsets[column]..@offsets[
 
 // How many columns the head at `tip` takes, or 0 if there's none. `inward` steps toward the tail.
 pub fn Row.head_width(self, tip: Int, head: u8, inward: Int) -> Int {
+  claim result == 0 or (result > 0 and @at(tip) == head)
+
   var column = tip
   while @at(column) == head { column += inward }
 
@@ -108,6 +110,14 @@ pub fn Row.head_width(self, tip: Int, head: u8, inward: Int) -> Int {
 
 // From the first mark that's left to the last, or none if the row is blank.
 pub fn Row.ink(self) -> Span? {
+  claim (result is none) == @marks.all(mark => mark == ' ')
+  claim if result is some(span) {
+    0 <= span.first <= span.last < @marks.size
+      and @marks[span.first] != ' '
+      and @marks[span.last] != ' '
+      and every column, mark in @marks { mark == ' ' or span.first <= column <= span.last }
+  }
+
   first = try @marks.find_where(mark => mark != ' ')
   Span { first, last: try @marks.find_last_where(mark => mark != ' ') }
 }

@@ -4,9 +4,21 @@ import ./messages
 
 pub data Participant { name: Text, column: Int }
 
+// No two share a name or a line, and they're in order from left to right.
+pub spec fn are_distinct(participants: [Participant]) -> Bool {
+  every a in 0..participants.size {
+    every b in a + 1..participants.size {
+      participants[a].column < participants[b].column
+        and participants[a].name != participants[b].name
+    }
+  }
+}
+
 // Returns the participants from left to right. It removes the rows that name them, at the top and
 // perhaps again at the bottom, and erases their lines, so that only the conversation is left.
 pub fn take_from(edit rows: List<Row>) -> List<Participant> {
+  claim if succeeds { are_distinct(result) }
+
   names_at = rows.find_where(row => not is_box_edge(row)) else fail BadDrawing {
     position: Position { line_number: 1, column: 1 },
     explanation: "the diagram has no participants",
@@ -62,6 +74,9 @@ fn is_box_edge(row: Row) -> Bool { row.marks.all(mark => "+-.,'` ".has(mark)) }
 
 // A name may have single spaces in it. Two spaces, or the side of a box, end it.
 fn name_spans(row: Row) -> List<Span> {
+  claim every span in result { span.first <= span.last }
+  claim every index in 1..result.size { result[index - 1].last + 1 < result[index].first }
+
   var spans = List<Span>()
   for column, mark in row.marks {
     if mark is ' ' | '|' { continue }
@@ -78,13 +93,25 @@ fn name_spans(row: Row) -> List<Span> {
 }
 
 fn attach_lines(row: Row, below: [u8]) -> List<Participant> {
+  claim if succeeds { are_distinct(result) }
+
   var participants = List<Participant>()
-  for span in name_spans(row) {
+  spans = name_spans(row)
+  for index, span in spans {
+    invariant are_distinct(participants)
+    invariant participants.size == index
+    invariant every each in participants { each.column <= participants[index - 1].column }
+    invariant if index > 0 { participants[index - 1].column <= spans[index - 1].last + 1 }
+
     name = row.words(span.first, span.last)
 
     // A short name can't always be centered on its line, so allow a column to either side.
     var lines = List<Int>()
-    for column in span.first - 1..=span.last + 1 {
+    for column in span.first - 1..span.last + 2 {
+      invariant every line in lines {
+        span.first - 1 <= line <= span.last + 1 and participants.last()?.column != line
+      }
+
       if below.get(column) == '|' and participants.last()?.column != column { lines.push(column) }
     }
 
