@@ -33,7 +33,7 @@ fn damage(edit page: Page, edit rng: random.Rng) -> Int {
 
 // Returns none if the page is refused.
 fn read(page: Page) -> List<Step>? {
-  diagram.read(page.text()) catch BadDrawing { position, .. } {
+  diagram.read(page.text()).steps() catch BadDrawing { position, .. } {
     expect 1 <= position.line_number <= page.lines.size and 1 <= position.column <= page_width
     return none
   }
@@ -83,7 +83,7 @@ fn outline(steps: [Step], keeps_names: Bool) -> List<Step> {
 test "one slip never loses, adds or redirects an arrow, a frame or a branch" (seed: u64) {
   var rng = random.new(seed)
   page = any_page(edit rng, seed)
-  whole = diagram.read(page.text())
+  whole = diagram.read(page.text()).steps()
   for _ in 0..20 {
     var damaged = copy page
     keeps_names = not page.name_lines.has(damage(edit damaged, edit rng))

@@ -1,25 +1,33 @@
-// Turns a drawing into the steps that a route can take through it.
+// Recovers a diagram's arrows and frames from its drawing.
 import ./arrows
 import ./frames { Frame }
 import ./grid { BadDrawing, Row }
+import ./meaning { Diagram, is_well_formed }
 import ./nesting
 import ./participants
-import ./routes { Step }
+import ./routes { Arrow }
 
-pub fn read(drawing: Str) -> List<Step> {
+pub fn read(drawing: Str) -> Diagram {
+  claim if succeeds { is_well_formed(result) }
+
   var rows = grid.read_rows(drawing)
   cast = participants.take_from(edit rows)
   boxes = frames.find(rows)
   check_nesting(boxes, rows)
   for frame in boxes { frames.erase(edit rows, frame) }
 
-  var steps = List<Step>()
-  for row, found in arrows.read(rows, cast) {
-    steps.push(if found is some(arrow) { :arrow(arrow) } else { :go_to([row + 1]) })
-  }
+  found = arrows.read(rows, cast)
+  if not are_edges_clear(boxes, found) { panic("the edges were erased, so no arrow is on one") }
 
-  for frame in boxes { add_choices(edit steps, frame) }
-  steps
+  Diagram { arrows: found, frames: boxes }
+}
+
+fn are_edges_clear(boxes: [Frame], found: [Arrow?]) -> Bool {
+  boxes.all(
+    frame => found[frame.top] is none
+      and found[frame.bottom] is none
+      and frame.dividers.all(row => found[row] is none)
+  )
 }
 
 fn check_nesting(boxes: [Frame], rows: [Row]) {
@@ -29,22 +37,5 @@ fn check_nesting(boxes: [Frame], rows: [Row]) {
   fail BadDrawing {
     position: second.start(rows),
     explanation: "{clash.reason.explanation}: {first.describe(rows)} and {second.describe(rows)}",
-  }
-}
-
-// Says where a route can go from each of the frame's horizontal edges.
-fn add_choices(edit steps: [Step], frame: Frame) {
-  inside = frame.top + 1
-  after = frame.bottom + 1
-  match frame.kind {
-    :optional => steps[frame.top] = :go_to([inside, after])
-    :repeated => {
-      steps[frame.top] = :go_to([inside, after])
-      steps[frame.bottom] = :go_to([inside, after])
-    }
-    :alternative => {
-      steps[frame.top] = :go_to([inside] + frame.dividers.map(divider => divider + 1))
-      for divider in frame.dividers { steps[divider] = :go_to([after]) }
-    }
   }
 }

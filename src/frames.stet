@@ -12,7 +12,21 @@ pub table Kind | keyword: Str {
 
 // The rows and columns of its edges. A divider is a row that splits it into branches.
 pub data Frame { kind: Kind, top: Int, bottom: Int, left: Int, right: Int, dividers: List<Int> }
-  where top < bottom and left < right
+  where top < bottom
+    and left < right
+    and (every divider in dividers { top < divider < bottom })
+    and every index in 1..dividers.size { dividers[index - 1] < dividers[index] }
+
+pub fn Frame.has_edge(self, row: Int) -> Bool {
+  row == @top or row == @bottom or @dividers.has(row)
+}
+
+// The row of an edge, counting from 0 at the top. A branch is between one edge and the next.
+pub spec fn Frame.edge(self, index: Int) -> Int {
+  claim @top <= result <= @bottom
+
+  if index <= 0 { @top } else if index > @dividers.size { @bottom } else { @dividers[index - 1] }
+}
 
 // A frame's position is its top left corner. Where frames overlap, a crossing can look just like
 // one of the other corners, but the title marks this one.
@@ -22,6 +36,10 @@ pub fn Frame.describe(self, rows: [Row]) -> Text { "the {@kind.keyword} at {@sta
 
 // Returns the frames in the order that they begin. The participants' lines have to be erased first.
 pub fn find(rows: [Row]) -> List<Frame> {
+  claim if succeeds {
+    every frame in result { 0 <= frame.top and frame.bottom < rows.size }
+  }
+
   var frames = List<Frame>()
   for top, row in rows {
     for column in 0..row.marks.size {
@@ -171,6 +189,8 @@ fn has_branch_title(row: Row, left: Int, right: Int) -> Bool {
 // Erases a frame, once it has checked that no arrow would be lost or misplaced by that. The frames
 // around it have to be erased first.
 pub fn erase(edit rows: [Row], frame: Frame) {
+  claim if succeeds { (frame.kind is :alternative) == (frame.dividers.size > 0) }
+
   name = frame.describe(rows)
   check_closed(rows, frame)
   if frame.kind is :alternative and frame.dividers.is_empty() {

@@ -22,7 +22,7 @@ Options is cli.Cli { diagram as "DIAGRAM", log as "LOG" }
 type BadInput { explanation: Text }
 
 fn start_walk(file: cli.File, name: Str) -> Walk {
-  Walk(diagram.read(io.read_text(file.path()))) catch e {
+  Walk(diagram.read(io.read_text(file.path())).steps()) catch e {
     explanation = match e {
       io.Error(reason) => reason.unquoted()
       grid.BadDrawing(mistake) => "{name}:{mistake.position}: {mistake.explanation}"

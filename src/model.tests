@@ -62,7 +62,7 @@ test "a drawing allows exactly the logs that its conversation does" (seed: u64) 
   sends = Set.of(List.filled_by(3, _ => any_send(edit rng))).keys()
   parts = any_parts(edit rng, sends)
   page = Page.of(parts, seed)
-  steps = diagram.read(page.text()) catch e {
+  steps = diagram.read(page.text()).steps() catch e {
     page.print_near(e.position.line_number)
     panic("{e.position}: {e.explanation}")
   }

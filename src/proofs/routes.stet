@@ -35,13 +35,13 @@ proof fn reaches_by(steps: [Step], log: [Message], place: Int, route: Route) {
   claim reaches(steps, log, place)
 }
 
-proof fn reaches_top(steps: [Step]) {
+pub proof fn reaches_top(steps: [Step]) {
   claim reaches(steps, [], 0)
 
   reaches_by(steps, [], 0, Route { places: [0] })
 }
 
-proof fn reaches_by_skip(steps: [Step], log: [Message], from: Int, to: Int) {
+pub proof fn reaches_by_skip(steps: [Step], log: [Message], from: Int, to: Int) {
   require reaches(steps, log, from), skips(steps, from, to)
   claim reaches(steps, log, to)
 
@@ -54,7 +54,7 @@ proof fn reaches_by_skip(steps: [Step], log: [Message], from: Int, to: Int) {
   }
 }
 
-proof fn reaches_by_arrow(steps: [Step], log: [Message], from: Int, message: Message) {
+pub proof fn reaches_by_arrow(steps: [Step], log: [Message], from: Int, message: Message) {
   require reaches(steps, log, from), sends(steps, from, message)
   claim reaches(steps, log + [message], from + 1)
 
