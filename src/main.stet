@@ -7,9 +7,10 @@ import io
 import system
 import ./diagram
 import ./grid
-import ./messages
+import ./meaning { Diagram, allows, is_well_formed }
+import ./messages { Message }
 import ./report { FileNames, Unexpected, Verdict }
-import ./routes { Walk }
+import ./routes { Walk, reaches }
 
 // Checks whether a log of messages follows a sequence diagram that's drawn in text.
 data Options {
@@ -21,8 +22,10 @@ Options is cli.Cli { diagram as "DIAGRAM", log as "LOG" }
 
 type BadInput { explanation: Text }
 
-fn start_walk(file: cli.File, name: Str) -> Walk {
-  Walk(diagram.read(io.read_text(file.path())).steps()) catch e {
+fn read_diagram(file: cli.File, name: Str) -> Diagram {
+  claim if succeeds { is_well_formed(result) }
+
+  diagram.read(io.read_text(file.path())) catch e {
     explanation = match e {
       io.Error(reason) => reason.unquoted()
       grid.BadDrawing(mistake) => "{name}:{mistake.position}: {mistake.explanation}"
@@ -32,33 +35,93 @@ fn start_walk(file: cli.File, name: Str) -> Walk {
   }
 }
 
+// The messages on the lines that have been parsed so far.
+spec fn logged() -> [Message] {
+  messages.parse_line.calls.flat_map(call => if call.result is some(some(message)) {
+    [message]
+  } else {
+    []
+  })
+}
+
 // Reads the log a line at a time, up to its first unexpected message. Returns the verdict and the
 // number of messages that were accepted.
 fn follow_log(edit walk: Walk, file: cli.FileOrDash, name: Str) -> (Verdict, Int) {
-  var line_number = 0, accepted = 0
-  io.reader_or_stdin(file.path()).each_line(line => {
-    line_number += 1
-    message = messages.parse_line(line) else return
-    if not walk.accept(message) { fail Unexpected { message, line_number } }
-    accepted += 1
-  }) catch e {
-    match e {
-      Unexpected(found) => return (:unexpected(found), accepted)
-      io.Error(reason) => fail BadInput { explanation: reason.unquoted() }
-      messages.BadLine(bad) => fail BadInput {
-        explanation: "{name}:{line_number}: {bad.explanation}",
-      }
+  proved require walk.log.size == 0
+  claim walk.steps == (old walk).steps
+
+  // Each line is parsed once, just as it was read, and one that can't be isn't skipped.
+  claim before messages.parse_line(line) {
+    last io.Reader.read_line returned some(latest)
+      and latest == line
+      and io.Reader.read_line.calls.size == messages.parse_line.calls.size + 1
+  }
+
+  claim if succeeds {
+    messages.parse_line never failed and io.Reader.read_line never failed
+  }
+
+  claim if succeeds { result.1 == walk.log.size }
+  claim if succeeds {
+    if result.0 is :unexpected(found) {
+      // It's the last message that was read, and routes explain all the others but not it.
+      logged() == walk.log + [found.message]
+        and found.line_number == io.Reader.read_line.calls.size
+        and (every place: Int { not reaches(walk.steps, logged(), place) })
+    } else {
+      // The whole log was read.
+      last io.Reader.read_line returned none
+        and io.Reader.read_line.calls.size == messages.parse_line.calls.size + 1
+        and logged() == walk.log
+        and (result.0 is :matches) == reaches(walk.steps, logged(), walk.steps.size)
     }
   }
 
-  (if walk.can_end() { :matches } else { :ends_early }, accepted)
+  var line_number = 0, accepted = 0
+  {
+    var input = io.reader_or_stdin(file.path())
+    loop {
+      invariant walk.steps == (old walk).steps
+        and walk.log == logged()
+        and accepted == walk.log.size
+      invariant line_number == io.Reader.read_line.calls.size
+      invariant line_number == messages.parse_line.calls.size
+      invariant messages.parse_line never failed and io.Reader.read_line never failed
+
+      line = input.read_line()
+        else return (if walk.can_end() { :matches } else { :ends_early }, accepted)
+      line_number += 1
+      message = messages.parse_line(line) else continue
+      if not walk.accept(message) {
+        return (:unexpected(Unexpected { message, line_number }), accepted)
+      }
+
+      accepted += 1
+    }
+  } catch e {
+    explanation = match e {
+      io.Error(reason) => reason.unquoted()
+      messages.BadLine(bad) => "{name}:{line_number}: {bad.explanation}"
+    }
+
+    fail BadInput { explanation }
+  }
 }
 
 fn run(options: Options) -> Verdict {
+  claim if succeeds {
+    any read_diagram returned drawn { (result is :matches) == allows(drawn, logged()) }
+  }
+
   log_name = options.log.file()?.text() else "stdin"
   names = FileNames { diagram: options.diagram.text(), log: log_name }
-  var walk = start_walk(options.diagram, names.diagram)
+  drawing = read_diagram(options.diagram, names.diagram)
+  var walk = Walk(drawing.steps())
   (verdict, accepted) = follow_log(edit walk, options.log, names.log)
+  spec whole = meaning.Log { messages: logged() }
+  prove reaches(walk.steps, whole.messages, walk.steps.size) == allows(drawing, whole.messages)
+  prove (verdict is :matches) == allows(drawing, logged())
+
   io.with_stdout(add => add(report.text(verdict, accepted, walk, names)))
   verdict
 }

@@ -79,11 +79,16 @@ spec fn frame_allows(
   }
 }
 
+// A log of any length, even one that's too long to hold in memory.
+pub spec data Log { messages: List<Message> }
+
 pub fn Diagram.steps(self) -> List<Step> {
   proved require is_well_formed(self)
 
   // Some route through the steps accounts for a log just if the frames allow it.
-  claim every log: List<Message> { reaches(result, log, result.size) == allows(self, log) }
+  claim every log: Log {
+    reaches(result, log.messages, result.size) == allows(self, log.messages)
+  }
 
   // No arrow is lost, moved or made up.
   claim result.size == @arrows.size
@@ -115,8 +120,10 @@ pub fn Diagram.steps(self) -> List<Step> {
   }
 
   prove are_steps_of(steps, self)
-  prove every log: List<Message> { reaches(steps, log, steps.size) == allows(self, log) } by {
-    steps_mean_frames(steps, self, log)
+  prove every log: Log {
+    reaches(steps, log.messages, steps.size) == allows(self, log.messages)
+  } by {
+    steps_mean_frames(steps, self, log.messages)
   }
 
   steps

@@ -45,7 +45,11 @@ pub spec fn reaches(steps: [Step], log: [Message], place: Int) -> Bool {
 }
 
 // The places where a route could be, after the messages that have been accepted so far.
-pub type Walk { steps: List<Step>, places: Set<Int>, log: ProofOnly<List<Message>> }
+pub type Walk {
+  pub readonly steps: List<Step>,
+  places: Set<Int>,
+  pub readonly log: ProofOnly<List<Message>>,
+}
   claim every place: Int { @places.has(place) == reaches(@steps, @log, place) }
 
 pub fn Walk.new(take steps: List<Step>) -> Walk {
