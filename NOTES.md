@@ -29,7 +29,7 @@
 - Other kinds of frame, such as `par` and `break`, are rejected, as are notes and activation bars.
 - Case matters in names and labels, but not in keywords. How an accent is encoded doesn't matter.
 - Names are distinct, don't begin with `#`, and don't contain `:` or `->`.
-- An arrow may stop one space short of a line. An arrow with two heads is rejected.
+- An arrow may stop one space short of a line. An arrow with two heads, or none, is rejected.
 - A drawn label can't contain what looks like a piece of a line, such as `|`, `->` or `---`. Neither
   a label nor an arrow can have a gap of three spaces in it.
 - A word at either end of a label, in an arrow, that's made only of that arrow's own stroke is part

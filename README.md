@@ -84,15 +84,29 @@ A message to oneself is a hook:
     |<-+
 
 ## What's proved, and what's tested
-Proved:
-- Once a drawing has been turned into steps, a message is accepted exactly when some route accounts
-  for it and all those before it, in order. The log may end exactly when such a route reaches the
-  bottom, and the arrows that could come next are exactly those that such routes reach.
-- The frames that were found pass the overlap check exactly when each is above, below or wholly
-  inside a branch of each other one, or around it. Otherwise the check gives two that do clash.
-- The lines that are chosen as a straight arrow's ends are never lines that it passes over.
+Proved, for the diagram that was read and the messages that were parsed:
+- The verdict is a match exactly when the frames allow the log. `allows`, in src/meaning.stet, says
+  what `opt`, `loop` and `alt` mean, and the steps that the matcher follows are proved to agree.
+- Each line of the log is parsed once, in order, and one that can't be parsed isn't skipped. Unless a
+  message is unexpected, the log is read to its end.
+- The unexpected message is the first that no route from the top accounts for, and has its own line
+  number. The arrows that could come next are exactly those that routes reach before it.
+- Each arrow that's found has its sender's line at its tail and its receiver's at its head: the
+  nearest line, with at most a space between. A hook comes back to the line that it left. A straight
+  arrow never names a participant whose line it passes over. No arrow is lost on the way to the steps.
+- A diagram is only accepted if each frame that was found is above, below or wholly inside a branch
+  of each other one, or around it. Otherwise the overlap check gives two of them that do clash.
 
-Only tested: finding the names, arrows and frames in a drawing, turning frames into steps, reading
-the log, and the report. The tests compare randomly drawn diagrams with a slow model, damage
-drawings, and run a million messages through the built program. That frames reach the overlap check
-in order from the top is checked at run time.
+Checked on each run: that frames reach the overlap check in order from the top, that a frame's
+dividers are in order between its top and bottom, and that no arrow is on a frame's edge.
+
+Only tested:
+- Finding the names, lines, arrows, labels and frames in a drawing. Random conversations are drawn in
+  the styles above, read back, and compared with a slow model.
+- That frames which overlap are found, and named with both positions. Two to four frames of every
+  kind are drawn over one another. NOTES.md has the cases that the picture leaves unclear.
+- That nothing drawn is dropped. If a damaged drawing isn't refused, all the letters outside its
+  names and frames' edges have to be in labels, and one slip may not change an arrow's ends, a frame
+  or a branch.
+- Splitting the log into lines, parsing one, the report and the exit codes. A script runs a million
+  messages through the built program.
