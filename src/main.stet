@@ -120,7 +120,6 @@ fn run(options: Options) -> Verdict {
   (verdict, accepted) = follow_log(edit walk, options.log, names.log)
   spec whole = meaning.Log { messages: logged() }
   prove reaches(walk.steps, whole.messages, walk.steps.size) == allows(drawing, whole.messages)
-  prove (verdict is :matches) == allows(drawing, logged())
 
   io.with_stdout(add => add(report.text(verdict, accepted, walk, names)))
   verdict

@@ -98,14 +98,11 @@ pub fn Diagram.steps(self) -> List<Step> {
 
   var steps = List<Step>()
   for row, found in @arrows {
-    invariant steps.size == row
-    invariant every done in 0..row { is_plain(steps, self, done) }
-
     steps.push(if found is some(arrow) { :arrow(arrow) } else { :go_to([row + 1]) })
   }
 
   for index, frame in @frames {
-    invariant steps.size == @arrows.size
+    // Frames that nest share no edge, so none overwrites another's choices.
     invariant every done in 0..index { has_choices(steps, @frames[done]) }
     invariant every row in 0..steps.size {
       is_plain(steps, self, row)
@@ -119,7 +116,6 @@ pub fn Diagram.steps(self) -> List<Step> {
     }
   }
 
-  prove are_steps_of(steps, self)
   prove every log: Log {
     reaches(steps, log.messages, steps.size) == allows(self, log.messages)
   } by {

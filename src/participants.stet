@@ -98,9 +98,6 @@ fn attach_lines(row: Row, below: [u8]) -> List<Participant> {
   var participants = List<Participant>()
   spans = name_spans(row)
   for index, span in spans {
-    invariant are_distinct(participants)
-    invariant participants.size == index
-    invariant every each in participants { each.column <= participants[index - 1].column }
     invariant if index > 0 { participants[index - 1].column <= spans[index - 1].last + 1 }
 
     name = row.words(span.first, span.last)

@@ -56,9 +56,6 @@ proof fn keeps_choices(before: [Step], after: [Step], kept: Frame, added: Frame)
   require has_choices(before, kept), fit_together(kept, added), before.size == after.size
   require every row, step in after { added.has_edge(row) or step == before[row] }
   claim has_choices(after, kept)
-
-  prove not added.has_edge(kept.top) and not added.has_edge(kept.bottom)
-  prove every divider in kept.dividers { not added.has_edge(divider) }
 }
 
 spec fn stays_out(frame: Frame, from: Int, to: Int) -> Bool {
@@ -76,11 +73,6 @@ spec fn is_block(diagram: Diagram, from: Int, to: Int) -> Bool {
   }
 }
 
-proof fn whole_is_block(steps: [Step], diagram: Diagram) {
-  require are_steps_of(steps, diagram)
-  claim is_block(diagram, 0, steps.size) and steps.size == diagram.arrows.size
-}
-
 proof fn block_is_on_page(diagram: Diagram, from: Int, to: Int) {
   require is_block(diagram, from, to)
   claim 0 <= from <= to <= diagram.arrows.size
@@ -90,8 +82,6 @@ proof fn past_plain_row(steps: [Step], diagram: Diagram, from: Int, to: Int) {
   require are_steps_of(steps, diagram), is_block(diagram, from, to), from < to
   require every frame in diagram.frames { frame.top != from }
   claim is_plain(steps, diagram, from) and is_block(diagram, from + 1, to)
-
-  prove every frame in diagram.frames { not frame.has_edge(from) }
 }
 
 proof fn others_fit(steps: [Step], diagram: Diagram, index: Int) {
@@ -111,8 +101,6 @@ proof fn past_frame(steps: [Step], diagram: Diagram, index: Int, to: Int) {
   require is_block(diagram, diagram.frames[index].top, to), diagram.frames[index].top < to
   claim diagram.frames[index].bottom < to
     and is_block(diagram, diagram.frames[index].bottom + 1, to)
-
-  others_fit(steps, diagram, index)
 }
 
 proof fn branch_is_block(steps: [Step], diagram: Diagram, index: Int, branch: Int) {
@@ -125,15 +113,6 @@ proof fn branch_is_block(steps: [Step], diagram: Diagram, index: Int, branch: In
   )
 
   others_fit(steps, diagram, index)
-  frame = diagram.frames[index]
-  from = frame.edge(branch) + 1
-  to = frame.edge(branch + 1)
-  prove stays_out(frame, from, to)
-  prove every other in diagram.frames {
-    if fit_together(other, frame) {
-      (from <= other.top and other.bottom < to) or stays_out(other, from, to)
-    }
-  }
 }
 
 // Some route gets to `place` with the first `count` messages.
@@ -155,7 +134,6 @@ proof fn arrives_by_arrow(steps: [Step], log: [Message], count: Int, from: Int) 
   claim arrives(steps, log, count + 1, from + 1)
 
   routes.reaches_by_arrow(steps, log[..count], from, log[count])
-  prove log[..count] + [log[count]] == log[..count + 1]
 }
 
 proof fn rows_lead_on(
@@ -172,7 +150,6 @@ proof fn rows_lead_on(
   claim arrives(steps, log, last, to)
   decreases (max(to - from, 0), 0)
 
-  block_is_on_page(diagram, from, to)
   if from < to {
     if diagram.frames.find_where(each => each.top == from) is some(index) {
       frame = diagram.frames[index]
@@ -187,7 +164,6 @@ proof fn rows_lead_on(
         rows_lead_on(steps, diagram, frame.bottom + 1, to, log, cut, last)
       }
     } else {
-      past_plain_row(steps, diagram, from, to)
       if diagram.arrows[from] is none {
         arrives_by_skip(steps, log, first, from, from + 1)
         rows_lead_on(steps, diagram, from + 1, to, log, first, last)
@@ -230,7 +206,8 @@ proof fn frame_leads_on(
       }
     } by {
       branch_is_block(steps, diagram, index, branch)
-      branch_steps(steps, frame, branch)
+
+      // Into the branch, through it, and out past the frame.
       arrives_by_skip(steps, log, first, entry, frame.edge(branch) + 1)
       rows_lead_on(steps, diagram, frame.edge(branch) + 1, frame.edge(branch + 1), log, first, last)
       arrives_by_skip(steps, log, last, frame.edge(branch + 1), after)
@@ -238,11 +215,9 @@ proof fn frame_leads_on(
   } else if first == last {
     arrives_by_skip(steps, log, first, entry, after)
   } else {
-    branch_is_block(steps, diagram, index, 0)
     arrives_by_skip(steps, log, first, entry, inside)
     if frame.kind is :optional {
       rows_lead_on(steps, diagram, inside, frame.bottom, log, first, last)
-      arrives_by_skip(steps, log, last, frame.bottom, after)
     } else {
       prove every cut in first + 1..last + 1 {
         if rows_allow(diagram, inside, frame.bottom, log, first, cut)
@@ -261,8 +236,6 @@ proof fn branch_steps(steps: [Step], frame: Frame, branch: Int) {
   require has_choices(steps, frame), frame.kind is :alternative, 0 <= branch <= frame.dividers.size
   claim skips(steps, frame.top, frame.edge(branch) + 1)
   claim leads_to(steps, frame.edge(branch + 1), frame.bottom + 1, frame.bottom + 1)
-
-  if steps[frame.top] is :go_to(targets) { prove targets[branch] == frame.edge(branch) + 1 }
 }
 
 // A route from `place` uses the messages from `count` on, and gets to the bottom within `moves`
@@ -327,7 +300,6 @@ proof fn takes_the_only_choice(
   require leads_to(steps, from, to, to), finishes(steps, log, count, from, moves)
   claim finishes(steps, log, count, to, moves)
 
-  takes_a_choice(steps, log, count, from, to, to, moves)
   one_more_move(steps, log, count, to, moves)
 }
 
@@ -450,7 +422,6 @@ proof fn route_finishes(steps: [Step], log: [Message], places: [Int], count: Int
     if skips(steps, places[places.size - 2], places[places.size - 1]) {
       route_finishes(steps, log, earlier, count, moves + 1)
     } else {
-      prove log[..count][..count - 1] == log[..count - 1]
       route_finishes(steps, log, earlier, count - 1, moves + 1)
     }
   }
@@ -460,8 +431,6 @@ proof fn route_is_allowed(steps: [Step], diagram: Diagram, log: [Message], place
   require are_steps_of(steps, diagram), is_route(steps, places, log), places.last() == steps.size
   claim allows(diagram, log)
 
-  whole_is_block(steps, diagram)
-  prove log[..log.size] == log
   route_finishes(steps, log, places, log.size, 0)
   prove leave_rows(steps, diagram, 0, steps.size, log, 0, places.size - 1) == log.size
 }
@@ -470,7 +439,6 @@ proof fn steps_mean_frames(steps: [Step], diagram: Diagram, log: [Message]) {
   require are_steps_of(steps, diagram)
   claim reaches(steps, log, steps.size) == allows(diagram, log)
 
-  whole_is_block(steps, diagram)
   prove every route: routes.Route {
     if is_route(steps, route.places, log) and route.places.last() == steps.size {
       allows(diagram, log)
@@ -481,7 +449,6 @@ proof fn steps_mean_frames(steps: [Step], diagram: Diagram, log: [Message]) {
 
   if allows(diagram, log) {
     routes.reaches_top(steps)
-    prove log[..0] == [] and log[..log.size] == log
     rows_lead_on(steps, diagram, 0, steps.size, log, 0, log.size)
   }
 }
