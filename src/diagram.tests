@@ -113,3 +113,25 @@ test "a frame can't begin on the bottom edge of an empty branch" {
     """
   expect mistake_in(body) == "6:1: frames partly overlap: the alt at 3:1 and the opt at 6:1"
 }
+
+test "frames that overlap are both named, even if an arrow or a title hides a side" {
+  (top, inside) = each(
+    ("|    +- opt --------|--------+", "|    |   |------- b ------>| |"),
+    ("|    +- opt --------|--------+", "|    |   |<- - - - - - - - | |"),
+    ("|    +- opt [user is known] -+", "|    |   |        | |      | |"),
+  )
+  drawing = """
+             A        B        C
+             |        |        |
+    +- alt -------------+      |
+    +- else ------------+      |
+    {top}
+    {inside}
+    +----+--------------+      | |
+         +-----------------------+
+    """
+  expect read(drawing) fails BadDrawing {
+    explanation: "frames partly overlap: the alt at 3:1 and the opt at 5:6",
+    ..,
+  }
+}
