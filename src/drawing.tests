@@ -191,11 +191,17 @@ fn Page.record(edit self, send: Send, line: Int) {
 }
 
 fn Page.draw_straight(edit self, send: Send) -> Columns {
-  left = @columns[min(send.from, send.to)]
-  right = @columns[max(send.from, send.to)]
   label_line = @add_line()
   line = if @chance() { label_line } else { @add_line() }
   @record(send, line)
+  @draw_arrow(send, line, label_line)
+  Columns { left: @columns[min(send.from, send.to)], right: @columns[max(send.from, send.to)] }
+}
+
+// Draws a straight arrow over whatever is on the line.
+pub fn Page.draw_arrow(edit self, send: Send, line: Int, label_line: Int) {
+  left = @columns[min(send.from, send.to)]
+  right = @columns[max(send.from, send.to)]
 
   // Either end may stop a space short of its line.
   first = left + 1 + @rng.below(2)
@@ -218,8 +224,6 @@ fn Page.draw_straight(edit self, send: Send) -> Columns {
       @meet_label(line, start + width(send.label) + 2, outward: 1)
     }
   }
-
-  Columns { left, right }
 }
 
 // Brings a dashed shaft up to the space beside its label.

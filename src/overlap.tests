@@ -1,7 +1,7 @@
 // Draws frames of every kind on top of one another, and checks which are named in the refusal.
 import random
 import ./diagram
-import ./drawing { Page }
+import ./drawing { Page, any_send }
 
 // `edges` are the lines of its top, any dividers and its bottom. `titles` has the writing on each.
 data Sketch { edges: List<Int>, titles: List<Text>, left: Int, right: Int }
@@ -86,6 +86,23 @@ fn page_of(sketches: [Sketch], seed: u64) -> Page {
   page
 }
 
+// Draws arrows and longer titles, which may hide the frames' sides but not their corners.
+fn draw_over(edit page: Page, sketches: [Sketch], edit rng: random.Rng) {
+  for line in first_line..first_line + line_count {
+    if rng.below(2) == 0 { continue }
+
+    send = any_send(edit rng)
+    match sketches.filter(sketch => sketch.edges.has(line)) {
+      [] if send.from != send.to => page.draw_arrow(send, line, label_line: line)
+      [owner] if owner.written_lines().has(line) => {
+        words = " if a b or a c".repeat(5).first_bytes(rng.below(owner.right - owner.left - 6))
+        page.write(line, owner.left + 6, words)
+      }
+      else => {}
+    }
+  }
+}
+
 fn any_sketches(edit rng: random.Rng, count: Int, may_share_edges: Bool) -> List<Sketch> {
   var sketches = List<Sketch>(), free_sides = copy sides
 
@@ -111,7 +128,7 @@ fn any_sketches(edit rng: random.Rng, count: Int, may_share_edges: Bool) -> List
 }
 
 // Expects a refusal just if some frames clash, and that it names a pair that `may_be_named`.
-fn check(sketches: [Sketch], seed: u64, may_be_named: fn(Sketch, Sketch) -> Bool) {
+fn check(sketches: [Sketch], edit rng: random.Rng, may_be_named: fn(Sketch, Sketch) -> Bool) {
   var has_clash = false, endings = List<Text>()
   for index, a in sketches {
     for b in sketches[index + 1..] {
@@ -122,7 +139,15 @@ fn check(sketches: [Sketch], seed: u64, may_be_named: fn(Sketch, Sketch) -> Bool
     }
   }
 
-  page = page_of(sketches, seed)
+  var page = page_of(sketches, u64(rng.below(1_000_000)))
+  check_page(page, has_clash, endings)
+  if has_clash {
+    draw_over(edit page, sketches, edit rng)
+    check_page(page, has_clash, endings)
+  }
+}
+
+fn check_page(page: Page, has_clash: Bool, endings: [Text]) {
   var is_right = not has_clash
   _ = diagram.read(page.text()) catch e {
     is_right = has_clash and endings.any(ending => e.explanation.ends_with(ending))
@@ -136,14 +161,14 @@ fn check(sketches: [Sketch], seed: u64, may_be_named: fn(Sketch, Sketch) -> Bool
 test "two frames of any kind pass only if they don't clash, or else both are named" (seed: u64) {
   var rng = random.new(seed)
   for _ in 0..20 {
-    check(any_sketches(edit rng, 2, may_share_edges: true), seed, clashes)
+    check(any_sketches(edit rng, 2, may_share_edges: true), edit rng, clashes)
   }
 }
 
 test "of several frames that cross, two that do clash are named" (seed: u64) {
   var rng = random.new(seed)
   for _ in 0..20 {
-    check(any_sketches(edit rng, 3 + rng.below(2), may_share_edges: false), seed, clashes)
+    check(any_sketches(edit rng, 3 + rng.below(2), may_share_edges: false), edit rng, clashes)
   }
 }
 
@@ -151,6 +176,6 @@ test "of several frames that cross, two that do clash are named" (seed: u64) {
 test "of several frames that may share edges, two are named" (seed: u64) {
   var rng = random.new(seed)
   for _ in 0..20 {
-    check(any_sketches(edit rng, 3 + rng.below(2), may_share_edges: true), seed, (_, _) => true)
+    check(any_sketches(edit rng, 3 + rng.below(2), may_share_edges: true), edit rng, (_, _) => true)
   }
 }
