@@ -42,6 +42,8 @@ pub fn find(rows: [Row]) -> List<Frame> {
 
   var frames = List<Frame>()
   for top, row in rows {
+    if ends_in_head(row) { continue }
+
     for column in 0..row.marks.size {
       kind = Kind.all.first_where(each => has_word(row, column, each.keyword)) else continue
       if frame_titled(rows, kind, top, column) is some(frame) { frames.push(frame) }
@@ -49,6 +51,12 @@ pub fn find(rows: [Row]) -> List<Frame> {
   }
 
   frames
+}
+
+// Such a row is an arrow, even if it's labeled "opt" and crosses two sides with a "+".
+fn ends_in_head(row: Row) -> Bool {
+  between_sides = row.marks.trim_chars(ascii_set("| "))
+  between_sides.starts_with("<") or between_sides.ends_with(">")
 }
 
 fn has_word(row: Row, column: Int, word: Str) -> Bool {
@@ -130,7 +138,7 @@ fn trace_down(rows: [Row], kind: Kind, top: Int, left: Int, right: Int) -> Frame
   for index in top + 1..rows.size {
     row = rows[index]
     if not edges.is_empty() and not may_have_sides(row, left, right) { break }
-    if row.at(left) == ' ' and row.at(right) == ' ' { break }
+    if is_bare(row, left) and is_bare(row, right) { break }
     if row.at(left) != '+' or row.at(right) != '+' { continue }
 
     fewest_edges = if kind is :alternative { 2 } else { 1 }
@@ -161,13 +169,15 @@ fn begins_frame(rows: [Row], index: Int, left: Int, right: Int) -> Bool {
   is_own and has_sides and not hangs_from_above and not has_stroke(row, right, 1)
 }
 
-// Whether a frame's sides are in these columns, or could be hidden there by another frame's edge.
+// Whether a frame's sides are in these columns, or could be hidden there by an edge or an arrow.
 fn may_have_sides(row: Row, left: Int, right: Int) -> Bool {
-  [left, right].all(side => match row.at(side) {
-    '|' | '+' => true
-    ' ' => false
-    else => row.marks[..side].has('+') and row.marks[side..].has('+')
-  })
+  not is_bare(row, left) and not is_bare(row, right)
+}
+
+// Whether nothing is drawn here. A single space, between two words or dashes, is part of them.
+fn is_bare(row: Row, column: Int) -> Bool {
+  row.at(column) == ' '
+    and [column - 1, column + 1].any(beside => row.at(beside) == ' ' and not row.is_erased(beside))
 }
 
 // Where the writing on a horizontal edge is, if it has any.
