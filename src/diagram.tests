@@ -135,3 +135,13 @@ test "frames that overlap are both named, even if an arrow or a title hides a si
     ..,
   }
 }
+
+test "a plus in a label or a title isn't a frame's corner" {
+  opt = "+- opt ---------+\n|   |-- a --->| |\n+---------------+\n"
+  body = each(
+    "    |--+ loop i += 1\n    |<-+",
+    "+- loop [n += opt] -+\n+-------------------+",
+    opt + "+- loop [up to n+1] -+\n+--------------------+",
+  )
+  expect mistake_in(body) == "none"
+}
