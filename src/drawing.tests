@@ -15,6 +15,7 @@ const names: List<Text> = ["A", "B", "Bob", "Web App", "db-1", "Loop", "注文",
 
 const labels: List<Text> = [
   "go", "opt", "a b", "", "-1", "a + b", "List<T>", "wait...", "i += 1", "cd ..", "発送",
+  "alt += 1",
 ]
 
 pub fn any_send(edit rng: random.Rng) -> Send {
@@ -46,7 +47,7 @@ pub type Cell = blank | mark(u8) | letter(Text)
 // Both ends are included.
 data Columns { left: Int, right: Int }
 
-pub const page_width = 100
+pub const page_width = 120
 
 pub type Page {
   pub lines: List<List<Cell>>,
@@ -284,17 +285,18 @@ fn Page.draw_frame(edit self, titles: [Text], branches: [List<Part>]) -> Columns
     inside = around(inside, @draw(branch))
   }
 
+  title = @pick(titles) + @pick(["", "", " n += opt ", " is 1+ or a+b+c+d or e + f "])
   anywhere = 12 + @rng.below(50)
   content = inside else Columns { left: anywhere, right: anywhere }
   var left = content.left - 1 - @rng.below(3)
   if @columns.has(left) { left -= 1 }
-  var right = max(content.right, left + 14) + 1 + @rng.below(3)
+  var right = max(content.right, left + max(14, width(title) + 2)) + 1 + @rng.below(3)
   if @columns.has(right) { right += 1 }
 
   bottom = @add_line()
   @edge_lines.extend(edges + [bottom])
   @draw_box(edges[0], bottom, left, right)
-  @write(edges[0], left + 2, @pick(titles))
+  @write(edges[0], left + 2, title)
   for divider in edges[1..] {
     @draw_edge(divider, left, right)
     @write(divider, left + 2, @pick(["else", " ELSE [b] ", " [no] ", ""]))
