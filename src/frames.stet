@@ -109,7 +109,7 @@ fn corners(rows: [Row], top: Int, from: Int, to: Int) -> List<Int> {
   row = rows[top]
   var columns = List<Int>()
   for column in from..to {
-    if row.at(column) != '+' { continue }
+    if not may_be_corner(row, column) { continue }
 
     has_side = rows.get(top + 1) is some(below) and below.at(column) is '|' | '+'
     if has_side or has_stroke(row, column, -1) or has_stroke(row, column, 1) {
@@ -118,6 +118,15 @@ fn corners(rows: [Row], top: Int, from: Int, to: Int) -> List<Int> {
   }
 
   columns
+}
+
+// A "+" isn't a corner if it's in the middle of some writing, as in "i += 1", with no line to it.
+fn may_be_corner(row: Row, column: Int) -> Bool {
+  if row.at(column) != '+' { return false }
+  if row.has_shaft(column - 1, outward: -1) or row.has_shaft(column + 1, outward: 1) { return true }
+
+  before = row.marks[..column].find_last_where(mark => mark is not (' ' | '+')) else return true
+  is_edge_mark(row.at(before)) or row.marks[column + 1..].all(mark => mark is ' ' | '|')
 }
 
 // Whether there's a stroke on that side of a column, looking past a participant's line.
@@ -139,7 +148,7 @@ fn trace_down(rows: [Row], kind: Kind, top: Int, left: Int, right: Int) -> Frame
     row = rows[index]
     if not edges.is_empty() and not may_have_sides(row, left, right) { break }
     if is_bare(row, left) and is_bare(row, right) { break }
-    if row.at(left) != '+' or row.at(right) != '+' { continue }
+    if not (may_be_corner(row, left) and may_be_corner(row, right)) { continue }
 
     fewest_edges = if kind is :alternative { 2 } else { 1 }
     is_complete =

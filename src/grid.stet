@@ -97,6 +97,13 @@ pub fn Row.is_erased(self, column: Int) -> Bool {
 
 pub fn Row.drawn(self, column: Int) -> Str { @source[@offsets[column]..@offsets[column + 1]] }
 
+// Whether a shaft leads away from `column`. A lone "=" or "." is more likely text, as in "i += 1".
+pub fn Row.has_shaft(self, column: Int, outward: Int) -> Bool {
+  mark = @at(column)
+  next = @at(column + if @at(column + outward) == ' ' { 2 * outward } else { outward })
+  mark == '-' or (is_stroke(mark) and (next == mark or next is '<' | '>' | '+'))
+}
+
 // How many columns the head at `tip` takes, or 0 if there's none. `inward` steps toward the tail.
 pub fn Row.head_width(self, tip: Int, head: u8, inward: Int) -> Int {
   claim result == 0 or (result > 0 and @at(tip) == head)

@@ -54,20 +54,13 @@ fn is_joint(row: Row, column: Int) -> Bool {
   })
 
   is_among_dashes
-    or [-1, 1].any(side => has_shaft(row, column + side, side) or is_tail(row, column, side))
+    or [-1, 1].any(side => row.has_shaft(column + side, side) or is_tail(row, column, side))
 }
 
 // Whether an arrow begins at `column`, and goes toward that side.
 fn is_tail(row: Row, column: Int, side: Int) -> Bool {
   is_clear_behind = [1, 2].all(distance => row.at(column - distance * side) is ' ' | '|')
   is_clear_behind and is_stroke(row.at(column + side)) and grid.has_arrowhead(row.marks)
-}
-
-// Whether a shaft leads away from `column`. A lone "=" or "." is more likely text, as in "i += 1".
-fn has_shaft(row: Row, column: Int, outward: Int) -> Bool {
-  mark = row.at(column)
-  next = row.at(column + if row.at(column + outward) == ' ' { 2 * outward } else { outward })
-  mark == '-' or (is_stroke(mark) and (next == mark or next is '<' | '>' | '+'))
 }
 
 fn is_box_edge(row: Row) -> Bool { row.marks.all(mark => "+-.,'` ".has(mark)) }
