@@ -145,3 +145,16 @@ test "a plus in a label or a title isn't a frame's corner" {
   )
   expect mistake_in(body) == "none"
 }
+
+test "a frame isn't named by another's corner, even if an arrow hides the side above it" {
+  body = """
+          +- alt -----+
+        |-------->|   |
+          +-----------+- alt --+
+          |           +- else -+
+          +-----------+        |
+          +-----------+--------+
+                      +--------+
+    """
+  expect mistake_in(body).ends_with("the alt at 3:7 and the alt at 5:19")
+}
