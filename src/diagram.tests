@@ -158,3 +158,14 @@ test "a frame isn't named by another's corner, even if an arrow hides the side a
     """
   expect mistake_in(body).ends_with("the alt at 3:7 and the alt at 5:19")
 }
+
+test "an arrow that crosses both sides of a frame isn't its bottom edge" {
+  body = """
+          +-opt-+
+        |<+-----+-|
+          +-opt-+
+          +-----+
+          +-----+
+    """
+  expect mistake_in(body) == "5:7: frames partly overlap: the opt at 3:7 and the opt at 5:7"
+}
