@@ -53,7 +53,7 @@ pub fn find(rows: [Row]) -> List<Frame> {
   frames
 }
 
-// Such a row is an arrow, even if it's labeled "opt" and crosses two sides with a "+".
+// Such a row is an arrow and not an edge, even if it crosses two sides with a "+".
 fn ends_in_head(row: Row) -> Bool {
   between_sides = row.marks.trim_chars(ascii_set("| "))
   between_sides.starts_with("<") or between_sides.ends_with(">")
@@ -136,7 +136,8 @@ fn has_stroke(row: Row, column: Int, side: Int) -> Bool {
 
 // Whether a line leaves a "+" in a way that it wouldn't leave a top corner: upward, or outward.
 fn is_run_through(rows: [Row], top: Int, column: Int, outward: Int) -> Bool {
-  runs_up = rows.get(top - 1) is some(above) and above.at(column) is '|' | '+'
+  above = rows[..top].last_where(row => not may_hide_side(row, column))
+  runs_up = above is some(row) and row.at(column) is '|' | '+'
   runs_up or has_stroke(rows[top], column, outward) or rows[top].at(column + outward) == '+'
 }
 
@@ -148,7 +149,8 @@ fn trace_down(rows: [Row], kind: Kind, top: Int, left: Int, right: Int) -> Frame
     row = rows[index]
     if not edges.is_empty() and not may_have_sides(row, left, right) { break }
     if is_bare(row, left) and is_bare(row, right) { break }
-    if not (may_be_corner(row, left) and may_be_corner(row, right)) { continue }
+    is_edge = may_be_corner(row, left) and may_be_corner(row, right) and not ends_in_head(row)
+    if not is_edge { continue }
 
     fewest_edges = if kind is :alternative { 2 } else { 1 }
     is_complete =
@@ -181,6 +183,10 @@ fn begins_frame(rows: [Row], index: Int, left: Int, right: Int) -> Bool {
 // Whether a frame's sides are in these columns, or could be hidden there by an edge or an arrow.
 fn may_have_sides(row: Row, left: Int, right: Int) -> Bool {
   not is_bare(row, left) and not is_bare(row, right)
+}
+
+fn may_hide_side(row: Row, column: Int) -> Bool {
+  row.at(column) is not ('|' | '+') and not is_bare(row, column)
 }
 
 // Whether nothing is drawn here. A single space, between two words or dashes, is part of them.
