@@ -89,6 +89,25 @@ test "two arrows on a row aren't taken for one long one" {
     == "3:2: a row can hold one arrow, with one head"
 }
 
+test "an arrow is never read as part of another's label" {
+  body = each(
+    "|-------> |-------->|",
+    "|<--------| <-------|",
+    "|--------->-------->|",
+    "|<--------<---------|",
+    "|== ab => |== cde =>|",
+    "|--+      |== abc =>|\n|<-+",
+    "|-------> |--+\n|<--------|--+",
+    "|<. abc ..| note\n|-------->|",
+  )
+  expect drawn(body).ends_with("a row can hold one arrow, with one head")
+}
+
+test "a comparison isn't an arrow, even beside a line" {
+  expect drawn("|       x | <= 5\n|------------------>|") == "A -> C: x <= 5"
+  expect drawn("|- >= 5 ->|") == "A -> B: >= 5"
+}
+
 test "text beside an arrow doesn't lengthen it" {
   expect drawn("| hello   |-------->|")
     == "3:3: a label goes on its arrow or above it, and not beside it"
