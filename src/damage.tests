@@ -1,7 +1,7 @@
 // Damages random drawings. Each has to be refused with a position, or else read with nothing lost.
 import random
 import ./diagram
-import ./drawing { Page, any_parts, any_send, page_width }
+import ./drawing { Page, Send, any_parts, any_send, page_width }
 import ./grid { BadDrawing }
 import ./messages { Message }
 import ./routes { Arrow, Step }
@@ -91,5 +91,32 @@ test "one slip never loses, adds or redirects an arrow, a frame or a branch" (se
     is_alike = outline(steps, keeps_names) == outline(whole, keeps_names)
     if not is_alike { damaged.print_changes(page) }
     expect is_alike
+  }
+}
+
+// Draws another arrow on the line, in each place where there's room.
+fn check_crowded(page: Page, line: Int, edit rng: random.Rng) {
+  for (from, to) in [(0, 1), (1, 0), (1, 2), (2, 1)] {
+    between = page.lines[line][page.columns[min(from, to)]..page.columns[max(from, to)] + 1]
+    if between.filter(cell => cell != :blank) != [:mark('|'), :mark('|')] { continue }
+
+    // A label that fills its arrow leaves the least shaft to know it by.
+    label = ["", "x".repeat(between.size - 10), any_send(edit rng).label][rng.below(3)]
+    var crowded = copy page
+    crowded.draw_arrow(Send { from, to, label }, line, label_line: line)
+    is_refused = read(crowded) is none
+    if not is_refused { crowded.print_changes(page) }
+    expect is_refused
+  }
+}
+
+test "an arrow that shares its row with another arrow or a label is refused" (seed: u64) {
+  var rng = random.new(seed)
+  for _ in 0..50 {
+    page = Page.of([:send(any_send(edit rng))], u64(rng.below(1_000_000)))
+    for line, cells in page.lines {
+      is_in_use = cells.any(cell => cell is not (:blank | :mark('|')))
+      if is_in_use and not page.name_lines.has(line) { check_crowded(page, line, edit rng) }
+    }
   }
 }
