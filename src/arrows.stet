@@ -152,9 +152,7 @@ fn read_arrow(row: Row, participants: [Participant]) -> Arrow? {
   left_head = row.head_width(span.first, '<', 1)
   right_head = row.head_width(span.last, '>', -1)
   if left_head == 0 and right_head == 0 { return none }
-  if left_head > 0 and right_head > 0 {
-    fail row.mistake(span.first, "a row can hold one arrow, with one head")
-  }
+  if left_head > 0 and right_head > 0 { fail second_head(row, span.first) }
 
   ends = ends_of(span, participants)
     else fail row.mistake(span.first, "both ends of an arrow have to reach a participant's line")
@@ -281,12 +279,14 @@ fn label_on(row: Row, shaft: Span) -> Text {
   if first > last { return "" }
 
   for column in first..=last {
-    points_at_line = (row.at(column) == '>' and row.is_erased(column + 1))
+    touches_line = (row.at(column) == '>' and row.is_erased(column + 1))
       or (row.at(column) == '<' and row.is_erased(column - 1))
-    if points_at_line {
-      fail row.mistake(column, "a row can hold one arrow, with one head")
-    }
+    if touches_line { fail second_head(row, column) }
   }
+
+  // With no space to set it off, this is the head of the shaft that it touches.
+  if row.at(first) == '>' and is_stroke(row.at(first - 1)) { fail second_head(row, first) }
+  if row.at(last) == '<' and is_stroke(row.at(last + 1)) { fail second_head(row, last) }
 
   label_text(row, Span {
     first: word_end(row, first, shaft.first, -1),
@@ -310,8 +310,29 @@ fn label_text(row: Row, span: Span) -> Text {
     )
   }
 
+  for column in span.first..=span.last {
+    if ends_arrow(row, column, -1) or ends_arrow(row, column, 1) { fail second_head(row, column) }
+  }
+
   check_unbroken(row, span)
   row.words(span.first, span.last)
+}
+
+// Whether an arrow runs from one line to another, with its head at `tip`. Without such a tail, a
+// head with a single stroke is only text, as in "x <= 5".
+fn ends_arrow(row: Row, tip: Int, outward: Int) -> Bool {
+  if not row.points_at_line(tip, outward) { return false }
+
+  for tail, mark in row.marks {
+    is_behind = (tip - tail) * outward > 0
+    if is_behind and is_stroke(mark) and row.meets_line(tail, -outward) { return true }
+  }
+
+  false
+}
+
+fn second_head(row: Row, column: Int) -> grid.BadDrawing {
+  row.mistake(column, "a row can hold one arrow, with one head")
 }
 
 // A gap of three columns parts two things, unless it's a line with a space on each side.

@@ -98,7 +98,7 @@ test "an arrow is never read as part of another's label" {
     "|== ab => |== cde =>|",
     "|--+      |== abc =>|\n|<-+",
     "|-------> |--+\n|<--------|--+",
-    "|<. abc ..| note\n|-------->|",
+    "|.. abc .>| note\n|-------->|",
   )
   expect drawn(body).ends_with("a row can hold one arrow, with one head")
 }

@@ -274,10 +274,7 @@ fn check_edge(row: Row, frame: Frame, is_top: Bool) {
 // line.
 fn points_at_line(row: Row, text: Span) -> Bool {
   for column in text.first..=text.last {
-    for (head, outward) in [(u8('<'), -1), (u8('>'), 1)] {
-      is_at_line = row.is_erased(column + outward) or row.is_erased(column + 2 * outward)
-      if is_at_line and row.head_width(column, head, inward: -outward) > 0 { return true }
-    }
+    if row.points_at_line(column, -1) or row.points_at_line(column, 1) { return true }
   }
 
   false

@@ -115,6 +115,18 @@ pub fn Row.head_width(self, tip: Int, head: u8, inward: Int) -> Int {
   if is_stroke(@at(neck)) { (column - tip).abs() } else { 0 }
 }
 
+// Whether a line was erased on that side of `column`, with at most a space between.
+pub fn Row.meets_line(self, column: Int, outward: Int) -> Bool {
+  @is_erased(column + outward)
+    or (@at(column + outward) == ' ' and @is_erased(column + 2 * outward))
+}
+
+// Whether an arrowhead ends at `tip`, and points at a line on that side.
+pub fn Row.points_at_line(self, tip: Int, outward: Int) -> Bool {
+  head: u8 = if outward < 0 { '<' } else { '>' }
+  @meets_line(tip, outward) and @head_width(tip, head, inward: -outward) > 0
+}
+
 // From the first mark that's left to the last, or none if the row is blank.
 pub fn Row.ink(self) -> Span? {
   claim (result is none) == @marks.all(mark => mark == ' ')
