@@ -169,3 +169,15 @@ test "an arrow that crosses both sides of a frame isn't its bottom edge" {
     """
   expect mistake_in(body) == "5:7: frames partly overlap: the opt at 3:7 and the opt at 5:7"
 }
+
+test "a line that joins an alt's edges, beside its corners, isn't its side" {
+  body = """
+       +- opt --------+
+       +--------------+
+       ++ alt --------+
+       ++ else -------+
+       ||-- a --->|   |
+       +--------------+
+    """
+  expect mistake_in(body) == "none"
+}
