@@ -71,8 +71,7 @@ fn clashes(a: Sketch, b: Sketch) -> Bool {
   shares_a_line and not a.surrounds(b) and not b.surrounds(a)
 }
 
-fn page_of(sketches: [Sketch], seed: u64) -> Page {
-  var page = Page(seed)
+fn draw_sketches(edit page: Page, sketches: [Sketch]) {
   while page.lines.size < first_line + line_count { _ = page.add_line() }
   for sketch in sketches {
     page.draw_box(sketch.top(), sketch.bottom(), sketch.left, sketch.right)
@@ -82,8 +81,6 @@ fn page_of(sketches: [Sketch], seed: u64) -> Page {
   for sketch in sketches {
     for index, line in sketch.edges { page.write(line, sketch.left + 2, sketch.titles[index]) }
   }
-
-  page
 }
 
 // Draws arrows and longer titles, which may hide the frames' sides but not their corners.
@@ -139,7 +136,8 @@ fn check(sketches: [Sketch], edit rng: random.Rng, may_be_named: fn(Sketch, Sket
     }
   }
 
-  var page = page_of(sketches, u64(rng.below(1_000_000)))
+  var page = Page(u64(rng.below(1_000_000)))
+  draw_sketches(edit page, sketches)
   check_page(page, has_clash, endings)
   if has_clash {
     draw_over(edit page, sketches, edit rng)
@@ -177,5 +175,33 @@ test "of several frames that may share edges, two are named" (seed: u64) {
   var rng = random.new(seed)
   for _ in 0..20 {
     check(any_sketches(edit rng, 3 + rng.below(2), may_share_edges: true), edit rng, (_, _) => true)
+  }
+}
+
+test "frames are found just where they're drawn, however close that is to the lines" (seed: u64) {
+  var rng = random.new(seed)
+  for _ in 0..200 {
+    var page = Page(u64(rng.below(1_000_000)))
+    beside_lines = page.columns.map(column => column + [-2, -1, -1, 1, 2][rng.below(5)])
+    var sketches = [first_line, first_line + line_count / 2].map(top => {
+      any_sketch(edit rng, List.filled_by(line_count / 2, i => top + i), beside_lines)
+    })
+
+    for edit sketch in sketches {
+      for edit title in sketch.titles {
+        if not title.is_empty() and rng.below(4) > 0 { title = " {title} " }
+      }
+    }
+
+    draw_sketches(edit page, sketches)
+    check_page(page, has_clash: false, endings: [])
+    found = diagram.read(page.text()).frames
+    expect found.size == sketches.size
+    for index, frame in found {
+      sketch = sketches[index]
+      expect frame.left == sketch.left and frame.right == sketch.right
+      expect (frame.dividers + [frame.bottom]).map(row => row - frame.top)
+        == sketch.edges[1..].map(line => line - sketch.top())
+    }
   }
 }
