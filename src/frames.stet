@@ -34,8 +34,9 @@ pub fn Frame.start(self, rows: [Row]) -> Position { rows[@top].position(@left) }
 
 pub fn Frame.describe(self, rows: [Row]) -> Text { "the {@kind.keyword} at {@start(rows)}" }
 
-// Returns the frames in the order that they begin. The participants' lines have to be erased first.
-pub fn find(rows: [Row]) -> List<Frame> {
+// Returns the frames in the order that they begin. `lines` are the columns of the participants'
+// lines, which have to be erased first.
+pub fn find(rows: [Row], lines: [Int]) -> List<Frame> {
   claim if succeeds {
     every frame in result { 0 <= frame.top and frame.bottom < rows.size }
   }
@@ -46,7 +47,7 @@ pub fn find(rows: [Row]) -> List<Frame> {
 
     for column in 0..row.marks.size {
       kind = Kind.all.first_where(each => has_word(row, column, each.keyword)) else continue
-      if frame_titled(rows, kind, top, column) is some(frame) { frames.push(frame) }
+      if frame_titled(rows, lines, kind, top, column) is some(frame) { frames.push(frame) }
     }
   }
 
@@ -70,14 +71,14 @@ fn has_word(row: Row, column: Int, word: Str) -> Bool {
 fn is_edge_mark(mark: u8) -> Bool { is_stroke(mark) or mark is '+' | '|' | ' ' }
 
 // Returns none if the keyword isn't between two corners, as when it's only an arrow's label.
-fn frame_titled(rows: [Row], kind: Kind, top: Int, keyword_at: Int) -> Frame? {
+fn frame_titled(rows: [Row], lines: [Int], kind: Kind, top: Int, keyword_at: Int) -> Frame? {
   row = rows[top]
   var edge_start = keyword_at
   while edge_start > 0 and is_edge_mark(row.at(edge_start - 1)) { edge_start -= 1 }
 
-  var lefts = corners(rows, top, edge_start, keyword_at).reversed()
+  var lefts = corners(rows, lines, top, edge_start, keyword_at).reversed()
   if lefts.is_empty() { return none }
-  var rights = corners(rows, top, keyword_at, row.marks.size)
+  var rights = corners(rows, lines, top, keyword_at, row.marks.size)
   if rights.is_empty() { return none }
 
   // The nearest corners are likeliest, unless lines run on through them.
@@ -104,12 +105,13 @@ fn unclosed(top: Row, kind: Kind, left: Int, right: Int) -> BadDrawing {
   )
 }
 
-// The columns in `from..to` whose "+" is part of a line, and not of some text.
-fn corners(rows: [Row], top: Int, from: Int, to: Int) -> List<Int> {
+// The columns in `from..to` whose "+" is part of a line, and not of some text. A frame's sides are
+// clear of the participants' lines, so a "+" on one of those only joins the edge.
+fn corners(rows: [Row], lines: [Int], top: Int, from: Int, to: Int) -> List<Int> {
   row = rows[top]
   var columns = List<Int>()
   for column in from..to {
-    if not may_be_corner(row, column) { continue }
+    if not may_be_corner(row, column) or lines.has(column) { continue }
 
     has_side = rows.get(top + 1) is some(below) and below.at(column) is '|' | '+'
     if has_side or has_stroke(row, column, -1) or has_stroke(row, column, 1) {
