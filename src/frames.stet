@@ -72,6 +72,8 @@ fn is_edge_mark(mark: u8) -> Bool { is_stroke(mark) or mark is '+' | '|' | ' ' }
 
 // Returns none if the keyword isn't between two corners, as when it's only an arrow's label.
 fn frame_titled(rows: [Row], lines: [Int], kind: Kind, top: Int, keyword_at: Int) -> Frame? {
+  claim if succeeds and result is some(frame) { frame.top == top and frame.bottom < rows.size }
+
   row = rows[top]
   var edge_start = keyword_at
   while edge_start > 0 and is_edge_mark(row.at(edge_start - 1)) { edge_start -= 1 }
@@ -146,6 +148,8 @@ fn is_run_through(rows: [Row], top: Int, column: Int, outward: Int) -> Bool {
 // Follows both sides as far as they go. The last edge that joins them is the bottom, whatever is
 // written on it, since that may belong to another frame.
 fn trace_down(rows: [Row], kind: Kind, top: Int, left: Int, right: Int) -> Frame? {
+  claim if result is some(frame) { frame.top == top and frame.bottom < rows.size }
+
   var edges = List<Int>()
   for index in top + 1..rows.size {
     row = rows[index]
