@@ -181,3 +181,15 @@ test "a line that joins an alt's edges, beside its corners, isn't its side" {
     """
   expect mistake_in(body) == "none"
 }
+
+test "frames that overlap are both named, even if no stroke or side touches a corner" {
+  top = each("   +| opt ----|--+", "   ++ opt ----|--+", "   + opt -----|--+")
+  body = """
+    {top}
+    +- loop ------|----+
+    |  ||         |  | |
+    +--||---------|--|-+
+       +|---------|--+
+    """
+  expect mistake_in(body) == "4:1: frames partly overlap: the opt at 3:4 and the loop at 4:1"
+}
