@@ -30,9 +30,18 @@ fn any_sketch(edit rng: random.Rng, free_lines: [Int], free_sides: [Int]) -> Ske
   Sketch { edges, titles, left: columns[0], right: columns[1] }
 }
 
+// Puts a space on each side of most titles.
+fn space_titles(edit sketches: [Sketch], edit rng: random.Rng) {
+  for edit sketch in sketches {
+    for edit title in sketch.titles {
+      if not title.is_empty() and rng.below(4) > 0 { title = " {title} " }
+    }
+  }
+}
+
 fn Sketch.top(self) -> Int { @edges[0] }
 fn Sketch.bottom(self) -> Int { @edges[@edges.size - 1] }
-fn Sketch.name(self) -> Text { "the {@titles[0]} at {@top() + 1}:{@left + 1}" }
+fn Sketch.name(self) -> Text { "the {@titles[0].trim()} at {@top() + 1}:{@left + 1}" }
 
 fn Sketch.written_lines(self) -> List<Int> {
   var lines = List<Int>()
@@ -71,6 +80,12 @@ fn clashes(a: Sketch, b: Sketch) -> Bool {
   shares_a_line and not a.surrounds(b) and not b.surrounds(a)
 }
 
+fn empty_page(edit rng: random.Rng) -> Page { Page(u64(rng.below(1_000_000))) }
+
+fn beside_lines(page: Page, edit rng: random.Rng) -> List<Int> {
+  page.columns.map(column => column + [-2, -1, -1, 1, 2][rng.below(5)])
+}
+
 fn draw_sketches(edit page: Page, sketches: [Sketch]) {
   while page.lines.size < first_line + line_count { _ = page.add_line() }
   for sketch in sketches {
@@ -100,8 +115,13 @@ fn draw_over(edit page: Page, sketches: [Sketch], edit rng: random.Rng) {
   }
 }
 
-fn any_sketches(edit rng: random.Rng, count: Int, may_share_edges: Bool) -> List<Sketch> {
-  var sketches = List<Sketch>(), free_sides = copy sides
+fn any_sketches(
+  edit rng: random.Rng,
+  count: Int,
+  may_share_edges: Bool,
+  columns: [Int] = sides,
+) -> List<Sketch> {
+  var sketches = List<Sketch>(), free_sides = copy columns
 
   // With fewer lines to choose from, edges often meet.
   var free_lines =
@@ -125,7 +145,12 @@ fn any_sketches(edit rng: random.Rng, count: Int, may_share_edges: Bool) -> List
 }
 
 // Expects a refusal just if some frames clash, and that it names a pair that `may_be_named`.
-fn check(sketches: [Sketch], edit rng: random.Rng, may_be_named: fn(Sketch, Sketch) -> Bool) {
+fn check(
+  take page: Page,
+  sketches: [Sketch],
+  edit rng: random.Rng,
+  may_be_named: fn(Sketch, Sketch) -> Bool,
+) {
   var has_clash = false, endings = List<Text>()
   for index, a in sketches {
     for b in sketches[index + 1..] {
@@ -136,7 +161,6 @@ fn check(sketches: [Sketch], edit rng: random.Rng, may_be_named: fn(Sketch, Sket
     }
   }
 
-  var page = Page(u64(rng.below(1_000_000)))
   draw_sketches(edit page, sketches)
   check_page(page, has_clash, endings)
   if has_clash {
@@ -159,14 +183,16 @@ fn check_page(page: Page, has_clash: Bool, endings: [Text]) {
 test "two frames of any kind pass only if they don't clash, or else both are named" (seed: u64) {
   var rng = random.new(seed)
   for _ in 0..20 {
-    check(any_sketches(edit rng, 2, may_share_edges: true), edit rng, clashes)
+    sketches = any_sketches(edit rng, 2, may_share_edges: true)
+    check(empty_page(edit rng), sketches, edit rng, clashes)
   }
 }
 
 test "of several frames that cross, two that do clash are named" (seed: u64) {
   var rng = random.new(seed)
   for _ in 0..20 {
-    check(any_sketches(edit rng, 3 + rng.below(2), may_share_edges: false), edit rng, clashes)
+    sketches = any_sketches(edit rng, 3 + rng.below(2), may_share_edges: false)
+    check(empty_page(edit rng), sketches, edit rng, clashes)
   }
 }
 
@@ -174,25 +200,21 @@ test "of several frames that cross, two that do clash are named" (seed: u64) {
 test "of several frames that may share edges, two are named" (seed: u64) {
   var rng = random.new(seed)
   for _ in 0..20 {
-    check(any_sketches(edit rng, 3 + rng.below(2), may_share_edges: true), edit rng, (_, _) => true)
+    sketches = any_sketches(edit rng, 3 + rng.below(2), may_share_edges: true)
+    check(empty_page(edit rng), sketches, edit rng, (_, _) => true)
   }
 }
 
 test "frames are found just where they're drawn, however close that is to the lines" (seed: u64) {
   var rng = random.new(seed)
   for _ in 0..200 {
-    var page = Page(u64(rng.below(1_000_000)))
-    beside_lines = page.columns.map(column => column + [-2, -1, -1, 1, 2][rng.below(5)])
+    var page = empty_page(edit rng)
+    columns = beside_lines(page, edit rng)
     var sketches = [first_line, first_line + line_count / 2].map(top => {
-      any_sketch(edit rng, List.filled_by(line_count / 2, i => top + i), beside_lines)
+      any_sketch(edit rng, List.filled_by(line_count / 2, i => top + i), columns)
     })
 
-    for edit sketch in sketches {
-      for edit title in sketch.titles {
-        if not title.is_empty() and rng.below(4) > 0 { title = " {title} " }
-      }
-    }
-
+    space_titles(edit sketches, edit rng)
     draw_sketches(edit page, sketches)
     check_page(page, has_clash: false, endings: [])
     found = diagram.read(page.text()).frames
@@ -203,5 +225,16 @@ test "frames are found just where they're drawn, however close that is to the li
       expect (frame.dividers + [frame.bottom]).map(row => row - frame.top)
         == sketch.edges[1..].map(line => line - sketch.top())
     }
+  }
+}
+
+test "two frames that cross are both named, however close they are to the lines" (seed: u64) {
+  var rng = random.new(seed)
+  for _ in 0..50 {
+    page = empty_page(edit rng)
+    columns = [0, 68] + beside_lines(page, edit rng)
+    var sketches = any_sketches(edit rng, 2, may_share_edges: false, columns)
+    space_titles(edit sketches, edit rng)
+    check(page, sketches, edit rng, clashes)
   }
 }
