@@ -115,8 +115,7 @@ fn corners(rows: [Row], lines: [Int], top: Int, from: Int, to: Int) -> List<Int>
   for column in from..to {
     if not may_be_corner(row, column) or lines.has(column) { continue }
 
-    has_side = rows.get(top + 1) is some(below) and below.at(column) is '|' | '+'
-    if has_side or has_stroke(row, column, -1) or has_stroke(row, column, 1) {
+    if has_stroke(row, column, -1) or has_stroke(row, column, 1) or runs_down(rows, top, column) {
       columns.push(column)
     }
   }
@@ -136,6 +135,12 @@ fn may_be_corner(row: Row, column: Int) -> Bool {
 // Whether there's a stroke on that side of a column, looking past a participant's line.
 fn has_stroke(row: Row, column: Int, side: Int) -> Bool {
   is_stroke(row.at(if row.is_erased(column + side) { column + 2 * side } else { column + side }))
+}
+
+// Whether a side hangs from a "+", looking past whatever is drawn across it.
+fn runs_down(rows: [Row], top: Int, column: Int) -> Bool {
+  below = rows[top + 1..].first_where(row => not may_hide_side(row, column))
+  below is some(row) and row.at(column) is '|' | '+'
 }
 
 // Whether a line leaves a "+" in a way that it wouldn't leave a top corner: upward, or outward.

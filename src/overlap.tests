@@ -107,8 +107,10 @@ fn draw_over(edit page: Page, sketches: [Sketch], edit rng: random.Rng) {
     match sketches.filter(sketch => sketch.edges.has(line)) {
       [] if send.from != send.to => page.draw_arrow(send, line, label_line: line)
       [owner] if owner.written_lines().has(line) => {
-        words = " if a b or a c".repeat(5).first_bytes(rng.below(owner.right - owner.left - 6))
-        page.write(line, owner.left + 6, words)
+        title = owner.titles[owner.edges.find(line) else panic("the line is one of its edges")]
+        start = owner.left + 2 + max(title.size, 4)
+        words = " if a b or a c".repeat(5).first_bytes(rng.below(owner.right - start))
+        page.write(line, start, words)
       }
       else => {}
     }
