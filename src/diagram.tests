@@ -193,3 +193,17 @@ test "frames that overlap are both named, even if no stroke or side touches a co
     """
   expect mistake_in(body) == "4:1: frames partly overlap: the opt at 3:4 and the loop at 4:1"
 }
+
+test "an arrow across both sides of an alt doesn't end it" {
+  between = each("    |--+----->|", "    |  |   |  |\n    |-------->|")
+  body = """
+           +alt+
+           +---+
+           +---+
+    {between}
+           +opt+
+           +---+
+           +---+
+    """
+  expect mistake_in(body).contains("frames partly overlap: the alt at 3:8 and the opt at ")
+}
