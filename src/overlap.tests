@@ -57,12 +57,13 @@ fn hides_title(a: Sketch, b: Sketch) -> Bool {
   a.left == b.left and a.written_lines().any(line => b.written_lines().has(line))
 }
 
-// A bare divider with a title right below it, in the same columns, is also the picture of one frame
-// that ends and another that begins.
-fn seems_to_follow(later: Sketch, earlier: Sketch) -> Bool {
-  index = earlier.edges.find(later.top() - 1) else return false
+// A bare divider with a title below it, in the same columns, is also the picture of one frame that
+// ends and another that begins, unless the sides can be seen on `line`, just below the divider.
+fn seems_to_follow(later: Sketch, earlier: Sketch, line: Int) -> Bool {
+  index = earlier.edges.find(line - 1) else return false
   is_bare_divider = index < earlier.edges.size - 1 and earlier.titles[index].is_empty()
-  is_bare_divider and later.left == earlier.left and later.right == earlier.right
+  is_in_line = later.left == earlier.left and later.right == earlier.right
+  is_bare_divider and is_in_line and line <= later.top()
 }
 
 fn Sketch.surrounds(self, other: Sketch) -> Bool {
@@ -102,6 +103,7 @@ fn draw_sketches(edit page: Page, sketches: [Sketch]) {
 fn draw_over(edit page: Page, sketches: [Sketch], edit rng: random.Rng) {
   for line in first_line..first_line + line_count {
     if rng.below(2) == 0 { continue }
+    if sketches.any(a => sketches.any(b => seems_to_follow(a, b, line))) { continue }
 
     send = any_send(edit rng)
     match sketches.filter(sketch => sketch.edges.has(line)) {
@@ -131,7 +133,9 @@ fn any_sketches(
   while sketches.size < count {
     sketch = any_sketch(edit rng, free_lines, free_sides)
     is_unclear = sketches.any(other => {
-      hides_title(sketch, other) or seems_to_follow(sketch, other) or seems_to_follow(other, sketch)
+      hides_title(sketch, other)
+        or seems_to_follow(sketch, other, sketch.top())
+        or seems_to_follow(other, sketch, other.top())
     })
 
     if is_unclear { continue }
@@ -238,5 +242,13 @@ test "two frames that cross are both named, however close they are to the lines"
     var sketches = any_sketches(edit rng, 2, may_share_edges: false, columns)
     space_titles(edit sketches, edit rng)
     check(page, sketches, edit rng, clashes)
+  }
+}
+
+test "two frames in the same columns are both named, if they share any rows" (seed: u64) {
+  var rng = random.new(seed)
+  for _ in 0..100 {
+    sketches = any_sketches(edit rng, 2, may_share_edges: true, columns: [20, 27])
+    check(empty_page(edit rng), sketches, edit rng, clashes)
   }
 }
