@@ -186,9 +186,21 @@ fn begins_frame(rows: [Row], index: Int, left: Int, right: Int) -> Bool {
   text = edge_text(row, left, right) else return false
   has_nearer_corner = row.marks[left..text.first].trim_chars("+").has('+')
   is_own = not opens_branch(row, text) and not has_nearer_corner
-  hangs_from_above = rows[index - 1].at(left) == '|' or rows[index - 1].at(right) == '|'
+  hangs_from_above = ends_with_side(rows[..index], left) or ends_with_side(rows[..index], right)
   has_sides = rows.get(index + 1) is some(below) and may_have_sides(below, left, right)
   is_own and has_sides and not hangs_from_above and not has_stroke(row, right, 1)
+}
+
+// Whether a side runs down to the last of these rows, looking past any arrows across it.
+fn ends_with_side(rows: [Row], column: Int) -> Bool {
+  for row in reverse rows {
+    is_arrow = ends_in_head(row)
+    is_crossed = is_arrow and [-1, 1].all(side => row.has_shaft(column + side, outward: side))
+    if row.at(column) == '|' or (row.at(column) == '+' and is_crossed) { return true }
+    if not (is_arrow or may_hide_side(row, column)) { break }
+  }
+
+  false
 }
 
 // Whether a frame's sides are in these columns, or could be hidden there by an edge or an arrow.
