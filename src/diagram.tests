@@ -207,3 +207,13 @@ test "an arrow across both sides of an alt doesn't end it" {
     """
   expect mistake_in(body).contains("frames partly overlap: the alt at 3:8 and the opt at ")
 }
+
+test "frames that overlap are both named, even if a corner comes right after a title" {
+  body = """
+    +- opt + loop |---+--+
+    |   |  |      |   |  |
+    +---|--|------|---+  |
+        |  +------|------+
+    """
+  expect mistake_in(body) == "3:8: frames partly overlap: the opt at 3:1 and the loop at 3:8"
+}
