@@ -111,7 +111,7 @@ fn draw_over(edit page: Page, sketches: [Sketch], edit rng: random.Rng) {
       [owner] if owner.written_lines().has(line) => {
         title = owner.titles[owner.edges.find(line) else panic("the line is one of its edges")]
         start = owner.left + 2 + max(title.size, 4)
-        words = " if a b or a c".repeat(5).first_bytes(rng.below(owner.right - start))
+        words = " if a b or a c".repeat(5).first_bytes(rng.below(max(owner.right - start, 1)))
         page.write(line, start, words)
       }
       else => {}
@@ -250,5 +250,16 @@ test "two frames in the same columns are both named, if they share any rows" (se
   for _ in 0..100 {
     sketches = any_sketches(edit rng, 2, may_share_edges: true, columns: [20, 27])
     check(empty_page(edit rng), sketches, edit rng, clashes)
+  }
+}
+
+test "two frames that clash are both named, however close a title is to a corner" (seed: u64) {
+  var rng = random.new(seed)
+  for _ in 0..50 {
+    page = empty_page(edit rng)
+    columns = [page.columns[0] - 9, page.columns[0] - 1, 48, 68]
+    var sketches = any_sketches(edit rng, 2, may_share_edges: true, columns)
+    space_titles(edit sketches, edit rng)
+    check(page, sketches, edit rng, clashes)
   }
 }
