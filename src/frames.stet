@@ -113,7 +113,7 @@ fn corners(rows: [Row], lines: [Int], top: Int, from: Int, to: Int) -> List<Int>
   row = rows[top]
   var columns = List<Int>()
   for column in from..to {
-    if not may_be_corner(row, column) or lines.has(column) { continue }
+    if not may_be_corner(rows, top, column) or lines.has(column) { continue }
 
     if has_stroke(row, column, -1) or has_stroke(row, column, 1) or runs_down(rows, top, column) {
       columns.push(column)
@@ -124,12 +124,22 @@ fn corners(rows: [Row], lines: [Int], top: Int, from: Int, to: Int) -> List<Int>
 }
 
 // A "+" isn't a corner if it's in the middle of some writing, as in "i += 1", with no line to it.
-fn may_be_corner(row: Row, column: Int) -> Bool {
+fn may_be_corner(rows: [Row], index: Int, column: Int) -> Bool {
+  row = rows[index]
   if row.at(column) != '+' { return false }
-  if row.has_shaft(column - 1, outward: -1) or row.has_shaft(column + 1, outward: 1) { return true }
 
-  before = row.marks[..column].find_last_where(mark => mark is not (' ' | '+')) else return true
-  is_edge_mark(row.at(before)) or row.marks[column + 1..].all(mark => mark is ' ' | '|')
+  not is_in_writing(row, column)
+    or [-1, 1].any(side => row.has_shaft(column + side, outward: side))
+    or [index - 1, index + 1].any(next => rows.get(next) is some(other) and has_side(other, column))
+}
+
+fn has_side(row: Row, column: Int) -> Bool {
+  row.at(column) == '|' and not is_in_writing(row, column)
+}
+
+fn is_in_writing(row: Row, column: Int) -> Bool {
+  before = row.marks[..column].trim_chars(ascii_set(" +|")).last() else return false
+  not is_edge_mark(before) and row.marks[column + 1..].any(mark => mark is not (' ' | '|'))
 }
 
 // Whether there's a stroke on that side of a column, looking past a participant's line.
@@ -160,7 +170,9 @@ fn trace_down(rows: [Row], kind: Kind, top: Int, left: Int, right: Int) -> Frame
     row = rows[index]
     if not edges.is_empty() and not may_have_sides(row, left, right) { break }
     if is_bare(row, left) and is_bare(row, right) { break }
-    is_edge = may_be_corner(row, left) and may_be_corner(row, right) and not ends_in_head(row)
+    is_edge = may_be_corner(rows, index, left)
+      and may_be_corner(rows, index, right)
+      and not ends_in_head(row)
     if not is_edge { continue }
 
     fewest_edges = if kind is :alternative { 2 } else { 1 }

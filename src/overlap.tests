@@ -111,7 +111,7 @@ fn draw_over(edit page: Page, sketches: [Sketch], edit rng: random.Rng) {
       [owner] if owner.written_lines().has(line) => {
         title = owner.titles[owner.edges.find(line) else panic("the line is one of its edges")]
         start = owner.left + 2 + max(title.size, 4)
-        words = " if a b or a c".repeat(5).first_bytes(rng.below(max(owner.right - start, 1)))
+        words = " if a b or a c".repeat(5).first_bytes(rng.below(owner.right - start))
         page.write(line, start, words)
       }
       else => {}
@@ -150,6 +150,11 @@ fn any_sketches(
   sketches
 }
 
+// The ways that a refusal can end, if it names these two.
+fn naming(a: Sketch, b: Sketch) -> List<Text> {
+  [": {a.name()} and {b.name()}", ": {b.name()} and {a.name()}"]
+}
+
 // Expects a refusal just if some frames clash, and that it names a pair that `may_be_named`.
 fn check(
   take page: Page,
@@ -161,9 +166,7 @@ fn check(
   for index, a in sketches {
     for b in sketches[index + 1..] {
       if clashes(a, b) { has_clash = true }
-      if may_be_named(a, b) {
-        endings += [": {a.name()} and {b.name()}", ": {b.name()} and {a.name()}"]
-      }
+      if may_be_named(a, b) { endings += naming(a, b) }
     }
   }
 
@@ -253,13 +256,19 @@ test "two frames in the same columns are both named, if they share any rows" (se
   }
 }
 
+// Each corner needs a side that can be seen, or "+- else ++ opt -+" could be a single title.
 test "two frames that clash are both named, however close a title is to a corner" (seed: u64) {
   var rng = random.new(seed)
-  for _ in 0..50 {
-    page = empty_page(edit rng)
+  for _ in 0..100 {
+    var page = empty_page(edit rng)
     columns = [page.columns[0] - 9, page.columns[0] - 1, 48, 68]
     var sketches = any_sketches(edit rng, 2, may_share_edges: true, columns)
     space_titles(edit sketches, edit rng)
-    check(page, sketches, edit rng, clashes)
+    [a, b] = sketches else panic("two were asked for")
+    edges = a.edges + b.edges
+    if edges.any(line => edges.has(line + 1)) { continue }
+
+    draw_sketches(edit page, sketches)
+    check_page(page, clashes(a, b), naming(a, b))
   }
 }
