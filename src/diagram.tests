@@ -217,3 +217,18 @@ test "frames that overlap are both named, even if a corner comes right after a t
     """
   expect mistake_in(body) == "3:8: frames partly overlap: the opt at 3:1 and the loop at 3:8"
 }
+
+test "a hook's side doesn't join two frames that are in the same columns" {
+  body = """
+      +- loop ----------+
+      |+- opt -------+  |
+      |+-------------+  |
+      | |         |--+  |
+      | |         |  |  |
+      | |         |<-+  |
+      |+- opt -------+  |
+      |+-------------+  |
+      +-----------------+
+    """
+  expect mistake_in(body) == "none"
+}
