@@ -232,3 +232,28 @@ test "a hook's side doesn't join two frames that are in the same columns" {
     """
   expect mistake_in(body) == "none"
 }
+
+test "frames in the same columns are read one after the other, whatever is between them" {
+  left = each(1, 2, 3, 5, 6, 7)
+  right = each(12, 13, 15, 16, 17, 18)
+  between = each(
+    "|-------->|",
+    "|<- + - - |",
+    "| a long label\n|<--------|",
+    "|--+ i += 1 or so\n|<-+ a + b or so",
+    "|--+ a long label\n|  | on each row\n|<-+ of the hook",
+    "|         |--+\n|         |  |\n|         |<-+",
+    "|         |--+\n|         |  |\n|         |<-+ wait...",
+    "|------------+\n|         |  |\n|<-----------+",
+  )
+
+  // The loop leaves just room for the frames, or for the first line.
+  margin = " ".repeat(min(left, 4) - 1)
+  frame = ["+opt", "+"].map(start => " ".repeat(left) + start.pad_end(right - left, '-') + "+")
+  inside = frame + between.lines().map(row => "    {row}") + frame
+  rows = inside.map(row => "{margin}|{row[margin.size + 1..].pad_end(30)}|")
+  edge = "-".repeat(26)
+  body = "{margin}+loop{edge}+\n{rows.join("\n")}\n{margin}+----{edge}+"
+  expect mistake_in(body) == "none"
+  expect read(header + body).frames.size == 3
+}
