@@ -60,6 +60,11 @@ fn ends_in_head(row: Row) -> Bool {
   between_sides.starts_with("<") or between_sides.ends_with(">")
 }
 
+fn ends_in_tail(row: Row) -> Bool {
+  between_sides = row.marks.trim_chars(ascii_set("| "))
+  [between_sides.first(), between_sides.last()].any(end => end is some(mark) and is_stroke(mark))
+}
+
 fn has_word(row: Row, column: Int, word: Str) -> Bool {
   for offset, letter in word.bytes {
     if row.at(column + offset).lower_ascii() != letter { return false }
@@ -203,13 +208,14 @@ fn begins_frame(rows: [Row], index: Int, left: Int, right: Int) -> Bool {
   is_own and has_sides and not hangs_from_above and not has_stroke(row, right, 1)
 }
 
-// Whether a side runs down to the last of these rows, looking past any arrows across it.
+// Whether a side runs down to the last of these rows, looking past straight arrows across it.
 fn ends_with_side(rows: [Row], column: Int) -> Bool {
   for row in reverse rows {
-    is_arrow = ends_in_head(row)
-    is_crossed = is_arrow and [-1, 1].all(side => row.has_shaft(column + side, outward: side))
-    if row.at(column) == '|' or (row.at(column) == '+' and is_crossed) { return true }
-    if not (is_arrow or may_hide_side(row, column)) { break }
+    if row.at(column) == '|' { return true }
+    if not (ends_in_head(row) and ends_in_tail(row)) { break }
+
+    has_shafts = [-1, 1].all(side => row.has_shaft(column + side, outward: side))
+    if row.at(column) == '+' and has_shafts { return true }
   }
 
   false
@@ -226,8 +232,10 @@ fn may_hide_side(row: Row, column: Int) -> Bool {
 
 // Whether nothing is drawn here. A single space, between two words or dashes, is part of them.
 fn is_bare(row: Row, column: Int) -> Bool {
-  row.at(column) == ' '
-    and [column - 1, column + 1].any(beside => row.at(beside) == ' ' and not row.is_erased(beside))
+  besides = [column - 1, column + 1]
+  is_wide = besides.any(beside => row.at(beside) == ' ' and not row.is_erased(beside))
+  is_between_lines = besides.all(beside => row.at(beside) is ' ' | '|')
+  row.at(column) == ' ' and (is_wide or is_between_lines)
 }
 
 // Where the writing on a horizontal edge is, if it has any.
