@@ -257,3 +257,15 @@ test "frames in the same columns are read one after the other, whatever is betwe
   expect mistake_in(body) == "none"
   expect read(header + body).frames.size == 3
 }
+
+test "a frame that begins on an alt's bottom edge is named, even with an arrow below that" {
+  body = """
+    +- alt -----+
+    +- else ----+
+    +-----------+
+    +- opt -+---+
+    |   |---|---->|
+    +-------+
+    """
+  expect mistake_in(body) == "6:1: frames partly overlap: the alt at 3:1 and the opt at 6:1"
+}
