@@ -204,7 +204,7 @@ fn begins_frame(rows: [Row], index: Int, left: Int, right: Int) -> Bool {
   has_nearer_corner = row.marks[left..text.first].trim_chars("+").has('+')
   is_own = not opens_branch(row, text) and not has_nearer_corner
   hangs_from_above = ends_with_side(rows[..index], left) or ends_with_side(rows[..index], right)
-  has_sides = rows.get(index + 1) is some(below) and may_have_sides(below, left, right)
+  has_sides = runs_down(rows, index, left) and runs_down(rows, index, right)
   is_own and has_sides and not hangs_from_above and not has_stroke(row, right, 1)
 }
 
