@@ -162,3 +162,8 @@ test "things with a wide gap between them aren't joined" {
   )
   expect drawn(body).ends_with("this gap is too wide to be inside one arrow or one label")
 }
+
+test "an arrow and its reply aren't taken for a hook" {
+  expect drawn("|........>|\n|<- 'ok' -|") == "A -> B; B -> A: 'ok'"
+  expect drawn("|- a.b -->|\n|<- +1 ---|") == "A -> B: a.b; B -> A: +1"
+}
