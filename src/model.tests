@@ -104,3 +104,26 @@ test "two frames pass only if they nest or follow, and otherwise both are named"
     expect is_allowed
   }
 }
+
+test "arrows on neighboring rows are read one by one, whatever their labels are" (seed: u64) {
+  var rng = random.new(seed)
+  labels: List<Text> = ["", "'ok'", "+1", "a.b.c", "c++", ".env", "it's", "x > 1"]
+  for _ in 0..20 {
+    var page = Page(u64(rng.below(1_000_000))), drawn = List<Message>()
+    for _ in 0..5 {
+      send = Send { ..any_send(edit rng), label: labels[rng.below(labels.size)] }
+      if send.from == send.to { continue }
+
+      line = page.add_line()
+      page.draw_arrow(send, line, label_line: line)
+      drawn.push(page.message(send))
+    }
+
+    found = diagram.read(page.text()).arrows catch e {
+      page.print_near(e.position.line_number)
+      panic("{e.position}: {e.explanation}")
+    }
+
+    expect found.filter_map(arrow => arrow?.message) == drawn
+  }
+}
