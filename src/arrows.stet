@@ -187,6 +187,8 @@ fn read_hook(rows: [Row], top: Int, participants: [Participant]) -> Hook? {
   owner = try line_left_of(tail, participants)
 
   bottom = top + 1 + try rows[top + 1..].find_where(row => not begins_with_side(row))
+  if are_two_arrows(rows[top], rows[bottom]) { return none }
+
   back = try way_back(rows[bottom])
   turn = back.last
   is_joined =
@@ -197,6 +199,13 @@ fn read_hook(rows: [Row], top: Int, participants: [Participant]) -> Hook? {
   label = hook_label(copy rows[top..bottom + 1], Span { first: tail, last: turn }, back)
   message = Message { sender: name, receiver: name, label }
   Hook { arrow: Arrow { message, line_number: rows[top].line_number }, bottom }
+}
+
+// An arrow and its reply can look like a hook, if what's in their labels lines up like its corners.
+fn are_two_arrows(out: Row, back: Row) -> Bool {
+  has_head = out.ink() is some(span) and out.head_width(span.last, '>', -1) > 0
+  has_tail = back.ink() is some(span) and is_stroke(back.at(span.last))
+  has_head and has_tail
 }
 
 fn begins_with_side(row: Row) -> Bool { row.ink() is some(span) and row.at(span.first) == '|' }
