@@ -167,3 +167,8 @@ test "an arrow and its reply aren't taken for a hook" {
   expect drawn("|........>|\n|<- 'ok' -|") == "A -> B; B -> A: 'ok'"
   expect drawn("|- a.b -->|\n|<- +1 ---|") == "A -> B: a.b; B -> A: +1"
 }
+
+test "an arrow may be drawn with heavy dashes" {
+  expect drawn("|┅┅┅┅┅┅┅┅▶|\n|<--------|") == "A -> B; B -> A"
+  expect drawn("┇┉┉┉┉┉┉┉┉▶┋\n|<--------|") == "A -> B; B -> A"
+}
