@@ -84,8 +84,8 @@ fn Page.chance(edit self) -> Bool { @rng.below(2) == 0 }
 fn Page.pick(edit self, choices: [Text]) -> Text { choices[@rng.below(choices.size)] }
 
 table box_characters(mark: u8) -> Str {
-  '|'  => "│┃║┆"
-  '-'  => "─━┄"
+  '|'  => "│┃║┆┇┊┋╎╏╽"
+  '-'  => "─━┄┅┉╌╍╼"
   '='  => "═"
   '.'  => "┈"
   '+'  => "┌┐└┘├┤┬┴┼╭╯╬"

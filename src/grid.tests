@@ -26,3 +26,10 @@ test "a tab or an escape is refused where it stands" {
     ..,
   }
 }
+
+test "every box-drawing character but the diagonals is a piece of a line" {
+  for code in u32(0x2500)..=0x257f {
+    character = Char(code)
+    if character is not '\u{2571}'..='╳' { expect "|-+".has(read_rows("{character}")[0].at(0)) }
+  }
+}
