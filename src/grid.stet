@@ -25,7 +25,11 @@ pub data Span { first: Int, last: Int }
 
 table mark_for(character: Char) -> u8 {
   '│' or '┃' or '║' or '┆' or '┊' or '╎' => '|'
+  '┇' or '┋' or '╏' or '╽' or '╿'        => '|'
+  '╵' or '╷' or '╹' or '╻'               => '|'
   '─' or '━' or '═' or '┄' or '┈' or '╌' => '-'
+  '┅' or '┉' or '╍' or '╼' or '╾'        => '-'
+  '╴' or '╶' or '╸' or '╺'               => '-'
   '┌'..='╋' or '╒'..='╰'                 => '+'
   '▶' or '►' or '▷' or '→'               => '>'
   '◀' or '◄' or '◁' or '←'               => '<'
