@@ -172,3 +172,14 @@ test "an arrow may be drawn with heavy dashes" {
   expect drawn("|┅┅┅┅┅┅┅┅▶|\n|<--------|") == "A -> B; B -> A"
   expect drawn("┇┉┉┉┉┉┉┉┉▶┋\n|<--------|") == "A -> B; B -> A"
 }
+
+test "an arrow in an unknown style isn't taken for the next one's label" {
+  row = each("|~~~~~~~~>|", "|<—— ok ——|", "|- hello >|")
+  expect drawn("{row}\n|-------->|")
+    == "3:2: this isn't a label, one whole arrow, or part of a loop, opt or alt"
+}
+
+test "a label may fill the room between two lines" {
+  label = each("<<start>>", "List<Int>", "<b> so...", "_ids<Int>")
+  expect drawn("|{label}|\n|-------->|") == "A -> B: {label}"
+}
