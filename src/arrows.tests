@@ -183,3 +183,13 @@ test "a label may fill the room between two lines" {
   label = each("<<start>>", "List<Int>", "<b> so...", "_ids<Int>")
   expect drawn("|{label}|\n|-------->|") == "A -> B: {label}"
 }
+
+test "whatever has a shaft at one line and a head at the next is an arrow or is refused" {
+  stroke = each("-", "=", ".", "~", "_", "–", "—", "―", "−", "┅")
+  shaft = each(stroke.repeat(8), "{stroke} abc {stroke.repeat(2)}", "{stroke} abcde ")
+  row = each("|{shaft}>|", "|<{shaft.char_list().reversed().map(part => "{part}").join("")}|")
+  body = each("{row}\n|-------->|", "|--+      {row}\n|<-+", "|--+\n|<-+      {row}")
+  found = drawn(body)
+  is_refused = found.bytes[0].is_digit()
+  expect is_refused or found.count("; ") == 1
+}
