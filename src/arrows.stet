@@ -323,9 +323,25 @@ fn label_text(row: Row, span: Span) -> Text {
     if ends_arrow(row, column, -1) or ends_arrow(row, column, 1) { fail second_head(row, column) }
   }
 
+  if is_unknown_arrow(row, span) {
+    fail row.mistake(span.first, "an arrow needs a shaft of \"-\", \"=\" or \".\" up to its head")
+  }
+
   check_unbroken(row, span)
   row.words(span.first, span.last)
 }
+
+// Whether this runs from one line to another, and looks like an arrow in a style that isn't read.
+fn is_unknown_arrow(row: Row, span: Span) -> Bool {
+  points_right = row.at(span.last) == '>'
+    and [span.first, span.last - 1].all(column => may_be_shaft(row.at(column)))
+  points_left = row.at(span.first) == '<'
+    and [span.last, span.first + 1].all(column => may_be_shaft(row.at(column)))
+  (points_right or points_left) and row.meets_line(span.first, -1) and row.meets_line(span.last, 1)
+}
+
+// A long dash has the mark "~".
+fn may_be_shaft(mark: u8) -> Bool { is_shaft(mark) or mark is '~' | '_' }
 
 // Whether an arrow runs from one line to another, with its head at `tip`. Without such a tail, a
 // head with a single stroke is only text, as in "x <= 5".

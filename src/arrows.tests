@@ -176,7 +176,7 @@ test "an arrow may be drawn with heavy dashes" {
 test "an arrow in an unknown style isn't taken for the next one's label" {
   row = each("|~~~~~~~~>|", "|<—— ok ——|", "|- hello >|")
   expect drawn("{row}\n|-------->|")
-    == "3:2: this isn't a label, one whole arrow, or part of a loop, opt or alt"
+    == `3:2: an arrow needs a shaft of "-", "=" or "." up to its head`
 }
 
 test "a label may fill the room between two lines" {

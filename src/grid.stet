@@ -31,6 +31,7 @@ table mark_for(character: Char) -> u8 {
   '┅' or '┉' or '╍' or '╼' or '╾'        => '-'
   '╴' or '╶' or '╸' or '╺'               => '-'
   '┌'..='╋' or '╒'..='╰'                 => '+'
+  '‒'..='―' or '−'                       => '~'
   '▶' or '►' or '▷' or '→'               => '>'
   '◀' or '◄' or '◁' or '←'               => '<'
   ' '..='~'                              => u8(Int(character))
