@@ -10,6 +10,12 @@ import ./routes { Arrow }
 pub fn read(drawing: Str) -> Diagram {
   claim if succeeds { is_well_formed(result) }
 
+  // It has all the arrows and frames that were found, and no others.
+  claim if succeeds {
+    (any arrows.read returned all_arrows { result.arrows == all_arrows })
+      and any frames.find returned all_frames { result.frames == all_frames }
+  }
+
   var rows = grid.read_rows(drawing)
   cast = participants.take_from(edit rows)
   boxes = frames.find(rows, lines: cast.map(participant => participant.column))

@@ -24,6 +24,9 @@ type BadInput { explanation: Text }
 
 fn read_diagram(file: cli.File, name: Str) -> Diagram {
   claim if succeeds { is_well_formed(result) }
+  claim if succeeds {
+    any diagram.read returned drawn { result == drawn }
+  }
 
   diagram.read(io.read_text(file.path())) catch e {
     explanation = match e {
@@ -67,6 +70,7 @@ fn follow_log(edit walk: Walk, file: cli.FileOrDash, name: Str) -> (Verdict, Int
       // It's the last message that was read, and routes explain all the others but not it.
       logged() == walk.log + [found.message]
         and found.line_number == io.Reader.read_line.calls.size
+        and (any place: Int { reaches(walk.steps, walk.log, place) })
         and (every place: Int { not reaches(walk.steps, logged(), place) })
     } else {
       // The whole log was read.

@@ -51,6 +51,7 @@ pub type Walk {
   pub readonly log: ProofOnly<List<Message>>,
 }
   claim every place: Int { @places.has(place) == reaches(@steps, @log, place) }
+  claim any place: Int { reaches(@steps, @log, place) }
 
 pub fn Walk.new(take steps: List<Step>) -> Walk {
   claim result.steps == old steps and result.log.size == 0
