@@ -8,6 +8,11 @@
 - **What does a frame beside another frame, or beside an arrow, mean?** Reading from top to bottom
   gives them no order, so the diagram is rejected.
 - **Which notation?** The spec gives none for the drawing or the log. README.md defines both.
+- **May a title hold something like an arrowhead?** Here `alt [x < -1]` and `opt [a -> b]` are
+  rejected, so that an arrow on an edge can't be lost. The alternative is to allow it in brackets.
+- **Is it enough to reject an overlap whose picture is unclear?** Corners are matched by where they
+  are, so frames that share an edge or touch at a corner may be misnamed, as the rules below say.
+  The alternative is a notation that marks each corner's frame.
 
 ## Rules that must always hold
 1. My log passes if, and only if, some route through the frames accounts for every message in order.
@@ -23,9 +28,13 @@
 - A frame's position is its top left corner. Columns are counted as a terminal shows them, from 1.
 - An `alt` needs at least two branches, which may be empty. No other frame may have a divider.
 - A frame that crosses an `alt`'s divider partly overlaps it, and is rejected with both positions.
-- Where three or more frames clash and some share an edge, the picture may not say which corner is
-  whose. Two frames are still named, but one of them may be a neighbor of those at fault.
-- A bare edge with a title right below it, in the same columns, ends one frame and begins another.
+- Where frames clash, and share an edge or have corners that touch, the picture may not say which
+  corner is whose. A position may then be a column out, or only one may be given. Of three or more
+  frames, one that's named may be a neighbor of those at fault.
+- A bare edge with a title below it, in the same columns, ends one frame and begins another, unless a
+  side can be seen between them.
+- A `+` in a title is text, unless a stroke or a side touches it. So write `loop 1+ ---` and not
+  `loop 1+---`, whose `+` may be taken for a corner.
 - Other kinds of frame, such as `par` and `break`, are rejected, as are notes and activation bars.
 - Case matters in names and labels, but not in keywords. How an accent is encoded doesn't matter.
 - Names are distinct, don't begin with `#`, and don't contain `:` or `->`.
@@ -34,4 +43,8 @@
   a label nor an arrow can have a gap of three spaces in it.
 - A word at either end of a label, in an arrow, that's made only of that arrow's own stroke is part
   of the arrow. So `cat -` goes above a `--->` arrow, or in a `===>` one.
-- On a participant's line, a `+` beside a `-`, or between two dashes, is a crossing and not text.
+- On a participant's line, a `+` beside a `-`, or between two dashes, is a crossing and not text. A
+  `|` there is always the line, and parts a label's words as a space does.
+- A label is rejected if it runs from one line to another and looks like an arrow in some other
+  style, such as `|~~~>|`.
+- A row that begins with `#` is a comment even if it's meant as a label, so draw the lines beside one.

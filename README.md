@@ -93,7 +93,9 @@ Proved, for the diagram that was read and the messages that were parsed:
   number. The arrows that could come next are exactly those that routes reach before it.
 - Each arrow that's found has its sender's line at its tail and its receiver's at its head: the
   nearest line, with at most a space between. A hook comes back to the line that it left. A straight
-  arrow never names a participant whose line it passes over. No arrow is lost on the way to the steps.
+  arrow never names a participant whose line it passes over.
+- The diagram that's judged has just the arrows and frames that were found, and no arrow is lost on
+  the way to the steps.
 - A diagram is only accepted if each frame that was found is above, below or wholly inside a branch
   of each other one, or around it. Otherwise the overlap check gives two of them that do clash.
 
@@ -104,9 +106,10 @@ Only tested:
 - Finding the names, lines, arrows, labels and frames in a drawing. Random conversations are drawn in
   the styles above, read back, and compared with a slow model.
 - That frames which overlap are found, and named with both positions. Two to four frames of every
-  kind are drawn over one another. NOTES.md has the cases that the picture leaves unclear.
+  kind are drawn over one another, with arrows and titles across their sides. NOTES.md has the cases
+  that the picture leaves unclear.
 - That nothing drawn is dropped. If a damaged drawing isn't refused, all the letters outside its
   names and frames' edges have to be in labels, and one slip may not change an arrow's ends, a frame
-  or a branch.
+  or a branch. A second arrow on a row has to be refused.
 - Splitting the log into lines, parsing one, the report and the exit codes. A script runs a million
   messages through the built program.
