@@ -1,28 +1,23 @@
 # Notes
 
 ## Open questions
-- **May a loop run no times?** The spec only says "repeated". Here it runs zero or more times, as
-  in UML. Words after the keyword are for readers, so `loop 3 times` doesn't count to three.
-- **Does a log pass if it stops before the diagram does?** Here it doesn't: a route runs from the
-  top to the bottom, so a conversation that was cut short is a mismatch.
-- **What does a frame beside another frame, or beside an arrow, mean?** Reading from top to bottom
-  gives them no order, so the diagram is rejected.
-- **Which notation?** The spec gives none for the drawing or the log. README.md defines both.
 - **May a title hold something like an arrowhead?** Here `alt [x < -1]` and `opt [a -> b]` are
   rejected, so that an arrow on an edge can't be lost. The alternative is to allow it in brackets.
-- **Is it enough to reject an overlap whose picture is unclear?** Corners are matched by where they
-  are, so frames that share an edge or touch at a corner may be misnamed, as the rules below say.
-  The alternative is a notation that marks each corner's frame.
 
 ## Rules that must always hold
 1. My log passes if, and only if, some route through the frames accounts for every message in order.
 2. An arrow that passes over a participant's line never involves that participant.
-3. Frames that partly overlap are rejected, and I'm told where both of them are.
+3. Frames that partly overlap are rejected, and I'm told where both of them are. Where the picture
+   is unclear, refusing it is enough, and one that's also a good diagram's is read as that diagram.
 4. The message that I'm shown is the first that no route explains, and beside it are all the arrows
    that could have come next, and no others.
 5. Nothing that I drew is silently dropped. What can't be read is rejected with its position.
 
 ## Other rules
+- The notation, for the drawing and for the log, is README.md's.
+- A loop may run no times, and `loop 3 times` doesn't count to three.
+- A log that stops before the diagram does is a mismatch.
+- A frame beside another frame, or beside an arrow, is refused, since neither comes first.
 - The log is read only as far as its first unexpected message. An unreadable line before that is an
   error, and isn't skipped.
 - A frame's position is its top left corner. Columns are counted as a terminal shows them, from 1.

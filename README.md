@@ -77,6 +77,9 @@ its line and column.
 | `loop` | any number of times, including none |
 | `alt` | in exactly one of its branches, which `+- else -+`, `+- [condition] -+` or `+---+` divide |
 
+Frames that overlap are refused. But an overlap that's also the picture of a good diagram is read as
+that diagram, with no warning. For example, `+- else ++ opt -+` is read as one divider and its title.
+
 A message to oneself is a hook:
 
     |--+
