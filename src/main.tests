@@ -119,3 +119,21 @@ test "frames that partly overlap are rejected with both positions" with scenario
       == refusal("flow:5:3: frames partly overlap: the loop at 3:1 and the opt at 5:3")
   })
 }
+
+const lone_return = "a carriage return can't be inside a line; end lines with LF or CRLF"
+
+test "a comment doesn't swallow what follows a carriage return" with scenarios {
+  with_tool("A   B\n|   |", () => {
+    write_file("log", "# log\rB -> A: boom\r")
+    expect run_command("flow log") == refusal("log:1: {lone_return}")
+
+    write_file("hidden", "A          B\n|          |\n|--- go -->|\n# reply\r|<-- ok ---|\n")
+    expect run_command("hidden -", input: "A -> B: go\n") == refusal("hidden:4:8: {lone_return}")
+  })
+}
+
+test "a carriage return isn't looked for after the first unexpected message" with scenarios {
+  with_tool(greeting, () => {
+    expect run_command("flow -", input: "A -> B: bye\r\n# log\rB -> A: ok\r").exit_code == 1
+  })
+}
