@@ -1,0 +1,87 @@
+// Puts comments among messages and arrows. Nothing else may be skipped along with them.
+import random
+import ./diagram
+import ./drawing { Page, any_parts, any_send }
+import ./messages { Message }
+
+table Entry | written: Str {
+  message   | " A -> B: #1"
+  comment   | "# A -> B"
+  indented  | "\u{a0} #"
+  blank     | " \u{3000}"
+}
+
+table Ending | written: Str {
+  lf         | "\n"
+  crlf       | "\r\n"
+  doubled    | "\r\r\n"
+  cr         | "\r"
+  spaced_cr  | " \r\t"
+}
+
+test "each message in a log is read, unless its line runs on past a carriage return" (
+  entries: List<(Entry, Ending)>,
+) {
+  var log = "", is_line_used = false, runs_on = false
+  for (entry, ending) in entries {
+    log += "{entry.written}{ending.written}"
+    if entry != :blank {
+      if is_line_used { runs_on = true }
+      is_line_used = true
+    }
+
+    if ending.written.has('\n') { is_line_used = false }
+  }
+
+  var found = List<Message>()
+  for line in log.lines() {
+    message = messages.parse_line(line) catch e {
+      expect runs_on and e.explanation.contains("carriage return")
+      return
+    }
+
+    if message is some(parsed) { found.push(parsed) }
+  }
+
+  expect found.size == entries.count(((entry, _)) => entry == :message)
+  expect not runs_on
+}
+
+fn any_page(edit rng: random.Rng, seed: u64) -> Page {
+  Page.of(any_parts(edit rng, List.filled_by(3, _ => any_send(edit rng))), seed)
+}
+
+// The page's lines, with another one put in before `line`.
+fn with_line(page: Page, line: Int, added: Str) -> List<Text> {
+  var lines = List.filled_by(page.lines.size, index => page.line_text(index))
+  lines.insert(line, added)
+  lines
+}
+
+fn messages_in(drawing: Str) -> List<Message> {
+  diagram.read(drawing).arrows.filter_map(arrow => arrow?.message)
+}
+
+test "each arrow is read, unless its line runs on past a carriage return" (seed: u64) {
+  var rng = random.new(seed)
+  page = any_page(edit rng, seed)
+  for _ in 0..10 {
+    comment_at = rng.below(page.lines.size)
+    lines = with_line(page, comment_at, "# a note")
+    odd_at = if rng.below(2) == 0 { comment_at } else { rng.below(page.lines.size) }
+    odd = Ending.all[rng.below(Ending.all.size)]
+    var text = ""
+    for index, line in lines {
+      text += line + if index == odd_at { odd.written } else { "\r\n" }
+    }
+
+    found = messages_in(text) catch e {
+      expect not odd.written.has('\n') and e.explanation.contains("carriage return")
+      expect e.position.line_number == odd_at + 1
+      continue
+    }
+
+    expect found == page.arrows.map(arrow => arrow.message)
+    expect odd.written.has('\n')
+  }
+}
