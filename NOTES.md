@@ -1,6 +1,10 @@
 # Notes
 
 ## Open questions
+- **Should other line separators be refused, as a carriage return is?** A form feed, a vertical tab,
+  U+0085, U+2028 and U+2029 don't end a line here, so a comment runs on past them. An editor that
+  breaks lines there would show a message that's skipped. Refusing them would change the answer for
+  files that are accepted now.
 - **May a title hold something like an arrowhead?** Here `alt [x < -1]` and `opt [a -> b]` are
   rejected, so that an arrow on an edge can't be lost. The alternative is to allow it in brackets.
 
@@ -12,6 +16,7 @@
 4. The message that I'm shown is the first that no route explains, and beside it are all the arrows
    that could have come next, and no others.
 5. Nothing that I drew is silently dropped. What can't be read is rejected with its position.
+6. No message that I logged, and no label or arrow that I drew, is silently taken for a comment.
 
 ## Other rules
 - The notation, for the drawing and for the log, is README.md's.

@@ -55,7 +55,8 @@ The arrow `rate shop` only passes over Server, so a log that sends it there does
 Each line is `Sender -> Receiver: label`, or `Sender -> Receiver` for an arrow with no label. All
 three parts have to equal the arrow's, apart from spacing. The log has to go all the way from the top
 of the diagram to the bottom. Both files are UTF-8, and in both, blank lines and lines that begin
-with `#` are skipped.
+with `#` are skipped. Lines end in LF or CRLF. A line that has a carriage return with writing on both
+sides of it is refused, even if it's a comment.
 
 ## The drawing
 Use ASCII or box-drawing characters, and spaces instead of tabs. What can't be read is rejected with

@@ -52,6 +52,16 @@ pub fn has_arrowhead(marks: [u8]) -> Bool { arrowheads.any(head => marks.contain
 pub fn read_rows(drawing: Str) -> List<Row> {
   var rows = List<Row>()
   for index, line in drawing.trim_prefix("\u{feff}").lines() {
+    if messages.find_inner_return(line) is some(offset) {
+      fail BadDrawing {
+        position: Position {
+          line_number: index + 1,
+          column: unicode.display_width(line[..offset]) + 1,
+        },
+        explanation: messages.BadLine.inner_return.explanation,
+      }
+    }
+
     content = unicode.trim(line)
     if content.is_empty() or content.starts_with("#") { continue }
     rows.push(read_row(line.trim_end(), index + 1))

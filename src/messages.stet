@@ -5,6 +5,7 @@ pub data Message { sender: Text, receiver: Text, label: Text }
 
 pub table BadLine | explanation: Str {
   not_utf8        | "the line isn't UTF-8"
+  inner_return    | "a carriage return can't be inside a line; end lines with LF or CRLF"
   not_a_message   | "expected a message, such as \"Client -> Server: hello\""
 }
 
@@ -16,9 +17,18 @@ pub fn is_loggable_name(name: Str) -> Bool {
   not (name.is_empty() or name.starts_with("#") or name.contains(":") or name.contains("->"))
 }
 
+// The offset of a carriage return that has writing on both sides. An editor may show two lines
+// there, so a comment mustn't be allowed to run on past it.
+pub fn find_inner_return(line: Str) -> Int? {
+  offset = try unicode.trim(line).find('\r')
+  (indent, _) = unicode.split_prefix_where(line, character => character.is_space())
+  indent.size + offset
+}
+
 // Reads "Sender -> Receiver: label". Returns none for a blank line or a comment.
 pub fn parse_line(line: [u8]) -> Message? {
   text = unicode.trim(line.utf8() else fail BadLine.not_utf8)
+  if find_inner_return(text) is not none { fail BadLine.inner_return }
   if text.is_empty() or text.starts_with("#") { return none }
 
   (names, label) = text.cut(':')
