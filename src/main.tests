@@ -137,3 +137,28 @@ test "a carriage return isn't looked for after the first unexpected message" wit
     expect run_command("flow -", input: "A -> B: bye\r\n# log\rB -> A: ok\r").exit_code == 1
   })
 }
+
+test "a label that begins with # isn't dropped as a comment" with scenarios {
+  with_tool("A            B\n|            |\n  #1 hello\n|----------->|\n", () => {
+    expect run_command("flow -", input: "A -> B\n") == refusal(
+      "flow:3:3: a comment goes at the left margin, and a label needs the lines drawn beside it"
+    )
+  })
+}
+
+test "a comment may be above the names, in or left of the first line, or in a log" with scenarios {
+  drawing = """
+          # a title, above the names
+       A            B
+       |            |
+    # at the margin
+       # in the column of the first line
+       | #1 hello   |
+       |----------->|
+
+    """
+  with_tool(drawing.replace("\n", "\r\n"), () => {
+    expect run_command("flow -", input: "      # log\r\nA -> B: #1 hello\r\n")
+      == CommandResult { stdout: "match: the log follows the diagram (1 message)\n" }
+  })
+}
