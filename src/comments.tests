@@ -85,3 +85,42 @@ test "each arrow is read, unless its line runs on past a carriage return" (seed:
     expect odd.written.has('\n')
   }
 }
+
+// White space that takes this many columns on a terminal.
+fn any_indent(edit rng: random.Rng, columns: Int) -> Text {
+  var indent = "", column = 0
+  while column < columns {
+    (space, next) = [
+      (" ", column + 1),
+      ("\u{a0}", column + 1),
+      ("\u{3000}", column + 2),
+      ("\t", column + 8 - column % 8),
+    ][rng.below(4)]
+    if next > columns { continue }
+
+    indent += space
+    column = next
+  }
+
+  indent
+}
+
+test "a row that begins with # is only skipped where no label could be" (seed: u64) {
+  var rng = random.new(seed)
+  page = any_page(edit rng, seed)
+  names_at = if page.name_lines.has(1) { 1 } else { 0 }
+  for _ in 0..20 {
+    line = rng.below(if rng.below(2) == 0 { 3 } else { page.lines.size + 1 })
+    column = if rng.below(2) == 0 { page.columns[0] - 1 + rng.below(3) } else { rng.below(70) }
+    could_be_label = line > names_at and column > page.columns[0]
+    lines = with_line(page, line, any_indent(edit rng, column) + "#1 hello")
+    found = messages_in(lines.join("\n")) catch e {
+      expect could_be_label and e.explanation.contains("left margin")
+      expect e.position.line_number == line + 1 and e.position.column == column + 1
+      continue
+    }
+
+    expect not could_be_label
+    expect found == page.arrows.map(arrow => arrow.message)
+  }
+}
