@@ -47,4 +47,4 @@
   `|` there is always the line, and parts a label's words as a space does.
 - A label is rejected if it runs from one line to another and looks like an arrow in some other
   style, such as `|~~~>|`.
-- A row that begins with `#` is a comment even if it's meant as a label, so draw the lines beside one.
+- A comment may be indented with tabs, which stop every eight columns.

@@ -54,9 +54,10 @@ The arrow `rate shop` only passes over Server, so a log that sends it there does
 ## The log
 Each line is `Sender -> Receiver: label`, or `Sender -> Receiver` for an arrow with no label. All
 three parts have to equal the arrow's, apart from spacing. The log has to go all the way from the top
-of the diagram to the bottom. Both files are UTF-8, and in both, blank lines and lines that begin
-with `#` are skipped. Lines end in LF or CRLF. A line that has a carriage return with writing on both
-sides of it is refused, even if it's a comment.
+of the diagram to the bottom. A line that begins with `#` is a comment.
+
+Both files are UTF-8, and in both, blank lines and comments are skipped. Lines end in LF or CRLF. A
+line that has a carriage return with writing on both sides of it is refused, even if it's a comment.
 
 ## The drawing
 Use ASCII or box-drawing characters, and spaces instead of tabs. What can't be read is rejected with
@@ -68,6 +69,9 @@ its line and column.
   or `|<....|`. Where it passes a line, draw `-`, `|` or `+`.
 - **A label** goes in its arrow, or on the row above. If it's in the arrow, and begins or ends with
   punctuation, leave a space around it.
+- **A comment** is a row that begins with `#`. Below the names, the `#` has to be in or left of the
+  first participant's line. Any further right it could be a label, and is refused. So draw the lines
+  beside a label such as `#1 hello`.
 - **A frame** is a box with a `+` at each corner and a keyword in its top edge. Its sides are clear
   of the participants' lines, and enclose every arrow on its rows. Frames can nest, but can't cross
   or share an edge. Words after the keyword are only for readers.

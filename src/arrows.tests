@@ -3,7 +3,7 @@ import ./participants { take_from }
 // Returns the messages that are drawn below a header of two lines, or else the mistake.
 fn drawn(body: Str) -> Text {
   var rows = grid.read_rows("A         B         C\n|         |         |\n{body}")
-  found = take_from(edit rows)
+  found = take_from(edit rows, comments: [])
   arrows = read(rows, found) catch e { return "{e.position}: {e.explanation}" }
   arrows.filter_map(arrow => arrow?.message.log_line()).join("; ")
 }

@@ -17,7 +17,7 @@ pub fn read(drawing: Str) -> Diagram {
   }
 
   var rows = grid.read_rows(drawing)
-  cast = participants.take_from(edit rows)
+  cast = participants.take_from(edit rows, grid.find_comments(drawing))
   boxes = frames.find(rows, lines: cast.map(participant => participant.column))
   check_nesting(boxes, rows)
   for frame in boxes { frames.erase(edit rows, frame) }

@@ -48,22 +48,48 @@ const arrowheads: List<Text> = [
 
 pub fn has_arrowhead(marks: [u8]) -> Bool { arrowheads.any(head => marks.contains(head)) }
 
+const tab_width = 8
+
+// Where a terminal shows what comes next on a line. Unlike a row, a comment may have tabs in it.
+fn position_after(start: Str, line_number: Int) -> Position {
+  var column = 0
+  for grapheme in unicode.graphemes(start) {
+    column = match grapheme {
+      "\t" => (column + 1).round_up(tab_width)
+      "\r" => 0
+      else => column + unicode.display_width(grapheme)
+    }
+  }
+
+  Position { line_number, column: column + 1 }
+}
+
+fn lines_of(drawing: Str) -> List<Str> { drawing.trim_prefix("\u{feff}").lines() }
+
+fn is_comment(line: Str) -> Bool { unicode.trim(line).starts_with("#") }
+
+// The position of the "#" on each line that `read_rows` leaves out as a comment.
+pub fn find_comments(drawing: Str) -> List<Position> {
+  var comments = List<Position>()
+  for index, line in lines_of(drawing) {
+    if is_comment(line) { comments.push(position_after(line.cut('#').0, index + 1)) }
+  }
+
+  comments
+}
+
 // Leaves out blank lines and comments.
 pub fn read_rows(drawing: Str) -> List<Row> {
   var rows = List<Row>()
-  for index, line in drawing.trim_prefix("\u{feff}").lines() {
+  for index, line in lines_of(drawing) {
     if messages.find_inner_return(line) is some(offset) {
       fail BadDrawing {
-        position: Position {
-          line_number: index + 1,
-          column: unicode.display_width(line[..offset]) + 1,
-        },
+        position: position_after(line[..offset], index + 1),
         explanation: messages.BadLine.inner_return.explanation,
       }
     }
 
-    content = unicode.trim(line)
-    if content.is_empty() or content.starts_with("#") { continue }
+    if unicode.trim(line).is_empty() or is_comment(line) { continue }
     rows.push(read_row(line.trim_end(), index + 1))
   }
 

@@ -13,6 +13,11 @@ test "rows keep their line numbers when blank lines and comments are left out" {
   expect rows.map(row => row.position(1)).map(position => "{position}") == ["3:2", "5:2"]
 }
 
+test "a comment's position is where a terminal shows its #" {
+  comments = find_comments("\u{feff}# a\n| # b\n  \t # c # d\n   \r # e")
+  expect comments.map(position => "{position}") == ["1:1", "3:10", "4:2"]
+}
+
 test "what's erased is no longer read" {
   var row = read_row("| a|b |", 1)
   for column in [0, 3, 6] { row.erase(column, column) }

@@ -16,7 +16,7 @@ pub spec fn are_distinct(participants: [Participant]) -> Bool {
 
 // Returns the participants from left to right. It removes the rows that name them, at the top and
 // perhaps again at the bottom, and erases their lines, so that only the conversation is left.
-pub fn take_from(edit rows: List<Row>) -> List<Participant> {
+pub fn take_from(edit rows: List<Row>, comments: [Position]) -> List<Participant> {
   claim if succeeds { are_distinct(result) }
 
   names_at = rows.find_where(row => not is_box_edge(row)) else fail BadDrawing {
@@ -27,12 +27,25 @@ pub fn take_from(edit rows: List<Row>) -> List<Participant> {
   is_underlined = rows.get(names_at + 1) is some(next) and is_box_edge(next)
   height = names_at + if is_underlined { 2 } else { 1 }
   participants = attach_lines(rows[names_at], rows.get(height)?.marks else [])
+  check_comments(comments, rows[names_at].position(participants[0].column))
 
   footer_at = rows.size - height
   if footer_at > height and repeats(rows[..height], rows[footer_at..]) { rows.truncate(footer_at) }
   rows.remove_range(0, height)
   for edit row in rows { erase_lines(edit row, participants) }
   participants
+}
+
+// Below the first line's top and to its right, what looks like a comment could be a label.
+fn check_comments(comments: [Position], first_line: Position) {
+  position = comments.first_where(comment => {
+    comment.line_number > first_line.line_number and comment.column > first_line.column
+  }) else return
+
+  fail BadDrawing {
+    position,
+    explanation: "a comment goes at the left margin, and a label needs the lines drawn beside it",
+  }
 }
 
 // With the lines gone, an arrow is the same whether it's drawn over them, under them or through
