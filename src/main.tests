@@ -102,6 +102,50 @@ test "an unexpected message is shown beside every arrow that could have come nex
   })
 }
 
+test "a condition in brackets may hold what looks like an arrow" with scenarios {
+  drawing = """
+       A                        B
+       |                        |
+    +- alt [x < -1] ------------|--+
+    |  |--- low --------------->|  |
+    +- [p->next] ---------------|--+
+    |  |--- more -------------->|  |
+    +- else [idle -> busy] -----|--+
+    |  |<-- busy ---------------|  |
+    +--|------------------------|--+
+       |                        |
+    """
+  stdout = """
+    mismatch: message 1 is unexpected
+
+    LOG      FOUND         |  DIAGRAM  COULD HAVE COME NEXT
+    stdin:1  A -> B: high  |  flow:4   A -> B: low
+                           |  flow:6   A -> B: more
+                           |  flow:8   B -> A: busy
+
+    """
+  with_tool(drawing, () => {
+    expect run_command("flow -", input: "B -> A: busy\n")
+      == CommandResult { stdout: "match: the log follows the diagram (1 message)\n" }
+    expect run_command("flow -", input: "A -> B: high\n") == CommandResult { exit_code: 1, stdout }
+  })
+}
+
+test "an arrow between a condition and other brackets is still refused" with scenarios {
+  drawing = """
+       A           B            C
+       |           |            |
+    +- opt [a -> b]|--- x[0] -->|--+
+    |  |--- go --->|            |  |
+    +--|-----------|------------|--+
+       |           |            |
+    """
+  with_tool(drawing, () => {
+    expect run_command("flow -", input: "A -> B: go\n")
+      == refusal("flow:3:4: an arrow can't share a row with a frame's edge")
+  })
+}
+
 test "frames that partly overlap are rejected with both positions" with scenarios {
   drawing = """
          A         B
