@@ -1,0 +1,79 @@
+// Writes conditions and draws arrows on a frame's edges. Only the arrows may be refused.
+import random
+import unicode
+import ./diagram
+import ./drawing { Page, Send }
+
+const right_side = 90
+
+// An alt around all the lines, whose top, divider and bottom are the page's last three lines.
+fn empty_alt(edit rng: random.Rng) -> Page {
+  var page = Page(u64(rng.below(1_000_000)))
+  for _ in 0..3 { page.draw_edge(page.add_line(), 0, right_side) }
+  page.write(page.lines.size - 3, 2, "alt")
+  page
+}
+
+fn top_or_divider(page: Page, edit rng: random.Rng) -> Int { page.lines.size - 2 - rng.below(2) }
+
+const pieces: List<Text> = [
+  "a", " ", "x[0]", "[->]", "->", "<-", " < -1", "- >", "==>", "<==", "=>", "<=", "..>", "<.", "|",
+  "─▶", "注", "+1",
+]
+
+fn any_condition(edit rng: random.Rng, max_pieces: Int) -> Text {
+  "[{List.filled_by(1 + rng.below(max_pieces), _ => pieces[rng.below(pieces.size)]).join("")}]"
+}
+
+test "nothing in brackets changes a frame, wherever it falls against the lines" (seed: u64) {
+  var rng = random.new(seed)
+  for _ in 0..50 {
+    plain = empty_alt(edit rng)
+    var page = copy plain
+    line = top_or_divider(page, edit rng)
+    var column = 5 + rng.below(30)
+    for _ in 0..=rng.below(2) {
+      condition = any_condition(edit rng, max_pieces: 4)
+      page.write(line, column, condition)
+      column += unicode.display_width(condition) + rng.below(5)
+    }
+
+    for each_line in page.columns {
+      if page.lines[line][each_line] == :blank { page.lines[line][each_line] = :mark('|') }
+    }
+
+    found = diagram.read(page.text()) catch e {
+      page.print_changes(plain)
+      panic("{e.position}: {e.explanation}")
+    }
+
+    expect found == diagram.read(plain.text())
+  }
+}
+
+fn expect_refused(page: Page, line: Int) {
+  _ = diagram.read(page.text()) catch e {
+    expect e.position.line_number == line + 1
+    return
+  }
+
+  page.print_near(line + 1)
+  panic("the arrow was lost")
+}
+
+test "an arrow on an edge is refused, whatever brackets are around its head" (seed: u64) {
+  var rng = random.new(seed)
+  for _ in 0..50 {
+    var page = empty_alt(edit rng)
+    line = top_or_divider(page, edit rng)
+    from = rng.below(3)
+    page.draw_arrow(Send { from, to: (from + 1 + rng.below(2)) % 3, label: "" }, line, line)
+
+    // No bracket that's open before the arrow is closed after it.
+    (before, after) =
+      [("[a]", "[b]"), ("[a]", "b]"), ("[a", "[b]"), ("[[a]", ""), ("[a]]", "[b")][rng.below(5)]
+    page.write(line, 6, before)
+    page.write(line, 60, after + any_condition(edit rng, max_pieces: 3))
+    expect_refused(page, line)
+  }
+}
