@@ -5,8 +5,6 @@
   U+0085, U+2028 and U+2029 don't end a line here, so a comment runs on past them. An editor that
   breaks lines there would show a message that's skipped. Refusing them would change the answer for
   files that are accepted now.
-- **May a title hold something like an arrowhead?** Here `alt [x < -1]` and `opt [a -> b]` are
-  rejected, so that an arrow on an edge can't be lost. The alternative is to allow it in brackets.
 
 ## Rules that must always hold
 1. My log passes if, and only if, some route through the frames accounts for every message in order.
@@ -17,6 +15,7 @@
    that could have come next, and no others.
 5. Nothing that I drew is silently dropped. What can't be read is rejected with its position.
 6. No message that I logged, and no label or arrow that I drew, is silently taken for a comment.
+7. An arrow that I drew on a frame's edge, with its head outside square brackets, is never lost.
 
 ## Other rules
 - The notation, for the drawing and for the log, is README.md's.
@@ -35,6 +34,7 @@
   side can be seen between them.
 - A `+` in a title is text, unless a stroke or a side touches it. So write `loop 1+ ---` and not
   `loop 1+---`, whose `+` may be taken for a corner.
+- Brackets in a title may nest. Each `]` matches the nearest `[` before it that's still open.
 - Other kinds of frame, such as `par` and `break`, are rejected, as are notes and activation bars.
 - Case matters in names and labels, but not in keywords. How an accent is encoded doesn't matter.
 - Names are distinct, don't begin with `#`, and don't contain `:` or `->`.

@@ -74,7 +74,8 @@ its line and column.
   beside a label such as `#1 hello`.
 - **A frame** is a box with a `+` at each corner and a keyword in its top edge. Its sides are clear
   of the participants' lines, and enclose every arrow on its rows. Frames can nest, but can't cross
-  or share an edge. Words after the keyword are only for readers.
+  or share an edge. Words after the keyword are only for readers. An arrowhead on an edge is refused,
+  unless it's in a matched pair of square brackets on the top or a divider, as in `alt [x < -1]`.
 
 | Keyword | What's in the frame happens |
 |-|-|

@@ -273,6 +273,7 @@ pub fn erase(edit rows: [Row], frame: Frame) {
     edit row = rows[index]
     check_sides(row, frame, name)
     if row.at(frame.left) == '+' and row.at(frame.right) == '+' {
+      if index < frame.bottom { row.mask_brackets() }  // A condition is never an arrow.
       check_edge(row, frame, is_top: index == frame.top)
       row.erase(frame.left, frame.right)
     } else {

@@ -132,6 +132,17 @@ pub fn Row.erase(edit self, first: Int, last: Int) {
   for column in first..=last { @marks[column] = ' ' }
 }
 
+// Gives the mark of a letter to all that's inside a matched pair of square brackets.
+pub fn Row.mask_brackets(edit self) {
+  var open = List<Int>()
+  for column in 0..@marks.size {
+    if @marks[column] == '[' { open.push(column) }
+    if @marks[column] == ']' and open.pop() is some(start) {
+      for inside in start + 1..column { @marks[inside] = 'x' }
+    }
+  }
+}
+
 pub fn Row.is_erased(self, column: Int) -> Bool {
   @marks.get(column) == ' ' and not unicode.trim(@drawn(column)).is_empty()
 }

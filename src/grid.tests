@@ -25,6 +25,12 @@ test "what's erased is no longer read" {
   expect row.words(0, 6) == "a b"
 }
 
+test "only what's between matched brackets is masked" {
+  var row = read_row("]> [->] [> [[<]-] >", 1)
+  row.mask_brackets()
+  expect row.marks == "]> [xx] [> [xxxx] >".bytes
+}
+
 test "a tab or an escape is refused where it stands" {
   expect read_rows(each("a\n |\t|", "a\n |\u{1b}|")) fails BadDrawing {
     position: Position { line_number: 2, column: 3 },
