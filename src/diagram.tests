@@ -35,6 +35,19 @@ test "an arrow on a frame's edge isn't lost" {
   expect mistake_in(framed("alt", "+- [x <= 5] --|---+")) == "none"
 }
 
+test "an arrow with one stroke at its head isn't lost, even if the edge hides its line" {
+  arrow =
+    each("|==== a =>-", "|===== a =>", "|.... a .>-", "|======= >-", "-<= a ====|", "--<. a ..--")
+  expect mistake_in(framed("alt", "+[b]{arrow}---+"))
+    == "4:2: an arrow can't share a row with a frame's edge"
+}
+
+test "a comparison in a title isn't an arrow, even where the edge hides a line" {
+  stroke: u8 = each('-', '=')
+  title = " ".pad_start(each(1..=16), stroke) + each("x <= 5 ", "x => y ")
+  expect mistake_in("+opt{title.pad_end(24, stroke)}+\n+{"-".repeat(27)}+") == "none"
+}
+
 test "an arrow can't be partly inside a frame, or beside it" {
   top = "  +- opt -+   |\n"
   bottom = "\n  +-------+   |"
