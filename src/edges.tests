@@ -77,3 +77,28 @@ test "an arrow on an edge is refused, whatever brackets are around its head" (se
     expect_refused(page, line)
   }
 }
+
+test "an arrow on an edge is refused, however little of its shaft and lines show" (seed: u64) {
+  var rng = random.new(seed)
+  for _ in 0..50 {
+    var page = empty_alt(edit rng)
+    line = top_or_divider(page, edit rng)
+    page.write(line, 6, "[a]")
+    from = rng.below(3)
+    to = (from + 1 + rng.below(2)) % 3
+    left = page.columns[min(from, to)]
+    right = page.columns[max(from, to)]
+    for column in left + 1..right { page.lines[line][column] = :blank }
+
+    // A label that fills its arrow leaves the least shaft to know it by.
+    label = "x".repeat(right - left - 9 - rng.below(3))
+    page.draw_arrow(Send { from, to, label }, line, label_line: line)
+    if rng.below(2) == 0 {
+      for gap in [left + 1, right - 1] {
+        if page.lines[line][gap] == :blank { page.lines[line][gap] = :mark('-') }
+      }
+    }
+
+    expect_refused(page, line)
+  }
+}
