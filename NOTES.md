@@ -34,6 +34,9 @@
   side can be seen between them.
 - A `+` in a title is text, unless a stroke or a side touches it. So write `loop 1+ ---` and not
   `loop 1+---`, whose `+` may be taken for a corner.
+- Outside brackets, a head with one `=` or `.`, as in `x <= 5`, is part of a title. But it's an arrow
+  if it points at a line that's drawn there, or if it reaches a line that the edge hides and the same
+  stroke begins at another line, as in `|== a =>---+`.
 - Brackets in a title may nest. Each `]` matches the nearest `[` before it that's still open.
 - Other kinds of frame, such as `par` and `break`, are rejected, as are notes and activation bars.
 - Case matters in names and labels, but not in keywords. How an accent is encoded doesn't matter.

@@ -1,11 +1,8 @@
 // Reads the arrows and their labels, from rows where everything else has been erased.
-import ./grid { Row, Span, is_stroke }
+import ./grid { Row, Span, is_stroke, reach }
 import ./messages { Message }
 import ./participants { Participant, are_distinct }
 import ./routes { Arrow }
-
-// An arrow's end may be this many columns from its line, which leaves room for one space.
-const reach = 2
 
 // A label with one of these in it is more likely a broken arrow, or two arrows on one row.
 const line_fragments: List<Text> = ["|", "---", " -- ", "- -", "===", "....", "+-", "-+"]

@@ -18,9 +18,10 @@ pub fn read(drawing: Str) -> Diagram {
 
   var rows = grid.read_rows(drawing)
   cast = participants.take_from(edit rows, grid.find_comments(drawing))
-  boxes = frames.find(rows, lines: cast.map(participant => participant.column))
+  lines = cast.map(participant => participant.column)
+  boxes = frames.find(rows, lines)
   check_nesting(boxes, rows)
-  for frame in boxes { frames.erase(edit rows, frame) }
+  for frame in boxes { frames.erase(edit rows, frame, lines) }
 
   found = arrows.read(rows, cast)
   if not are_edges_clear(boxes, found) { panic("the edges were erased, so no arrow is on one") }

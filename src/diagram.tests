@@ -44,8 +44,9 @@ test "an arrow with one stroke at its head isn't lost, even if the edge hides it
 
 test "a comparison in a title isn't an arrow, even where the edge hides a line" {
   stroke: u8 = each('-', '=')
-  title = " ".pad_start(each(1..=16), stroke) + each("x <= 5 ", "x => y ")
-  expect mistake_in("+opt{title.pad_end(24, stroke)}+\n+{"-".repeat(27)}+") == "none"
+  title = " ".pad_start(each(1..=20), stroke) + each("x <= 5 ", "x => y ")
+  frame = "+opt{title.pad_end(28, stroke)}+\n+{"-".repeat(31)}+"
+  expect read("        A         B\n        |         |\n{frame}").frames.size == 1
 }
 
 test "an arrow can't be partly inside a frame, or beside it" {

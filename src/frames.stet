@@ -2,7 +2,7 @@
 //
 // Frames that overlap are drawn over one another, so this goes by their corners alone. Whether the
 // rest of a frame is whole is only asked once they're known to nest.
-import ./grid { BadDrawing, Position, Row, Span, is_stroke }
+import ./grid { BadDrawing, Position, Row, Span, is_stroke, reach }
 
 pub table Kind | keyword: Str {
   repeated     | "loop"
@@ -256,7 +256,7 @@ fn has_branch_title(row: Row, left: Int, right: Int) -> Bool {
 
 // Erases a frame, once it has checked that no arrow would be lost or misplaced by that. The frames
 // around it have to be erased first.
-pub fn erase(edit rows: [Row], frame: Frame) {
+pub fn erase(edit rows: [Row], frame: Frame, lines: [Int]) {
   claim if succeeds { (frame.kind is :alternative) == (frame.dividers.size > 0) }
 
   name = frame.describe(rows)
@@ -274,7 +274,7 @@ pub fn erase(edit rows: [Row], frame: Frame) {
     check_sides(row, frame, name)
     if row.at(frame.left) == '+' and row.at(frame.right) == '+' {
       if index < frame.bottom { row.mask_brackets() }  // A condition is never an arrow.
-      check_edge(row, frame, is_top: index == frame.top)
+      check_edge(row, frame, lines, is_top: index == frame.top)
       row.erase(frame.left, frame.right)
     } else {
       for side in [frame.left, frame.right] { row.erase(side, side) }
@@ -303,9 +303,9 @@ fn check_sides(row: Row, frame: Frame, name: Str) {
   if ink.last > frame.right { fail row.mistake(ink.last, "this is outside {name}") }
 }
 
-fn check_edge(row: Row, frame: Frame, is_top: Bool) {
+fn check_edge(row: Row, frame: Frame, lines: [Int], is_top: Bool) {
   text = edge_text(row, frame.left, frame.right) else return
-  if grid.has_arrowhead(row.marks) or points_at_line(row, text) {
+  if grid.has_arrowhead(row.marks) or points_at_line(row, text, lines) {
     fail row.mistake(text.first, "an arrow can't share a row with a frame's edge")
   }
 
@@ -316,9 +316,32 @@ fn check_edge(row: Row, frame: Frame, is_top: Bool) {
 
 // A head with a single stroke, as in "x <= 5", is only an arrow's if it ends at a participant's
 // line.
-fn points_at_line(row: Row, text: Span) -> Bool {
-  for column in text.first..=text.last {
-    if row.points_at_line(column, -1) or row.points_at_line(column, 1) { return true }
+fn points_at_line(row: Row, text: Span, lines: [Int]) -> Bool {
+  for tip in text.first..=text.last {
+    for outward in [-1, 1] {
+      if row.points_at_line(tip, outward) or joins_lines(row, lines, tip, outward) { return true }
+    }
+  }
+
+  false
+}
+
+// Whether an arrow runs from one line's column to another's, with its head at `tip`. The edge may
+// hide both lines, so the arrow is known by a stroke that begins at its tail.
+fn joins_lines(row: Row, lines: [Int], tip: Int, outward: Int) -> Bool {
+  width = row.head_width(tip, head: if outward < 0 { '<' } else { '>' }, inward: -outward)
+  if width == 0 or not lines.any(line => 0 <= (line - tip) * outward <= reach) { return false }
+
+  behind_head = tip - width * outward
+  neck = if row.at(behind_head) == ' ' { behind_head - outward } else { behind_head }
+  stroke = row.at(neck)
+  for line in lines {
+    if row.at(line - outward) == stroke { continue }
+
+    for distance in 0..=reach {
+      tail = line + distance * outward
+      if (neck - tail) * outward > 0 and row.at(tail) == stroke { return true }
+    }
   }
 
   false

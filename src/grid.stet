@@ -38,6 +38,9 @@ table mark_for(character: Char) -> u8 {
   else                                   => if character.is_space() { ' ' } else { 'x' }
 }
 
+// An arrow's end may be this many columns from its line, which leaves room for one space.
+pub const reach = 2
+
 // Whether a horizontal line can be drawn with this mark.
 pub fn is_stroke(mark: u8) -> Bool { mark is '-' | '=' | '.' }
 
