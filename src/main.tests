@@ -146,6 +146,21 @@ test "an arrow between a condition and other brackets is still refused" with sce
   })
 }
 
+test "a frame with its side on a participant's line is told to move it" with scenarios {
+  drawing = """
+       A            B         C
+       |            |         |
+    +- opt ---------+         |
+    |  |--- go ---->|         |
+    +--|------------+         |
+       |            |         |
+    """
+  with_tool(drawing, () => {
+    expect run_command("flow -", input: "A -> B: go\n")
+      == refusal("flow:3:1: this opt's side is on a participant's line, and has to be moved clear")
+  })
+}
+
 test "frames that partly overlap are rejected with both positions" with scenarios {
   drawing = """
          A         B
