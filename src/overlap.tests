@@ -272,3 +272,50 @@ test "two frames that clash are both named, however close a title is to a corner
     check_page(page, clashes(a, b), naming(a, b))
   }
 }
+
+fn Sketch.is_on_line(self, page: Page) -> Bool {
+  page.columns.has(@left) or page.columns.has(@right)
+}
+
+// Expects a refusal at the first frame that has a side on a line, which blames nothing else.
+fn check_on_line(page: Page, sketches: [Sketch]) {
+  sketch = sketches.filter(each => each.is_on_line(page)).min_by(each => each.top()) else return
+  var refusal = "none"
+  _ = diagram.read(page.text()) catch e { refusal = "{e.position}: {e.explanation}" }
+  expected = "{sketch.top() + 1}:{sketch.left + 1}: this {sketch.titles[0].trim()}'s side is on a "
+    + "participant's line, and has to be moved clear"
+  if refusal != expected { page.print_lines(first_line, first_line + line_count) }
+  expect refusal == expected
+}
+
+test "a frame with either side on a line is named, whatever is drawn across it" (seed: u64) {
+  var rng = random.new(seed)
+  for _ in 0..50 {
+    var page = empty_page(edit rng)
+    columns = [0, 68] + page.columns + beside_lines(page, edit rng)
+    var sketches = any_sketches(edit rng, 1, may_share_edges: false, columns)
+    if sketches[0].right - sketches[0].left < 10 { continue }  // There's no room for a title.
+
+    space_titles(edit sketches, edit rng)
+    draw_sketches(edit page, sketches)
+    check_on_line(page, sketches)
+    draw_over(edit page, sketches, edit rng)
+    check_on_line(page, sketches)
+  }
+}
+
+test "a frame on a line is named among others, and so are both frames of an overlap" (seed: u64) {
+  var rng = random.new(seed)
+  for _ in 0..100 {
+    var page = empty_page(edit rng)
+    columns = [0, 7, 68, 75] + page.columns
+    sketches = any_sketches(edit rng, 2, may_share_edges: false, columns)
+    [a, b] = sketches else panic("two were asked for")
+    draw_sketches(edit page, sketches)
+    if clashes(a, b) {
+      check_page(page, has_clash: true, naming(a, b))
+    } else {
+      check_on_line(page, sketches)
+    }
+  }
+}
