@@ -3,7 +3,7 @@ import ./arrows
 import ./frames { Frame }
 import ./grid { BadDrawing, Row }
 import ./meaning { Diagram, is_well_formed }
-import ./nesting
+import ./nesting { Clash }
 import ./participants
 import ./routes { Arrow }
 
@@ -16,11 +16,20 @@ pub fn read(drawing: Str) -> Diagram {
       and any frames.find returned all_frames { result.frames == all_frames }
   }
 
+  // No frame has a side on a participant's line.
+  claim if succeeds {
+    any participants.take_from returned everyone {
+      every frame in result.frames {
+        every each in everyone { each.column != frame.left and each.column != frame.right }
+      }
+    }
+  }
+
   var rows = grid.read_rows(drawing)
   cast = participants.take_from(edit rows, grid.find_comments(drawing))
   lines = cast.map(participant => participant.column)
   boxes = frames.find(rows, lines)
-  check_nesting(boxes, rows)
+  check_placement(boxes, rows, lines)
   for frame in boxes { frames.erase(edit rows, frame, lines) }
 
   found = arrows.read(rows, cast)
@@ -37,12 +46,30 @@ fn are_edges_clear(boxes: [Frame], found: [Arrow?]) -> Bool {
   )
 }
 
-fn check_nesting(boxes: [Frame], rows: [Row]) {
-  clash = nesting.find_clash(boxes) else return
-  first = boxes[clash.first]
-  second = boxes[clash.second]
-  fail BadDrawing {
-    position: second.start(rows),
-    explanation: "{clash.reason.explanation}: {first.describe(rows)} and {second.describe(rows)}",
+// If a frame is on a line and there's an overlap too, the refusal gives both.
+fn check_placement(boxes: [Frame], rows: [Row], lines: [Int]) {
+  claim if succeeds {
+    every frame in boxes { not lines.has(frame.left) and not lines.has(frame.right) }
   }
+
+  clash = nesting.find_clash(boxes)
+  if boxes.first_where(each => each.is_on_line(lines)) is some(frame) {
+    var explanation =
+      "this {frame.kind.keyword}'s side is on a participant's line, and has to be moved clear"
+    if clash is some(found) { explanation += "; also, {describe(found, boxes, rows)}" }
+    fail BadDrawing { position: frame.start(rows), explanation }
+  }
+
+  if clash is some(found) {
+    fail BadDrawing {
+      position: boxes[found.second].start(rows),
+      explanation: describe(found, boxes, rows),
+    }
+  }
+}
+
+fn describe(clash: Clash, boxes: [Frame], rows: [Row]) -> Text {
+  first = boxes[clash.first].describe(rows)
+  second = boxes[clash.second].describe(rows)
+  "{clash.reason.explanation}: {first} and {second}"
 }

@@ -58,6 +58,45 @@ test "an arrow can't be partly inside a frame, or beside it" {
   expect mistake_in(beside) == "4:6: this is outside the opt at 3:17"
 }
 
+test "a frame on a line is named, inside another frame or around one" {
+  inside = """
+    +- loop ----------+
+    |   +- opt [a->b]+|
+    |   |-- a --->|  ||
+    |   +---------|--+|
+    +-----------------+
+    """
+  around = """
+    +- alt -------+
+    | +opt+       |
+    | +---+       |
+    +- else ------+
+    |   |<-- a ---+
+    +-------------+
+    """
+  advice = "side is on a participant's line, and has to be moved clear"
+  expect mistake_in(inside) == "4:5: this opt's {advice}"
+  expect mistake_in(around) == "3:1: this alt's {advice}"
+}
+
+test "a frame that's on a line and overlaps another is told of both" {
+  body = """
+    +- loop ----------+
+    | +- opt -----+   |
+    +-|-----------|---+
+      +-----------+
+    """
+  expect mistake_in(body)
+    == "4:3: this opt's side is on a participant's line, and has to be moved clear; "
+      + "also, frames partly overlap: the loop at 3:1 and the opt at 4:3"
+}
+
+test "hooks that leave their line with a plus aren't a frame, whatever their labels are" {
+  back = each("    ├◀──────┘", "    |       |\n    |<------+", "    |<------'")
+  body = "    +- {each("opt", "alt")} -+\n{back}\n    +-------+\n{back}"
+  expect read(header + body).arrows.count(arrow => arrow is not none) == 2
+}
+
 test "a frame can't be in two branches" {
   body = """
     +- alt -----------+

@@ -17,6 +17,8 @@ pub data Frame { kind: Kind, top: Int, bottom: Int, left: Int, right: Int, divid
     and (every divider in dividers { top < divider < bottom })
     and every index in 1..dividers.size { dividers[index - 1] < dividers[index] }
 
+pub fn Frame.is_on_line(self, lines: [Int]) -> Bool { lines.has(@left) or lines.has(@right) }
+
 pub fn Frame.has_edge(self, row: Int) -> Bool {
   row == @top or row == @bottom or @dividers.has(row)
 }
@@ -35,7 +37,7 @@ pub fn Frame.start(self, rows: [Row]) -> Position { rows[@top].position(@left) }
 pub fn Frame.describe(self, rows: [Row]) -> Text { "the {@kind.keyword} at {@start(rows)}" }
 
 // Returns the frames in the order that they begin. `lines` are the columns of the participants'
-// lines, which have to be erased first.
+// lines, which have to be erased first. A frame with a side on one is found too, to be refused.
 pub fn find(rows: [Row], lines: [Int]) -> List<Frame> {
   claim if succeeds {
     every frame in result { 0 <= frame.top and frame.bottom < rows.size }
@@ -80,13 +82,10 @@ fn frame_titled(rows: [Row], lines: [Int], kind: Kind, top: Int, keyword_at: Int
   claim if succeeds and result is some(frame) { frame.top == top and frame.bottom < rows.size }
 
   row = rows[top]
-  var edge_start = keyword_at
-  while edge_start > 0 and is_edge_mark(row.at(edge_start - 1)) { edge_start -= 1 }
-
-  var lefts = corners(rows, lines, top, edge_start, keyword_at).reversed()
-  if lefts.is_empty() { return none }
+  var lefts = corners(rows, lines, top, edge_start(row, keyword_at), keyword_at).reversed()
+  if lefts.is_empty() { return frame_on_line(rows, lines, kind, top, keyword_at) }
   var rights = corners(rows, lines, top, keyword_at, row.marks.size)
-  if rights.is_empty() { return none }
+  if rights.is_empty() { return frame_on_line(rows, lines, kind, top, keyword_at) }
 
   // The nearest corners are likeliest, unless lines run on through them.
   lefts.sort_by(column => is_run_through(rows, top, column, outward: -1))
@@ -100,8 +99,85 @@ fn frame_titled(rows: [Row], lines: [Int], kind: Kind, top: Int, keyword_at: Int
     }
   }
 
-  if broken is none { fail unclosed(row, kind, lefts[0], rights[0]) }
-  broken
+  found = frame_on_line(rows, lines, kind, top, keyword_at) else broken
+  if found is none { fail unclosed(row, kind, lefts[0], rights[0]) }
+  found
+}
+
+// The first column of the edge that may lead up to a keyword.
+fn edge_start(row: Row, keyword_at: Int) -> Int {
+  var start = keyword_at
+  while start > 0 and is_edge_mark(row.at(start - 1)) { start -= 1 }
+  start
+}
+
+// The frame with this keyword, if it has one side or both on a participant's line.
+fn frame_on_line(rows: [Row], lines: [Int], kind: Kind, top: Int, keyword_at: Int) -> Frame? {
+  claim if result is some(frame) { frame.top == top and frame.bottom < rows.size }
+
+  row = rows[top]
+  start = edge_start(row, keyword_at)
+  lefts = lines.filter(line => start <= line < keyword_at and ends_on_line(row, line, outward: -1))
+    + corners(rows, lines, top, start, keyword_at).reversed()
+  if lefts.is_empty() { return none }
+
+  rights = lines.filter(line => keyword_at < line and ends_on_line(row, line, outward: 1))
+    + corners(rows, lines, top, keyword_at, row.marks.size)
+  for left in lefts {
+    for right in rights {
+      if not (lines.has(left) or lines.has(right)) { continue }
+      if trace_along_line(rows, lines, kind, top, left, right) is some(frame) { return frame }
+    }
+  }
+
+  none
+}
+
+// Whether an edge has its corner on this line. One that only crosses the line goes on beyond it.
+fn ends_on_line(row: Row, line: Int, outward: Int) -> Bool {
+  if not row.had_plus(line) { return false }
+
+  beyond = if outward < 0 { row.marks[..line] } else { row.marks[line + 1..] }
+  not beyond.any(mark => mark == '+' or is_stroke(mark))
+}
+
+// A side that's on a line says nothing of where its frame ends, so this goes by the edges.
+fn trace_along_line(
+  rows: [Row],
+  lines: [Int],
+  kind: Kind,
+  top: Int,
+  left: Int,
+  right: Int,
+) -> Frame? {
+  claim if result is some(frame) { frame.top == top and frame.bottom < rows.size }
+
+  clear_sides = [left, right].filter(side => not lines.has(side))
+  var edges = List<Int>()
+  for index in top + 1..rows.size {
+    row = rows[index]
+    if clear_sides.any(side => is_bare(row, side)) { break }
+
+    has_corners = [(left, -1), (right, 1)].all(((side, outward)) => {
+      if lines.has(side) { ends_on_line(row, side, outward) } else { row.at(side) == '+' }
+    })
+
+    if not has_corners or ends_in_head(row) { continue }
+    if edge_text(row, left, right) is some(text) and not opens_branch(row, text) { break }
+    if row.marks[left..right].any(mark => is_stroke(mark)) { edges.push(index) }
+  }
+
+  bottom = try edges.pop()
+  if not lines.has(right) and runs_on_below(rows, bottom, right) { return none }
+  if edge_text(rows[bottom], left, right) is not none { return none }
+
+  Frame { kind, top, bottom, left, right, dividers: edges }
+}
+
+// Whether a side goes on below a corner. That makes it a crossing, or the top of a hook.
+fn runs_on_below(rows: [Row], index: Int, column: Int) -> Bool {
+  below = rows.get(index + 1) else return false
+  below.at(column) == '|' or (below.at(column) is '+' | '\'' and ends_in_head(below))
 }
 
 fn unclosed(top: Row, kind: Kind, left: Int, right: Int) -> BadDrawing {
@@ -112,8 +188,8 @@ fn unclosed(top: Row, kind: Kind, left: Int, right: Int) -> BadDrawing {
   )
 }
 
-// The columns in `from..to` whose "+" is part of a line, and not of some text. A frame's sides are
-// clear of the participants' lines, so a "+" on one of those only joins the edge.
+// The columns in `from..to` whose "+" is part of a line, and not of some text. A good frame's sides
+// are clear of the participants' lines, so a "+" on one of those is left out.
 fn corners(rows: [Row], lines: [Int], top: Int, from: Int, to: Int) -> List<Int> {
   row = rows[top]
   var columns = List<Int>()

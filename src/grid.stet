@@ -152,6 +152,12 @@ pub fn Row.is_erased(self, column: Int) -> Bool {
 
 pub fn Row.drawn(self, column: Int) -> Str { @source[@offsets[column]..@offsets[column + 1]] }
 
+// Whether a "+" was drawn here, even if it has since been erased with a line.
+pub fn Row.had_plus(self, column: Int) -> Bool {
+  @at(column) == '+'
+    or (@is_erased(column) and @drawn(column).chars.any(character => mark_for(character) == '+'))
+}
+
 // Whether a shaft leads away from `column`. A lone "=" or "." is more likely text, as in "i += 1".
 pub fn Row.has_shaft(self, column: Int, outward: Int) -> Bool {
   mark = @at(column)
