@@ -1,7 +1,7 @@
 // Puts comments among messages and arrows. Nothing else may be skipped along with them.
 import random
 import ./diagram
-import ./drawing { Page, any_parts, any_send }
+import ./drawing { Page, any_page }
 import ./messages { Message }
 
 table Entry | written: Str {
@@ -45,10 +45,6 @@ test "each message in a log is read, unless its line runs on past a carriage ret
 
   expect found.size == entries.count(((entry, _)) => entry == :message)
   expect not runs_on
-}
-
-fn any_page(edit rng: random.Rng, seed: u64) -> Page {
-  Page.of(any_parts(edit rng, List.filled_by(3, _ => any_send(edit rng))), seed)
 }
 
 // The page's lines, with another one put in before `line`.

@@ -1,14 +1,10 @@
 // Damages random drawings. Each has to be refused with a position, or else read with nothing lost.
 import random
 import ./diagram
-import ./drawing { Page, Send, any_parts, any_send, page_width }
+import ./drawing { Page, Send, any_page, any_send, page_width }
 import ./grid { BadDrawing }
 import ./messages { Message }
 import ./routes { Arrow, Step }
-
-fn any_page(edit rng: random.Rng, seed: u64) -> Page {
-  Page.of(any_parts(edit rng, List.filled_by(3, _ => any_send(edit rng))), seed)
-}
 
 // Changes or removes one column of one line, and returns that line. Most of a page is blank, so
 // half the time this aims at something that's drawn.

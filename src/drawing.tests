@@ -80,6 +80,10 @@ pub fn Page.of(parts: [Part], seed: u64) -> Page {
   page
 }
 
+pub fn any_page(edit rng: random.Rng, seed: u64) -> Page {
+  Page.of(any_parts(edit rng, List.filled_by(3, _ => any_send(edit rng))), seed)
+}
+
 fn Page.chance(edit self) -> Bool { @rng.below(2) == 0 }
 fn Page.pick(edit self, choices: [Text]) -> Text { choices[@rng.below(choices.size)] }
 

@@ -36,7 +36,7 @@ pub fn take_from(edit rows: List<Row>, comments: [Position]) -> List<Participant
   participants
 }
 
-// Below the first line's top and to its right, what looks like a comment could be a label.
+// Below the names and right of the first line, what looks like a comment could be a label.
 fn check_comments(comments: [Position], first_line: Position) {
   position = comments.first_where(comment => {
     comment.line_number > first_line.line_number and comment.column > first_line.column
