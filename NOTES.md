@@ -31,8 +31,8 @@
   corner is whose. A position may then be a column out, or only one may be given. Of three or more
   frames, one that's named may be a neighbor of those at fault.
 - A frame with a side on a participant's line is refused at its top left corner, and told to move
-  clear. If there's an overlap too, the same refusal gives both of its positions. Without a `+` at
-  each corner, or with more strokes beyond one that's on a line, it gets some other refusal.
+  clear. If there's an overlap too, the same refusal gives both of its positions. Where the picture
+  is unclear, as when a corner has no `+` or is run through by another frame, the refusal may differ.
 - A bare edge with a title below it, in the same columns, ends one frame and begins another, unless a
   side can be seen between them.
 - A `+` in a title is text, unless a stroke or a side touches it. So write `loop 1+ ---` and not

@@ -107,6 +107,7 @@ Proved, for the diagram that was read and the messages that were parsed:
   the way to the steps.
 - A diagram is only accepted if each frame that was found is above, below or wholly inside a branch
   of each other one, or around it. Otherwise the overlap check gives two of them that do clash.
+- A diagram is only accepted if no frame that was found has a side on a participant's line.
 
 Checked on each run: that frames reach the overlap check in order from the top, that a frame's
 dividers are in order between its top and bottom, and that no arrow is on a frame's edge.
@@ -120,5 +121,10 @@ Only tested:
 - That nothing drawn is dropped. If a damaged drawing isn't refused, all the letters outside its
   names and frames' edges have to be in labels, and one slip may not change an arrow's ends, a frame
   or a branch. A second arrow on a row has to be refused.
+- That no message, label or arrow is taken for a comment. Lines are ended in every way, and a `#` is
+  put on any line of a drawing, at any indent.
+- That a condition in brackets never changes a frame, and that an arrow on an edge is refused. Both
+  are drawn at random against the participants' lines.
+- That a frame with a side on a line is found, and named by its top left corner.
 - Splitting the log into lines, parsing one, the report and the exit codes. A script runs a million
   messages through the built program.
