@@ -1,13 +1,11 @@
 # Notes
 
 ## Open questions
-- **Should other line separators be refused, as a carriage return is?** A form feed, a vertical tab,
-  U+0085, U+2028 and U+2029 don't end a line here, so a comment runs on past them. An editor that
-  breaks lines there would show a message that's skipped. Refusing them would change the answer for
-  files that are accepted now.
+None.
 
 ## Rules that must always hold
 1. My log passes if, and only if, some route through the frames accounts for every message in order.
+   With `--values`, it has to be one route, with values that agree along it.
 2. An arrow that passes over a participant's line never involves that participant.
 3. Frames that partly overlap are rejected, and I'm told where both of them are. Where the picture
    is unclear, refusing it is enough, and one that's also a good diagram's is read as that diagram.
@@ -16,14 +14,18 @@
 5. Nothing that I drew is silently dropped. What can't be read is rejected with its position.
 6. No message that I logged, and no label or arrow that I drew, is silently taken for a comment.
 7. An arrow that I drew on a frame's edge, with its head outside square brackets, is never lost.
+8. With `--each`, every conversation is counted once, and gets the verdict that it would get alone,
+   however the others are mixed in.
 
 ## Other rules
 - The notation, for the drawing and for the log, is README.md's.
 - A loop may run no times, and `loop 3 times` doesn't count to three.
 - A log that stops before the diagram does is a mismatch.
 - A frame beside another frame, or beside an arrow, is refused, since neither comes first.
-- The log is read only as far as its first unexpected message. An unreadable line before that is an
-  error, and isn't skipped.
+- Without `--each`, the log is read only as far as its first unexpected message. An unreadable line
+  before that is an error, and isn't skipped.
+- A form feed, a vertical tab, U+0085, U+2028 and U+2029 don't end a line, so a comment runs on past
+  them.
 - A frame's position is its top left corner. Columns are counted as a terminal shows them, from 1.
 - An `alt` needs at least two branches, which may be empty. No other frame may have a divider.
 - A frame that crosses an `alt`'s divider partly overlaps it, and is rejected with both positions.
@@ -54,3 +56,12 @@
 - A label is rejected if it runs from one line to another and looks like an arrow in some other
   style, such as `|~~~>|`.
 - A comment may be indented with tabs, which stop every eight columns.
+- With `--values`, spacing still doesn't matter once a label is filled in. So `a {*} b` fits `a b`,
+  but not `ab`.
+- A placeholder takes whole characters, which are code points once accents are composed. So `{a}{b}`
+  doesn't fit `é`, however it's encoded, and no value joins with its neighbor to make one.
+- Case matters in a placeholder's name. Braces in a participant's name, or in a value, are text.
+- With `--each`, an id is all that's between its word's first and last bracket, and how an accent in
+  it is encoded doesn't matter. If that word is `[]`, the line is refused, whatever comes before it.
+- With `--each`, what's ignored before an id still has to be UTF-8, with no carriage return. A line
+  is a comment only if it begins with `#`, so `[a] # note` is refused.
