@@ -63,3 +63,98 @@ pub fn fill(pieces: [Piece], values: [Binding]) -> Text {
 
   label
 }
+
+// One way for some pieces to cover the start of a label, and the values that it leaves.
+data Partial { end: Int, values: List<Binding> }
+
+// What `values` becomes in each way that the pieces can be filled in to make `label`. The ways are
+// followed together, since trying one at a time could take forever on a label with many `{*}`.
+pub fn fit(pieces: [Piece], label: Str, values: [Binding]) -> List<List<Binding>> {
+  var partials = Set.of([Partial { end: 0, values }])
+  for index, piece in pieces {
+    stops = if piece is :anything | :named(_) {
+      stops_before(pieces[index + 1..], label)
+    } else {
+      []
+    }
+
+    var further = Set<Partial>()
+    for from in partials { add_past(edit further, from, piece, label, stops) }
+    if further.is_empty() { return [] }
+    partials = further
+  }
+
+  partials.filter_map(way => if way.end == label.size { way.values } else { none })
+}
+
+// Adds each way for `piece` to go on from `from`.
+fn add_past(edit ways: Set<Partial>, from: Partial, piece: Piece, label: Str, stops: [Int]) {
+  end = match piece {
+    :text(text) => past_text(label, from.end, text)
+    :space => past_space(label, from.end)
+    :anything => return add_stretches(edit ways, from, none, label, stops)
+    :named(placeholder) => {
+      known = find(from.values, placeholder.name)
+        else return add_stretches(edit ways, from, placeholder, label, stops)
+      past_text(label, from.end, known.value)
+    }
+  }
+
+  if end is some(at) { ways.put(Partial { end: at, values: from.values }) }
+}
+
+fn past_text(label: Str, at: Int, text: Str) -> Int? {
+  if label.bytes[at..].starts_with(text) { at + text.size } else { none }
+}
+
+// A label has no space at either end or beside another, so one that's drawn may be missing there.
+fn past_space(label: Str, at: Int) -> Int? {
+  if at == 0 or at == label.size { return at }
+  if label[at] == ' ' { at + 1 } else if label[at - 1] == ' ' { at } else { none }
+}
+
+// The offsets where a placeholder may end, going by the piece that comes after it.
+fn stops_before(rest: [Piece], label: Str) -> List<Int> {
+  next = rest.first() else return [label.size]
+  var stops = List<Int>()
+  for at in 0..label.size + 1 {
+    can_begin = match next {
+      :text(text) => past_text(label, at, text) is not none
+      :space => past_space(label, at) is not none
+      :anything | :named(_) => true
+    }
+
+    if can_begin and label.is_boundary(at) { stops.push(at) }
+  }
+
+  stops
+}
+
+// Adds each stretch of the label that a name with no value yet could take, or else that `{*}`
+// could.
+fn add_stretches(
+  edit ways: Set<Partial>,
+  from: Partial,
+  taker: read Placeholder?,
+  label: Str,
+  stops: [Int],
+) {
+  start = from.end
+  (first, last) = if taker is none {
+    (start, label.size)
+  } else {
+    (start + 1, start + label.bytes[start..].find_in_or_end(ascii_set(" /")))
+  }
+
+  for end in stops[stops.partition_point(stop => stop < first)..] {
+    if end > last { return }
+
+    var values = copy from.values
+    if taker is some(Placeholder { name, until }) {
+      values.push(Binding { name, value: label[start..end], until })
+    }
+
+    // Whichever way got here first has added all the longer stretches too.
+    if not ways.put(Partial { end, values }) { return }
+  }
+}

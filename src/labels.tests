@@ -1,3 +1,6 @@
+import random
+import ./filling
+
 fn named(name: Str) -> Piece { :named(Placeholder { name, until: 9 }) }
 fn given(name: Str, value: Str) -> Binding { Binding { name, value, until: 9 } }
 
@@ -19,3 +22,52 @@ test "values are filled in once, and other placeholders are left" {
   values = [given("a", `{b}`), given("b", "2")]
   expect fill(parse(`{a} {b}/{B} {*} {b}`, 9), values) == `{b} 2/{B} {*} 2`
 }
+
+// Each way is shown as the values that it has, in the order that they were taken.
+fn ways(drawn: Str, logged: Str, values: [Binding] = []) -> List<Text> {
+  fit(parse(drawn, 9), logged, values).map(way => way.map(each => each.value).join(",")).sorted()
+}
+
+test "a value has one or more characters, with no space or slash" {
+  expect ways(`get /{id}`, "get /17") == ["17"]
+  expect ways(`get /{id}`, each("get /", "get /1 7", "get /1/7", "get 17")) == []
+  expect ways(`{a}{b}`, "注é文") == ["注,é文", "注é,文"]
+  expect ways(`{a}{b}`, "é") == []
+}
+
+test "a star stands for any text, and the space beside an empty one doesn't count" {
+  expect ways(`error {*}`, each("error", "error 5", "error a/b c")) == [""]
+  expect ways(each(`a {*} b`, `a {*} {*} b`, `{*} a b`, `a{*}b`, `a {*}b`), "a b") == [""]
+  expect ways(each(`a {*} b`, `a {*}`, `{*} b`, `a {*}b`), "ab") == []
+  expect ways(`{*} {*}`, "") == [""]
+}
+
+test "every way to split a label counts" { expect ways(`{a}-{b}`, "x-y-z") == ["x,y-z", "x-y,z"] }
+
+test "every use of a name has to agree" {
+  expect ways(`{a}-{a}`, "x-y-x-y") == ["x-y"]
+  expect ways(`{a}-{a}`, "x-y") == []
+  expect ways(`{a} {b}`, "1 2", [given("b", "2")]) == ["2,1"]
+  expect ways(`{a} {b}`, each("1 3", "1 22"), [given("b", "2")]) == []
+}
+
+test "braces in the log are plain text" {
+  expect ways(`{a} {a}`, `{b} {b}`) == [`{b}`]
+  expect ways(each(`x`, `{a} {a}`), each(`{*}`, `1 {a}`)) == []
+}
+
+test "many stars don't take long" { expect ways(`{*}a`.repeat(20) + "b", "a".repeat(2000)) == [] }
+
+test "a label fits in just the ways that it can be filled in" (seed: u64) {
+  var rng = random.new(seed)
+  for _ in 0..20 {
+    drawn = filling.any_drawn(edit rng, 5)
+    logged = filling.any_logged(edit rng, drawn)
+    values = [given("b", "x"), given("c", "x-")][..rng.below(3)]
+    found = fit(parse(drawn, 9), logged, values).map(way => by_name(way))
+    expected = filling.ways_to_fill(drawn, logged, by_name(values))
+    expect found.size == expected.size and expected.all(way => found.has(way))
+  }
+}
+
+fn by_name(values: [Binding]) -> filling.Values { Map.of(values, each => (each.name, each.value)) }
