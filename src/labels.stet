@@ -67,9 +67,62 @@ pub fn fill(pieces: [Piece], values: [Binding]) -> Text {
 // One way for some pieces to cover the start of a label, and the values that it leaves.
 data Partial { end: Int, values: List<Binding> }
 
+// Whether the pieces can be filled in to make `label`, so that the values `before` become `after`.
+pub spec fn fits(pieces: [Piece], label: Str, before: [Binding], after: [Binding]) -> Bool {
+  any way: Partial {
+    begins(pieces, pieces.size, label, before, way)
+      and way.end == label.size
+      and way.values == after
+  }
+}
+
+// Whether the first `count` pieces can cover the label as far as `to`, one after another.
+spec fn begins(pieces: [Piece], count: Int, label: Str, before: [Binding], to: Partial) -> Bool {
+  decreases max(count, 0)
+
+  if not (0 < count <= pieces.size) { return to.end == 0 and to.values == before }
+  any from: Partial {
+    begins(pieces, count - 1, label, before, from) and covers(pieces[count - 1], label, from, to)
+  }
+}
+
+// Whether the piece can stand for what's between `from` and `to`.
+spec fn covers(piece: Piece, label: Str, from: Partial, to: Partial) -> Bool {
+  if not (0 <= from.end <= to.end <= label.size) { return false }
+
+  stretch = label.bytes[from.end..to.end]
+  is_unchanged = to.values == from.values
+  match piece {
+    :text(text) => stretch == text.bytes and is_unchanged
+    :space => is_unchanged
+      and if 0 < from.end < label.size and label[from.end] == ' ' {
+        stretch.size == 1
+      } else {
+        stretch.size == 0
+          and (from.end == 0 or from.end == label.size or label[from.end - 1] == ' ')
+      }
+    :anything => label.is_boundary(to.end) and is_unchanged
+    :named(placeholder) => if from.values.find_where(each => each.name == placeholder.name)
+        is some(index) {
+      stretch == from.values[index].value.bytes and is_unchanged
+    } else {
+      stretch.size > 0
+        and (every byte in stretch { byte != ' ' and byte != '/' })
+        and label.is_boundary(to.end)
+        and to.values.last() is some(taken)
+        and to.values == from.values + [taken]
+        and taken.name == placeholder.name
+        and taken.value.bytes == stretch
+        and taken.until == placeholder.until
+    }
+  }
+}
+
 // What `values` becomes in each way that the pieces can be filled in to make `label`. The ways are
 // followed together, since trying one at a time could take forever on a label with many `{*}`.
 pub fn fit(pieces: [Piece], label: Str, values: [Binding]) -> List<List<Binding>> {
+  claim every after: List<Binding> { result.has(after) == fits(pieces, label, values, after) }
+
   var partials = Set.of([Partial { end: 0, values }])
   for index, piece in pieces {
     stops = if piece is :anything | :named(_) {

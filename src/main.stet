@@ -70,14 +70,14 @@ fn follow_log(edit walk: Walk, file: cli.FileOrDash, name: Str) -> (Verdict, Int
       // It's the last message that was read, and routes explain all the others but not it.
       logged() == walk.log + [found.message]
         and found.line_number == io.Reader.read_line.calls.size
-        and (any place: Int { reaches(walk.steps, walk.log, place) })
-        and (every place: Int { not reaches(walk.steps, logged(), place) })
+        and (any place: Int { reaches(walk.steps.value, walk.log, place) })
+        and (every place: Int { not reaches(walk.steps.value, logged(), place) })
     } else {
       // The whole log was read.
       last io.Reader.read_line returned none
         and io.Reader.read_line.calls.size == messages.parse_line.calls.size + 1
         and logged() == walk.log
-        and (result.0 is :matches) == reaches(walk.steps, logged(), walk.steps.size)
+        and (result.0 is :matches) == reaches(walk.steps.value, logged(), walk.steps.size)
     }
   }
 
@@ -123,7 +123,8 @@ fn run(options: Options) -> Verdict {
   var walk = Walk(drawing.steps())
   (verdict, accepted) = follow_log(edit walk, options.log, names.log)
   spec whole = meaning.Log { messages: logged() }
-  prove reaches(walk.steps, whole.messages, walk.steps.size) == allows(drawing, whole.messages)
+  prove reaches(walk.steps.value, whole.messages, walk.steps.size)
+    == allows(drawing, whole.messages)
 
   io.with_stdout(add => add(report.text(verdict, accepted, walk, names)))
   verdict

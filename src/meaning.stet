@@ -2,7 +2,7 @@
 import ./frames { Frame }
 import ./messages { Message }
 import ./nesting { fit_together }
-import ./routes { Arrow, Step, is_route, reaches, sends, skips }
+import ./routes { Arrow, State, Step, is_route, reaches, sends, skips }
 
 part proofs/meaning
 

@@ -2,6 +2,7 @@
 //
 // A diagram is a list of steps, one for each row of the drawing. A place is the index of the step
 // that comes next, so the top is 0 and the bottom is `steps.size`.
+import ./labels { Binding, Piece, fits }
 import ./messages { Message }
 
 part proofs/routes
@@ -9,154 +10,252 @@ part proofs/routes
 pub data Arrow { message: Message, line_number: Int }
 
 pub type Step =
-  | arrow(Arrow)      // Accounts for one message, and leads to the next place.
-  | go_to(List<Int>)  // Leads to any one of these places, with no message.
+  | arrow(Arrow)                  // Accounts for one message, and leads to the next place.
+  | template(Arrow, List<Piece>)  // The same, for an arrow whose label has placeholders.
+  | go_to(List<Int>)              // Leads to any one of these places, with no message.
 
-// The places that a route visits, in order.
-pub spec data Route { places: List<Int> }
+// Where a route has got to, and the values that it has there.
+pub data State { place: Int, values: Frozen<List<Binding>> }
 
-// Whether `places` starts at the top and follows the steps, and its arrows are exactly `log`.
-pub spec fn is_route(steps: [Step], places: [Int], log: [Message]) -> Bool {
-  if places.size <= 1 { return places == [0] and log.size == 0 }
+// The states that a route goes through, in order.
+pub spec data Route { states: List<State> }
 
-  earlier = places[..places.size - 1]
-  from = places[places.size - 2]
-  to = places[places.size - 1]
-  (skips(steps, from, to) and is_route(steps, earlier, log))
+// Whether `states` starts at the top and follows the steps, and its arrows account for just `log`.
+pub spec fn is_route(steps: [Step], states: [State], log: [Message]) -> Bool {
+  if states.size <= 1 {
+    return states.size == 1 and is_top(states[0]) and log.size == 0
+  }
+
+  earlier = states[..states.size - 1]
+  from = states[states.size - 2]
+  to = states[states.size - 1]
+  (moves(steps, from, to) and is_route(steps, earlier, log))
     or (log.size > 0
-      and sends(steps, from, log[log.size - 1])
-      and to == from + 1
+      and explains(steps, from, log[log.size - 1], to)
       and is_route(steps, earlier, log[..log.size - 1]))
+}
+
+pub spec fn is_top(state: State) -> Bool { state.place == 0 and state.values.size == 0 }
+
+// Whether `state` has just those of `values` that are to be kept at its place.
+pub spec fn keeps(state: State, values: [Binding]) -> Bool {
+  state.values.value == values.filter(binding => state.place < binding.until)
 }
 
 pub spec fn skips(steps: [Step], from: Int, to: Int) -> Bool {
   0 <= from < steps.size and steps[from] is :go_to(targets) and targets.has(to)
 }
 
-pub spec fn sends(steps: [Step], from: Int, message: Message) -> Bool {
-  0 <= from < steps.size and steps[from] is :arrow(arrow) and arrow.message == message
+// Whether a step leads from one state to the other with no message.
+pub spec fn moves(steps: [Step], from: State, to: State) -> Bool {
+  skips(steps, from.place, to.place) and keeps(to, from.values.value)
 }
 
-// Whether some route to `place` accounts for every message of `log`, in order.
-pub spec fn reaches(steps: [Step], log: [Message], place: Int) -> Bool {
-  any route: Route {
-    is_route(steps, route.places, log) and route.places.last() == place
+// Whether an arrow accounts for the message, and leads from one state to the other.
+pub spec fn explains(steps: [Step], from: State, message: Message, to: State) -> Bool {
+  0 <= from.place < steps.size and to.place == from.place + 1 and match steps[from.place] {
+    :arrow(arrow) => arrow.message == message and keeps(to, from.values.value)
+    :template(arrow, pieces) => arrow.message.sender == message.sender
+      and arrow.message.receiver == message.receiver
+      and any values: List<Binding> {
+        fits(pieces, message.label, from.values.value, values) and keeps(to, values)
+      }
+    :go_to(_) => false
   }
 }
 
-// The places where a route could be, after the messages that have been accepted so far.
+// Whether some route to `state` accounts for every message of `log`, in order.
+pub spec fn reaches_state(steps: [Step], log: [Message], state: State) -> Bool {
+  any route: Route {
+    is_route(steps, route.states, log) and route.states.last() == state
+  }
+}
+
+// The same, for a route to `place` with any values.
+pub spec fn reaches(steps: [Step], log: [Message], place: Int) -> Bool {
+  any state: State { state.place == place and reaches_state(steps, log, state) }
+}
+
+// The states that a route could be in, after the messages that have been accepted so far. Copies
+// of a walk share its steps.
 pub type Walk {
-  pub readonly steps: List<Step>,
-  places: Set<Int>,
+  pub readonly steps: Frozen<List<Step>>,
+  states: Set<State>,
   pub readonly log: ProofOnly<List<Message>>,
 }
-  claim every place: Int { @places.has(place) == reaches(@steps, @log, place) }
-  claim any place: Int { reaches(@steps, @log, place) }
+  claim every state: State {
+    @states.has(state) == reaches_state(@steps.value, @log, state)
+  }
+  claim any place: Int { reaches(@steps.value, @log, place) }
 
 pub fn Walk.new(take steps: List<Step>) -> Walk {
-  claim result.steps == old steps and result.log.size == 0
+  claim result.steps.value == old steps and result.log.size == 0
 
-  var places = Set.of([0])
+  top = State { place: 0, values: Frozen.of([]) }
+  proof reaches_by(steps, [], top, Route { states: [top] })
+  var states = Set.of([top])
+  spread(steps, edit states, proof_only([]))
   proof reaches_top(steps)
-  spread(steps, edit places, proof_only([]))
-  Walk { steps, places, log: proof_only([]) }
+  Walk { steps: Frozen.of(steps), states, log: proof_only([]) }
 }
 
 // Returns false, and changes nothing, if no route continues with this message.
 pub fn Walk.accept(edit self, message: Message) -> Bool {
-  claim result == any place: Int { reaches(@steps, old @log + [message], place) }
+  claim result == any place: Int { reaches(@steps.value, old @log + [message], place) }
   claim @log == if result { old @log + [message] } else { old @log }
   claim @steps == old @steps
 
-  var places = past_arrows(@steps, @places, message, @log)
-  if places.is_empty() { return false }
+  var states = past_arrows(@steps.value, @states, message, @log)
+  if states.is_empty() { return false }
 
-  spread(@steps, edit places, proof_only(@log + [message]))
-  @places = places
+  prove reaches(@steps.value, @log + [message], states.key_at(0).place)
+  spread(@steps.value, edit states, proof_only(@log + [message]))
+  @states = states
   @log = proof_only(@log + [message])
   true
 }
 
 pub fn Walk.can_end(self) -> Bool {
-  claim result == reaches(@steps, @log, @steps.size)
+  claim result == reaches(@steps.value, @log, @steps.size)
 
-  @places.has(@steps.size)
+  @states.any(state => state.place == @steps.size)
 }
 
-// The arrows that could come next, from top to bottom.
+// The arrow that a route in this state comes to next, if any, with the route's values filled in.
+fn arrow_at(steps: [Step], state: State) -> Arrow? {
+  match try steps.get(state.place) {
+    :arrow(arrow) => arrow
+    :template(arrow, pieces) => Arrow {
+      ..arrow,
+      message: Message { ..arrow.message, label: labels.fill(pieces, state.values.value) },
+    }
+    :go_to(_) => none
+  }
+}
+
+// The arrows that could come next, from top to bottom. One that routes fill in differently is there
+// once for each text, in order of code points.
 pub fn Walk.next_arrows(self) -> List<Arrow> {
   claim every arrow in result {
-    any place in 0..@steps.size {
-      @steps[place] == :arrow(arrow) and reaches(@steps, @log, place)
+    any state: State {
+      reaches_state(@steps.value, @log, state) and arrow_at(@steps.value, state) == arrow
     }
   }
 
-  claim every place, step in @steps {
-    if step is :arrow(arrow) and reaches(@steps, @log, place) { result.has(arrow) }
+  claim every state: State {
+    if reaches_state(@steps.value, @log, state) and arrow_at(@steps.value, state) is some(arrow) {
+      result.has(arrow)
+    }
   }
 
-  var arrows = List<Arrow>()
-  for place, step in @steps {
-    if step is :arrow(arrow) and @places.has(place) { arrows.push(arrow) }
+  var arrows = Set<Arrow>()
+  for state in @states {
+    if arrow_at(@steps.value, state) is some(arrow) { arrows.put(arrow) }
   }
 
-  arrows
+  arrows.keys().sorted_by(arrow => (arrow.line_number, arrow.message.label[..]))
 }
 
-// The places just past those arrows in `places` that show `message`.
+fn arrive(place: Int, values: Frozen<List<Binding>>) -> State {
+  claim result.place == place and keeps(result, values.value)
+
+  if values.all(binding => place < binding.until) { return State { place, values } }
+  State { place, values: Frozen.of(values.filter(binding => place < binding.until)) }
+}
+
+// The states just past those arrows in `states` that account for `message`.
 fn past_arrows(
   steps: [Step],
-  places: Set<Int>,
+  states: Set<State>,
   message: Message,
   log: ProofOnly<List<Message>>,
-) -> Set<Int> {
-  proved require every place: Int { places.has(place) == reaches(steps, log, place) }
-  claim every place in result { reaches(steps, log + [message], place) }
+) -> Set<State> {
+  proved require every state: State { states.has(state) == reaches_state(steps, log, state) }
+  claim every state in result { reaches_state(steps, log + [message], state) }
   claim has_arrivals(steps, log + [message], result)
   claim if result.size == 0 {
-    every place: Int { not reaches(steps, log + [message], place) }
+    every state: State { not reaches_state(steps, log + [message], state) }
   }
 
-  var past = Set<Int>()
-  for place in places {
-    if steps.get(place) is some(:arrow(arrow)) and arrow.message == message { past.add(place + 1) }
-  }
+  var past = Set<State>()
+  past.reserve(states.size)
+  for from in states {
+    invariant every to in past { reaches_state(steps, log + [message], to) }
+    invariant every done in states {
+      _rest.has(done) or every to: State {
+        if explains(steps, done, message, to) { past.has(to) }
+      }
+    }
 
-  prove is_past_arrows(steps, places, message, past)
-  prove every place in past { reaches(steps, log + [message], place) } by {
-    reaches_by_arrow(steps, log, place - 1, message)
+    add_past_arrow(edit past, steps, from, message)
+    prove every to: State {
+      if explains(steps, from, message, to) { reaches_state(steps, log + [message], to) }
+    } by {
+      state_by_arrow(steps, log, from, message, to)
+    }
   }
 
   if past.size == 0 {
-    proof misses_no_place(steps, log + [message], past)
+    proof misses_no_state(steps, log + [message], past)
   }
 
   past
 }
 
-// Adds each place that those in `places` lead to with no message. The set keeps its order, so it's
-// also the queue of places to visit.
-fn spread(steps: [Step], edit places: Set<Int>, log: ProofOnly<List<Message>>) {
-  proved require every place in places { reaches(steps, log, place) }
-  proved require has_arrivals(steps, log, places)
-  claim every place: Int { places.has(place) == reaches(steps, log, place) }
+fn add_past_arrow(edit past: Set<State>, steps: [Step], from: State, message: Message) {
+  claim every to: State {
+    past.has(to) == ((old past).has(to) or explains(steps, from, message, to))
+  }
+
+  step = steps.get(from.place) else return
+  match step {
+    :arrow(arrow) => if arrow.message == message { past.put(arrive(from.place + 1, from.values)) }
+    :template(arrow, pieces) => {
+      drawn = arrow.message
+      if drawn.sender != message.sender or drawn.receiver != message.receiver { return }
+      for values in take labels.fit(pieces, message.label, from.values.value) {
+        past.put(arrive(from.place + 1, Frozen.of(values)))
+      }
+    }
+    :go_to(_) => {}
+  }
+}
+
+// Adds each state that those in `states` lead to with no message. The set keeps its order, so it's
+// also the queue of states to visit.
+fn spread(steps: [Step], edit states: Set<State>, log: ProofOnly<List<Message>>) {
+  proved require every state in states { reaches_state(steps, log, state) }
+  proved require has_arrivals(steps, log, states)
+  claim every state: State { states.has(state) == reaches_state(steps, log, state) }
 
   var visited = 0
-  while visited < places.size {
-    invariant every place in places { reaches(steps, log, place) }
-    invariant every index in 0..visited { has_targets(steps, places.key_at(index), places) }
+  while visited < states.size {
+    invariant every state in states { reaches_state(steps, log, state) }
+    invariant every index in 0..visited { has_targets(steps, states.key_at(index), states) }
+    invariant has_arrivals(steps, log, states)
 
-    from = places.key_at(visited)
-    if steps.get(from) is some(:go_to(targets)) {
-      prove every to in targets { reaches(steps, log, to) } by {
-        reaches_by_skip(steps, log, from, to)
-      }
-
-      places.extend(targets)
+    from = copy states.key_at(visited)
+    prove every to: State {
+      if moves(steps, from, to) { reaches_state(steps, log, to) }
+    } by {
+      state_by_skip(steps, log, from, to)
     }
 
+    add_targets(edit states, steps, from)
     visited += 1
   }
 
-  proof misses_no_place(steps, log, places)
+  proof misses_no_state(steps, log, states)
+}
+
+fn add_targets(edit states: Set<State>, steps: [Step], from: State) {
+  claim every to: State {
+    states.has(to) == ((old states).has(to) or moves(steps, from, to))
+  }
+
+  claim (old states).size <= states.size
+  claim every index in 0..(old states).size { states.key_at(index) == (old states).key_at(index) }
+
+  some(:go_to(targets)) = steps.get(from.place) else return
+  for place in targets { states.put(arrive(place, from.values)) }
 }

@@ -20,3 +20,28 @@ test "branches that begin alike both stay open" {
 test "a loop with no arrow in it doesn't hang" {
   expect Walk([:go_to([1, 2]), :go_to([0])]).can_end()
 }
+
+fn template(label: Str, until: Int = 9) -> Step {
+  :template(Arrow { message: message(label), line_number: 1 }, labels.parse(label, until))
+}
+
+test "each route has its own values, and each text is shown once, in order of code points" {
+  var walk = Walk([template(`{a}-{b}-{c}`), template(`{a}} {d}`), template(`{c}`)])
+  expect walk.accept(message("x-y-z-0"))
+  expect walk.next_labels() == `x-y} {d} x} {d}`
+  expect walk.accept(message("x-y} 1"))
+  expect not walk.accept(message("z-0"))
+  expect walk.accept(message("0")) and walk.can_end()
+}
+
+test "a value is kept until its place, and no further" {
+  var walk = Walk([template(`{a}`, until: 2), template(`{a}`), template(`{a}`)])
+  expect walk.accept(message("1")) and walk.next_labels() == "1"
+  expect walk.accept(message("1")) and walk.next_labels() == `{a}`
+}
+
+test "a label that fits isn't enough if the message has other ends" {
+  var walk = Walk([template(`{*}`)])
+  (sender, receiver) = each(("B", "A"), ("A", "C"), ("C", "B"))
+  expect not walk.accept(Message { sender, receiver, label: "" })
+}

@@ -131,6 +131,7 @@ proof fn arrives_by_skip(steps: [Step], log: [Message], count: Int, from: Int, t
 
 proof fn arrives_by_arrow(steps: [Step], log: [Message], count: Int, from: Int) {
   require arrives(steps, log, count, from), 0 <= count < log.size, sends(steps, from, log[count])
+  require from < Int.max_value()
   claim arrives(steps, log, count + 1, from + 1)
 
   routes.reaches_by_arrow(steps, log[..count], from, log[count])
@@ -247,6 +248,7 @@ spec fn finishes(steps: [Step], log: [Message], count: Int, place: Int, moves: I
   if not (moves > 0 and 0 <= place < steps.size and 0 <= count <= log.size) { return false }
 
   match steps[place] {
+    :template(_, _) => false
     :go_to(targets) => any to in targets { finishes(steps, log, count, to, moves - 1) }
     :arrow(arrow) => count < log.size
       and log[count] == arrow.message
@@ -270,6 +272,7 @@ proof fn one_more_move(steps: [Step], log: [Message], count: Int, place: Int, mo
           one_more_move(steps, log, count, to, moves - 1)
         }
       }
+      :template(_, _) => {}
       :arrow(_) => one_more_move(steps, log, count + 1, place + 1, moves - 1)
     }
   }
@@ -411,15 +414,16 @@ spec fn branch_taken(steps: [Step], frame: Frame, log: [Message], count: Int, mo
   branch
 }
 
-proof fn route_finishes(steps: [Step], log: [Message], places: [Int], count: Int, moves: Int) {
-  require 0 <= count <= log.size, is_route(steps, places, log[..count]), places.size > 0, moves >= 0
-  require finishes(steps, log, count, places[places.size - 1], moves)
-  claim finishes(steps, log, 0, 0, moves + places.size - 1)
-  decreases places.size
+proof fn route_finishes(steps: [Step], log: [Message], states: [State], count: Int, moves: Int) {
+  require every step in steps { step is not :template(_, _) }
+  require 0 <= count <= log.size, is_route(steps, states, log[..count]), states.size > 0, moves >= 0
+  require finishes(steps, log, count, states[states.size - 1].place, moves)
+  claim finishes(steps, log, 0, 0, moves + states.size - 1)
+  decreases states.size
 
-  if places.size > 1 {
-    earlier = places[..places.size - 1]
-    if skips(steps, places[places.size - 2], places[places.size - 1]) {
+  if states.size > 1 {
+    earlier = states[..states.size - 1]
+    if skips(steps, states[states.size - 2].place, states[states.size - 1].place) {
       route_finishes(steps, log, earlier, count, moves + 1)
     } else {
       route_finishes(steps, log, earlier, count - 1, moves + 1)
@@ -427,12 +431,19 @@ proof fn route_finishes(steps: [Step], log: [Message], places: [Int], count: Int
   }
 }
 
-proof fn route_is_allowed(steps: [Step], diagram: Diagram, log: [Message], places: [Int]) {
-  require are_steps_of(steps, diagram), is_route(steps, places, log), places.last() == steps.size
+proof fn has_no_templates(steps: [Step], diagram: Diagram) {
+  require are_steps_of(steps, diagram)
+  claim every step in steps { step is not :template(_, _) }
+}
+
+proof fn route_is_allowed(steps: [Step], diagram: Diagram, log: [Message], states: [State]) {
+  require are_steps_of(steps, diagram), is_route(steps, states, log)
+  require states.last()?.place == steps.size
   claim allows(diagram, log)
 
-  route_finishes(steps, log, places, log.size, 0)
-  prove leave_rows(steps, diagram, 0, steps.size, log, 0, places.size - 1) == log.size
+  has_no_templates(steps, diagram)
+  route_finishes(steps, log, states, log.size, 0)
+  prove leave_rows(steps, diagram, 0, steps.size, log, 0, states.size - 1) == log.size
 }
 
 proof fn steps_mean_frames(steps: [Step], diagram: Diagram, log: [Message]) {
@@ -440,11 +451,11 @@ proof fn steps_mean_frames(steps: [Step], diagram: Diagram, log: [Message]) {
   claim reaches(steps, log, steps.size) == allows(diagram, log)
 
   prove every route: routes.Route {
-    if is_route(steps, route.places, log) and route.places.last() == steps.size {
+    if is_route(steps, route.states, log) and route.states.last()?.place == steps.size {
       allows(diagram, log)
     }
   } by {
-    route_is_allowed(steps, diagram, log, route.places)
+    route_is_allowed(steps, diagram, log, route.states)
   }
 
   if allows(diagram, log) {
