@@ -1,4 +1,4 @@
-// seqcheck DIAGRAM LOG
+// seqcheck [--values] DIAGRAM LOG
 //
 // Exits with 0 for a match, 1 for a mismatch, 2 for input that can't be used, and 3 if the report
 // couldn't be written.
@@ -11,9 +11,11 @@ import ./meaning { Diagram, allows, is_well_formed }
 import ./messages { Message }
 import ./report { FileNames, Unexpected, Verdict }
 import ./routes { Walk, reaches }
+import ./scopes
 
 // Checks whether a log of messages follows a sequence diagram that's drawn in text.
 data Options {
+  values: Bool,         // let {name} and {*} in an arrow's label stand for values
   diagram: cli.File,    // the drawing
   log: cli.FileOrDash,  // lines such as "Client -> Server: hello", or - for standard input
 }
@@ -113,18 +115,20 @@ fn follow_log(edit walk: Walk, file: cli.FileOrDash, name: Str) -> (Verdict, Int
 }
 
 fn run(options: Options) -> Verdict {
-  claim if succeeds {
+  claim if succeeds and not options.values {
     any read_diagram returned drawn { (result is :matches) == allows(drawn, logged()) }
   }
 
   log_name = options.log.file()?.text() else "stdin"
   names = FileNames { diagram: options.diagram.text(), log: log_name }
   drawing = read_diagram(options.diagram, names.diagram)
-  var walk = Walk(drawing.steps())
+  var steps = drawing.steps()
+  if options.values { scopes.allow_placeholders(edit steps, drawing.frames) }
+  var walk = Walk(steps)
   (verdict, accepted) = follow_log(edit walk, options.log, names.log)
   spec whole = meaning.Log { messages: logged() }
-  prove reaches(walk.steps.value, whole.messages, walk.steps.size)
-    == allows(drawing, whole.messages)
+  prove options.values
+    or reaches(walk.steps.value, whole.messages, walk.steps.size) == allows(drawing, whole.messages)
 
   io.with_stdout(add => add(report.text(verdict, accepted, walk, names)))
   verdict

@@ -221,3 +221,132 @@ test "a comment may be above the names, in or left of the first line, or in a lo
       == CommandResult { stdout: "match: the log follows the diagram (1 message)\n" }
   })
 }
+
+fn check_files(options: Str, drawing: Str, log: Str, expected: CommandResult) {
+  scenarios.run(main, autostart: false, () => {
+    write_file("d.txt", drawing)
+    write_file("l.log", log)
+    expect run_command("{options} d.txt l.log") == expected
+  })
+}
+
+fn matched(count: Str) -> CommandResult {
+  CommandResult { stdout: "match: the log follows the diagram ({count})\n" }
+}
+
+const orders = """
+     Client                          Shop                  Pay
+       |                               |                    |
+       |-- POST /orders/\{id} --------->|                    |
+    +- loop [each item] ---------------|--+                 |
+    |  |-- add \{item} to \{id} -------->|  |                 |
+    |  |<-- added \{item} --------------|  |                 |
+    +--|-------------------------------|--+                 |
+       |                               |-- charge \{id} ---->|
+    +- alt ----------------------------|--------------------|--+
+    |  |                               |<-- paid \{id} ------|  |
+    +- else ---------------------------|--------------------|--+
+    |  |                               |<-- error \{*} ------|  |
+    +--|-------------------------------|--------------------|--+
+  """
+
+test "a value from before a loop holds in it, and each turn takes its own" with scenarios {
+  log = """
+    Client -> Shop: POST /orders/17
+    Client -> Shop: add tea to 17
+    Shop -> Client: added tea
+    Client -> Shop: add jam to 17
+    Shop -> Client: added jam
+    Shop -> Pay: charge 17
+    Pay -> Shop: error
+    """
+  check_files("--values", orders, log, matched("7 messages"))
+}
+
+test "a wrong value is unexpected, and the right one is shown" with scenarios {
+  log = """
+    Client -> Shop: POST /orders/17
+    Client -> Shop: add tea to 17
+    Shop -> Client: added tea
+    Client -> Shop: add jam to 18
+    """
+  stdout = """
+    mismatch: message 4 is unexpected
+
+    LOG      FOUND                          |  DIAGRAM  COULD HAVE COME NEXT
+    l.log:4  Client -> Shop: add jam to 18  |  d.txt:5  Client -> Shop: add \{item} to 17
+                                            |  d.txt:8  Shop -> Pay: charge 17
+
+    """
+  check_files("--values", orders, log, CommandResult { exit_code: 1, stdout })
+}
+
+test "each way to split a label is shown" with scenarios {
+  drawing = """
+    A                        B
+    |-- put \{a}-\{b} -------->|
+    |<-- \{"key": \{a}} \{c} ---|
+    """
+  log = """
+    A -> B: put x-y-z
+    B -> A: \{"key": y} 1
+    """
+  stdout = """
+    mismatch: message 2 is unexpected
+
+    LOG      FOUND                 |  DIAGRAM  COULD HAVE COME NEXT
+    l.log:2  B -> A: \{"key": y} 1  |  d.txt:3  B -> A: \{"key": x-y} \{c}
+                                   |  d.txt:3  B -> A: \{"key": x} \{c}
+
+    """
+  check_files("--values", drawing, log, CommandResult { exit_code: 1, stdout })
+}
+
+const retries = """
+     A                  B
+     |                  |
+  +- opt ---------------|--+
+  |  |-- try \{x} ------>|  |
+  +--|------------------|--+
+     |                  |
+  +- loop --------------|--+
+  |  |-- try \{y} ------>|  |
+  +--|------------------|--+
+     |<-- use \{x} \{y} --|
+     |-- done \{x} ----->|
+  """
+
+test "a route that skips an opt takes its value later" with scenarios {
+  log = """
+    A -> B: try 1
+    A -> B: try 2
+    B -> A: use 2 9
+    A -> B: done 2
+    """
+  check_files("--values", retries, log, matched("4 messages"))
+}
+
+test "an opt's value is kept, and a loop's is forgotten" with scenarios {
+  log = """
+    A -> B: try 1
+    A -> B: try 2
+    """
+  stdout = """
+    mismatch: the log ends too early, after 2 messages
+
+    LOG    FOUND               |  DIAGRAM   COULD HAVE COME NEXT
+    l.log  (no more messages)  |  d.txt:8   A -> B: try \{y}
+                               |  d.txt:10  B -> A: use 1 \{y}
+                               |  d.txt:10  B -> A: use \{x} \{y}
+
+    """
+  check_files("--values", retries, log, CommandResult { exit_code: 1, stdout })
+}
+
+test "without --values, braces are plain text" with scenarios {
+  with_tool("A               B\n|-- get \{id} -->|", () => {
+    expect run_command("flow -", input: `A -> B: get {id}`) == matched("1 message")
+    expect run_command("flow -", input: "A -> B: get 7").exit_code == 1
+    expect run_command("flow - --values", input: "A -> B: get 7") == matched("1 message")
+  })
+}

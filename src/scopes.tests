@@ -1,0 +1,114 @@
+// Compares the walk through a random drawing that has placeholders with a slow model, which knows
+// nothing of rows, steps or how long a value is needed.
+import random
+import ./diagram
+import ./drawing { Page, Part, Send, any_parts }
+import ./filling { Values }
+import ./routes { Walk }
+
+// A route that has used up this many of the log's messages.
+data Progress { used: Int, values: Values }
+
+// `next` gathers the arrows that routes come to when the log has run out, each by its number from
+// the top, with its label filled in.
+type Model { log: List<Send>, next: Set<(Int, Text)> = Set() }
+
+fn count_arrows(parts: [Part]) -> Int {
+  parts.sum(part => match part {
+    :send(_) => 1
+    :optional(body) | :repeated(body) => count_arrows(body)
+    :one_of(branches) => branches.sum(branch => count_arrows(branch))
+  })
+}
+
+fn Model.after(edit self, parts: [Part], first_arrow: Int, start: Progress) -> List<Progress> {
+  var routes: List<Progress> = [start], arrow = first_arrow
+  for part in parts {
+    var further = List<Progress>()
+    for route in routes {
+      for end in @after_part(part, arrow, route) { further.push_unique(end) }
+    }
+
+    routes = further
+    arrow += count_arrows([part])
+  }
+
+  routes
+}
+
+fn Model.after_part(edit self, part: Part, arrow: Int, start: Progress) -> List<Progress> {
+  var ends = List<Progress>()
+  match part {
+    :send(drawn) => if @log.get(start.used) is some(logged) {
+      if (drawn.from, drawn.to) != (logged.from, logged.to) { return [] }
+      ends = filling.ways_to_fill(drawn.label, logged.label, start.values)
+        .map(values => Progress { used: start.used + 1, values })
+    } else {
+      var label = copy drawn.label
+      for name, value in start.values { label = label.replace("\{{name}}", value) }
+      @next.add((arrow, label))
+    }
+    :optional(body) => ends = [start] + @after(body, arrow, start)
+    :one_of(branches) => for index, branch in branches {
+      ends += @after(branch, arrow + count_arrows(branches[..index].join([])), start)
+    }
+    :repeated(body) => {
+      // Every turn begins with the values that the loop began with.
+      ends.push(start)
+      var turn = 0
+      while turn < ends.size {
+        for end in @after(body, arrow, ends[turn]) {
+          ends.push_unique(Progress { ..start, used: end.used })
+        }
+
+        turn += 1
+      }
+    }
+  }
+
+  ends
+}
+
+const drawn_labels: List<Text> = [
+  `{a}`,
+  `{a}`,
+  `{b}`,
+  `{c}`,
+  `{a}-{b}`,
+  `{b}{c}`,
+  `{a} {a}`,
+  `{*} {b}`,
+  `{c}{*}`,
+  `x{*}`,
+  "x",
+]
+
+test "a drawing allows exactly the logs whose values agree along one route" (seed: u64) {
+  var rng = random.new(seed)
+  sends = List.filled_by(4, _ => {
+    Send { from: 0, to: 1 + rng.below(4) / 3, label: drawn_labels[rng.below(drawn_labels.size)] }
+  })
+
+  parts = any_parts(edit rng, sends) + any_parts(edit rng, sends)
+  page = Page.of(parts, seed)
+  drawn = diagram.read(page.text())
+  var steps = drawn.steps()
+  allow_placeholders(edit steps, drawn.frames)
+
+  var walk = Walk(steps), log = List<Send>()
+  for _ in 0..12 {
+    send = sends[rng.below(sends.size)]
+    logged = Send { ..send, label: filling.any_logged(edit rng, send.label) }
+    var model = Model { log: log + [logged] }
+    is_whole = model.after(parts, 0, Progress { used: 0, values: Map() })
+      .any(route => route.used == log.size + 1)
+    is_allowed = is_whole or not model.next.is_empty()
+    expect walk.accept(page.message(logged)) == is_allowed
+    if not is_allowed { continue }
+
+    log.push(logged)
+    expect walk.can_end() == is_whole
+    expect walk.next_arrows().map(arrow => (arrow.line_number, arrow.message.label))
+      == model.next.map(((arrow, label)) => (page.arrows[arrow].line_number, label)).sorted()
+  }
+}
