@@ -3,10 +3,14 @@ import unicode
 
 pub data Message { sender: Text, receiver: Text, label: Text }
 
+// A message with the id of its conversation.
+pub data Tagged { id: Text, message: Message }
+
 pub table BadLine | explanation: Str {
   not_utf8        | "the line isn't UTF-8"
   inner_return    | "a carriage return can't be inside a line; end lines with LF or CRLF"
   not_a_message   | "expected a message, such as \"Client -> Server: hello\""
+  no_id           | "expected an id and a message, such as \"[r1] Client -> Server: hello\""
 }
 
 // Removes the differences that a reader can't see: spacing, and how accents are encoded.
@@ -26,11 +30,29 @@ pub fn find_inner_return(line: Str) -> Int? {
 }
 
 // Reads "Sender -> Receiver: label". Returns none for a blank line or a comment.
-pub fn parse_line(line: [u8]) -> Message? {
+pub fn parse_line(line: [u8]) -> Message? { parse_message(try content(line)) }
+
+// The same for "anything [id] Sender -> Receiver: label".
+pub fn parse_tagged_line(line: [u8]) -> Tagged? {
+  (before, some(after)) = (try content(line)).cut_text("->") else fail BadLine.no_id
+  words = unicode.words(before)
+  index = words.find_last_where(word => word.starts_with("[") and word.ends_with("]"))
+    else fail BadLine.no_id
+  id = words[index][1..words[index].size - 1]
+  if id.is_empty() { fail BadLine.no_id }
+
+  sender = words[index + 1..].join(" ")
+  Tagged { id: unicode.nfc(id), message: parse_message("{sender}->{after}") }
+}
+
+fn content(line: [u8]) -> Str? {
   text = unicode.trim(line.utf8() else fail BadLine.not_utf8)
   if find_inner_return(text) is not none { fail BadLine.inner_return }
   if text.is_empty() or text.starts_with("#") { return none }
+  text
+}
 
+fn parse_message(text: Str) -> Message {
   (names, label) = text.cut(':')
   (before, some(after)) = names.cut_text("->") else fail BadLine.not_a_message
   sender = normalize(before)

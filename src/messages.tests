@@ -21,3 +21,37 @@ test "any other line is refused" {
   expect parse_line(line) fails BadLine.not_a_message
   expect parse_line([0xff]) fails BadLine.not_utf8
 }
+
+test "the id is in the last bracketed word before the first arrow" {
+  start = each("", "10:00:01 ", "[2027-01-07 10:00] [INFO] ", "[] a#b:\t", "[x]\u{a0}")
+  message = Message {
+    sender: each("A", "Web App", "a[0]", "[a b]"),
+    receiver: "[B]",
+    label: "[c] ->",
+  }
+
+  expect parse_tagged_line("{start}[r:1] {message.log_line()}") == Tagged { id: "r:1", message }
+}
+
+test "an id keeps its case and any inner brackets, but not how an accent is encoded" {
+  expect parse_tagged_line("[[Ab]] A->B")?.id == "[Ab]"
+  expect parse_tagged_line("[e\u{301}] A->B")?.id == "\u{e9}"
+}
+
+test "blank lines and comments need no id" {
+  expect parse_tagged_line(each("", " \t", "# [a] A -> B: x", "  # note")) is none
+}
+
+test "a line with no id is refused" {
+  line =
+    each("A -> B", "A -> B: [a]", "[a]A -> B", "[a b] A -> B", "[a] [] A -> B", "x -> [a] A -> B")
+  expect parse_tagged_line(line) fails BadLine.no_id
+  expect parse_tagged_line(each("[a]", "[a] # note", "[ A -> B")) fails BadLine.no_id
+}
+
+test "what follows an id has to be a message, and is never a comment" {
+  line = each("[a] -> B", "[a] # A -> B", "[a] note: A -> B", "[a] A -> B -> C", "[a] A ->")
+  expect parse_tagged_line(line) fails BadLine.not_a_message
+  expect parse_tagged_line("x\r[a] A -> B") fails BadLine.inner_return
+  expect parse_tagged_line(concat([[0xff], " [a] A -> B"])) fails BadLine.not_utf8
+}
