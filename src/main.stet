@@ -1,10 +1,11 @@
-// seqcheck [--values] DIAGRAM LOG
+// seqcheck [--values] [--each] DIAGRAM LOG
 //
 // Exits with 0 for a match, 1 for a mismatch, 2 for input that can't be used, and 3 if the report
 // couldn't be written.
 import cli
 import io
 import system
+import ./conversations { Conversations }
 import ./diagram
 import ./grid
 import ./meaning { Diagram, allows, is_well_formed }
@@ -16,6 +17,7 @@ import ./scopes
 // Checks whether a log of messages follows a sequence diagram that's drawn in text.
 data Options {
   values: Bool,         // let {name} and {*} in an arrow's label stand for values
+  each: Bool,           // judge each conversation on its own, by the [id] before each message
   diagram: cli.File,    // the drawing
   log: cli.FileOrDash,  // lines such as "Client -> Server: hello", or - for standard input
 }
@@ -114,9 +116,52 @@ fn follow_log(edit walk: Walk, file: cli.FileOrDash, name: Str) -> (Verdict, Int
   }
 }
 
-fn run(options: Options) -> Verdict {
-  claim if succeeds and not options.values {
-    any read_diagram returned drawn { (result is :matches) == allows(drawn, logged()) }
+// Reads the log to its end, and follows each of its conversations from `start`.
+fn follow_each(start: Walk, file: cli.FileOrDash, name: Str) -> Conversations {
+  var found = Conversations(start), line_number = 0
+  {
+    var input = io.reader_or_stdin(file.path())
+    while input.read_line() is some(line) {
+      line_number += 1
+      if messages.parse_tagged_line(line) is some(tagged) { found.add(tagged, line_number) }
+    }
+  } catch e {
+    explanation = match e {
+      io.Error(reason) => reason.unquoted()
+      messages.BadLine(bad) => "{name}:{line_number}: {bad.explanation}"
+    }
+
+    fail BadInput { explanation }
+  }
+
+  if found.by_id.is_empty() {
+    fail BadInput { explanation: "{name}: the log has no messages" }
+  }
+
+  found
+}
+
+// Returns whether every conversation matches.
+fn check_each(start: Walk, file: cli.FileOrDash, names: FileNames) -> Bool {
+  found = follow_each(start, file, names.log)
+  failed = found.count_failed()
+  io.with_stdout(add => {
+    for id, conversation in found.by_id {
+      verdict = conversation.verdict()
+      if verdict is :matches { continue }
+      add(report.with_id(id, report.text(verdict, conversation.accepted, conversation.walk, names)))
+    }
+
+    add(report.summary(found.by_id.size, failed))
+  })
+
+  failed == 0
+}
+
+// Returns whether the log matches.
+fn run(options: Options) -> Bool {
+  claim if succeeds and not options.values and not options.each {
+    any read_diagram returned drawn { result == allows(drawn, logged()) }
   }
 
   log_name = options.log.file()?.text() else "stdin"
@@ -125,23 +170,25 @@ fn run(options: Options) -> Verdict {
   var steps = drawing.steps()
   if options.values { scopes.allow_placeholders(edit steps, drawing.frames) }
   var walk = Walk(steps)
+  if options.each { return check_each(walk, options.log, names) }
+
   (verdict, accepted) = follow_log(edit walk, options.log, names.log)
   spec whole = meaning.Log { messages: logged() }
   prove options.values
     or reaches(walk.steps.value, whole.messages, walk.steps.size) == allows(drawing, whole.messages)
 
   io.with_stdout(add => add(report.text(verdict, accepted, walk, names)))
-  verdict
+  verdict is :matches
 }
 
 fn main() -> u8 {
   options = cli.read<Options>("seqcheck") catch e { return cli.report(e) }
-  verdict = run(options) catch e {
+  is_match = run(options) catch e {
     return match e {
       BadInput(bad) => io.report(2, "seqcheck: {system.unquoted_line(bad.explanation)}")
       io.Error(reason) => io.report(3, "seqcheck: the report is incomplete: {reason}")
     }
   }
 
-  if verdict is :matches { 0 } else { 1 }
+  if is_match { 0 } else { 1 }
 }

@@ -1,4 +1,5 @@
 // These tests run the real main on a simulated machine.
+import random
 import server/scenarios { CommandResult, run_command, write_file }
 
 const greeting = """
@@ -348,5 +349,129 @@ test "without --values, braces are plain text" with scenarios {
     expect run_command("flow -", input: `A -> B: get {id}`) == matched("1 message")
     expect run_command("flow -", input: "A -> B: get 7").exit_code == 1
     expect run_command("flow - --values", input: "A -> B: get 7") == matched("1 message")
+  })
+}
+
+test "each conversation that fails is reported, in the order of their first lines" with scenarios {
+  log = """
+    # a morning's traffic
+    10:00:01 [r1] Client -> Shop: POST /orders/17
+    10:00:01 [r2] Client -> Shop: POST /orders/18
+    10:00:02 [r3] Client -> Shop: POST /orders/19
+    10:00:02 [r4] Client -> Shop: POST /orders/20/items
+    10:00:03 [r2] Shop -> Pay: charge 18
+    10:00:03 [r3] Shop -> Pay: charge 19
+    10:00:04 [r2] Pay -> Shop: paid 19
+    10:00:04 [r3] Pay -> Shop: error card was declined
+    10:00:05 [r2] Pay -> Shop: paid 18
+    """
+  stdout = """
+    [r1] mismatch: the log ends too early, after 1 message
+
+    LOG    FOUND               |  DIAGRAM  COULD HAVE COME NEXT
+    l.log  (no more messages)  |  d.txt:5  Client -> Shop: add \{item} to 17
+                               |  d.txt:8  Shop -> Pay: charge 17
+
+    [r2] mismatch: message 3 is unexpected
+
+    LOG      FOUND                 |  DIAGRAM   COULD HAVE COME NEXT
+    l.log:8  Pay -> Shop: paid 19  |  d.txt:10  Pay -> Shop: paid 18
+                                   |  d.txt:12  Pay -> Shop: error \{*}
+
+    [r4] mismatch: message 1 is unexpected
+
+    LOG      FOUND                                  |  DIAGRAM  COULD HAVE COME NEXT
+    l.log:5  Client -> Shop: POST /orders/20/items  |  d.txt:3  Client -> Shop: POST /orders/\{id}
+
+    4 conversations: 1 matched, 3 failed
+
+    """
+  check_files("--values --each", orders, log, CommandResult { exit_code: 1, stdout })
+}
+
+const lookup = """
+  A               B
+  |-- get \{id} -->|
+  |<-- ok --------|
+  """
+
+test "--each works alone, and case matters in an id" with scenarios {
+  input = """
+    [2027-01-07 10:00] [INFO] [a] A -> B: get \{id}
+    [A] A -> B: get 7
+
+    [a] B -> A: ok
+    """
+  stdout = """
+    [A] mismatch: message 1 is unexpected
+
+    LOG      FOUND          |  DIAGRAM  COULD HAVE COME NEXT
+    stdin:2  A -> B: get 7  |  d.txt:2  A -> B: get \{id}
+
+    2 conversations: 1 matched, 1 failed
+
+    """
+  with_tool(lookup, () => {
+    write_file("d.txt", lookup)
+    expect run_command("--each d.txt -", input: input) == CommandResult { exit_code: 1, stdout }
+  })
+}
+
+test "with --each, a bad line is refused even after a mismatch, as is an empty log" with scenarios {
+  no_id = "expected an id and a message, such as \"[r1] Client -> Server: hello\""
+  log = "[a] B -> A: boom\n[b] A -> B: get \{id}\nB -> A: ok [b]\n"
+  check_files("--each", lookup, log, refusal("l.log:3: {no_id}"))
+  check_files("--each", lookup, "[a] B -> A\n[a] A\r-> B\n", refusal("l.log:2: {lone_return}"))
+  check_files("--each", lookup, each("", "# none\n\n"), refusal("l.log: the log has no messages"))
+}
+
+test "if every conversation matches, there's only the count" with scenarios {
+  stdout = "1 conversation: 1 matched, 0 failed\n"
+  check_files("--each", greeting, "[a] A -> B: hi\n[a] B -> A: ok", CommandResult { stdout })
+}
+
+test "an id can't control the terminal" with scenarios {
+  with_tool(greeting, () => {
+    expect run_command("--each flow -", input: "[\u{1b}[2J] A -> B: hi").stdout
+      .starts_with("[\u{fffd}[2J] mismatch: ")
+  })
+}
+
+test "a conversation gets the report that it would alone, however others are mixed in" (seed: u64)
+    with scenarios {
+  var rng = random.new(seed)
+  script = [
+    "Client -> Shop: POST /orders/N",
+    "Client -> Shop: add tea to N",
+    "Shop -> Client: added tea",
+    "Shop -> Pay: charge N",
+    "Pay -> Shop: paid N",
+  ]
+
+  // Each has the script's lines in turn, but now and then it skips one or has another's value.
+  var lines = List<(Int, Text)>(), next = [0; 3]
+  for _ in 0..1 + rng.below(24) {
+    id = rng.below(3)
+    value = if rng.below(12) == 0 { rng.below(3) } else { id }
+    if script.get(next[id]) is some(line) { lines.push((id, line.replace("N", "{value}"))) }
+    next[id] += if rng.below(12) == 0 { 2 } else { 1 }
+  }
+
+  with_tool(orders, () => {
+    ids = Set.of(lines.map(line => line.0))
+    var stdout = "", failed = 0
+    for id in ids {
+      // The others' lines are left blank, so that the line numbers are the same.
+      input = lines.map(((owner, line)) => if owner == id { "{line}\n" } else { "\n" }).join("")
+      alone = run_command("--values flow -", input: input)
+      if alone.exit_code == 0 { continue }
+      stdout += "[{id}] {alone.stdout}\n"
+      failed += 1
+    }
+
+    stdout += "{ids.size.with_noun("conversation")}: {ids.size - failed} matched, {failed} failed\n"
+    mixed = lines.map(((id, line)) => "10:00 [{id}] {line}\n").join("")
+    expect run_command("--values --each flow -", input: mixed)
+      == CommandResult { exit_code: if failed == 0 { 0 } else { 1 }, stdout }
   })
 }

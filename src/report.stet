@@ -1,4 +1,5 @@
 // Words the result of a check.
+import printf
 import unicode
 import ./messages { Message }
 import ./routes { Walk }
@@ -24,6 +25,16 @@ pub fn text(verdict: Verdict, accepted: Int, walk: Walk, names: FileNames) -> Te
         names.diagram,
       )
   }
+}
+
+// `mismatch` is the report that the conversation would get alone.
+pub fn with_id(id: Str, mismatch: Str) -> Text {
+  "[{printf.replace_control_chars(id)}] {mismatch}\n"
+}
+
+pub fn summary(total: Int, failed: Int) -> Text {
+  counted = total.with_noun("conversation")
+  "{counted}: {(total - failed).with_commas()} matched, {failed.with_commas()} failed\n"
 }
 
 // A table with what the log has on the left, and what could have come next on the right.
