@@ -1,6 +1,7 @@
 // A slow model of placeholders, which follows the words of README.md. It fills in a label in every
 // way, and shares no code with the matcher.
 import random
+import ./labels { Piece, Placeholder }
 
 pub type Values = Map<Text, Text>
 
@@ -61,4 +62,11 @@ pub fn ways_to_fill(drawn: Str, logged: Str, values: Values, filled: Str = "") -
   }
 
   ways
+}
+
+// Not part of the model. It gives the matcher pieces whose values are all kept.
+pub fn parse_kept(label: Str, until: Int) -> List<Piece> {
+  labels.parse(label).map(piece => {
+    if piece is :named(placeholder) { :named(Placeholder { ..placeholder, until }) } else { piece }
+  })
 }

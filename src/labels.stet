@@ -3,7 +3,8 @@
 // A name that has taken a value, which a route keeps until it gets to the place `until`.
 pub data Binding { name: Text, value: Text, until: Int }
 
-pub data Placeholder { name: Text, until: Int }
+// With no `until`, the value that it takes isn't kept at all.
+pub data Placeholder { name: Text, until: Int? = none }
 
 pub type Piece =
   | text(Text)
@@ -13,11 +14,10 @@ pub type Piece =
 
 const name_characters = ascii_set_where(c => c is 'a'..='z' | 'A'..='Z' | '0'..='9' | '_')
 
-// Any value that the label takes is to be kept until the place `until`.
-pub fn parse(label: Str, until: Int) -> List<Piece> {
+pub fn parse(label: Str) -> List<Piece> {
   var pieces = List<Piece>(), rest = label
   while not rest.is_empty() {
-    piece = first_piece(rest, until)
+    piece = first_piece(rest)
     rest = rest[piece.drawn().size..]
     pieces.push(piece)
   }
@@ -25,13 +25,13 @@ pub fn parse(label: Str, until: Int) -> List<Piece> {
   pieces
 }
 
-fn first_piece(label: Str, until: Int) -> Piece {
+fn first_piece(label: Str) -> Piece {
   if label.starts_with(" ") { return :space }
   if label.starts_with("\{*}") { return :anything }
 
   name_end = label.bytes.skip(1, name_characters)
   if label.starts_with("\{") and name_end > 1 and label.get(name_end) == '}' {
-    return :named(Placeholder { name: label[1..name_end], until })
+    return :named(Placeholder { name: label[1..name_end] })
   }
 
   :text(label[..1 + label.bytes[1..].find_in_or_end(ascii_set(" \{"))])
@@ -102,20 +102,28 @@ spec fn covers(piece: Piece, label: Str, from: Partial, to: Partial) -> Bool {
           and (from.end == 0 or from.end == label.size or label[from.end - 1] == ' ')
       }
     :anything => label.is_boundary(to.end) and is_unchanged
-    :named(placeholder) => if from.values.find_where(each => each.name == placeholder.name)
-        is some(index) {
-      stretch == from.values[index].value.bytes and is_unchanged
-    } else {
-      stretch.size > 0
-        and (every byte in stretch { byte != ' ' and byte != '/' })
+    :named(placeholder) => {
+      if from.values.find_where(each => each.name == placeholder.name) is some(index) {
+        return stretch == from.values[index].value.bytes and is_unchanged
+      }
+
+      is_value(stretch)
         and label.is_boundary(to.end)
-        and to.values.last() is some(taken)
-        and to.values == from.values + [taken]
-        and taken.name == placeholder.name
-        and taken.value.bytes == stretch
-        and taken.until == placeholder.until
+        and if placeholder.until is some(until) {
+          to.values.last() is some(taken)
+            and to.values == from.values + [taken]
+            and taken.name == placeholder.name
+            and taken.value.bytes == stretch
+            and taken.until == until
+        } else {
+          is_unchanged
+        }
     }
   }
+}
+
+spec fn is_value(text: [u8]) -> Bool {
+  text.size > 0 and every byte in text { byte != ' ' and byte != '/' }
 }
 
 // What `values` becomes in each way that the pieces can be filled in to make `label`. The ways are
@@ -203,7 +211,7 @@ fn add_stretches(
     if end > last { return }
 
     var values = copy from.values
-    if taker is some(Placeholder { name, until }) {
+    if taker is some(Placeholder { name, until: some(until) }) {
       values.push(Binding { name, value: label[start..end], until })
     }
 

@@ -1,31 +1,33 @@
 import random
-import ./filling
+import ./filling { parse_kept }
 
-fn named(name: Str) -> Piece { :named(Placeholder { name, until: 9 }) }
+fn named(name: Str) -> Piece { :named(Placeholder { name }) }
 fn given(name: Str, value: Str) -> Binding { Binding { name, value, until: 9 } }
 
 test "a placeholder is a name or a star, in braces" {
-  expect parse(`/a/{Id_7} {*}`, 9) == [:text("/a/"), named("Id_7"), :space, :anything]
-  expect parse(`{{a}}é{b}`, 9) == [:text(`{`), named("a"), :text("}é"), named("b")]
+  expect parse(`/a/{Id_7} {*}`) == [:text("/a/"), named("Id_7"), :space, :anything]
+  expect parse(`{{a}}é{b}`) == [:text(`{`), named("a"), :text("}é"), named("b")]
 }
 
 test "every other brace is plain text" {
   label = each(`{}`, `{a`, `a}`, `{a-b}`, `{a b}`, `{é}`, `{**}`, `{*a}`, `{"key":1}`, `{`)
-  expect parse(label, 9).all(piece => piece is :text(_) | :space)
+  expect parse(label).all(piece => piece is :text(_) | :space)
 }
 
 test "with no values, a label is shown as it was drawn" (label: Text) {
-  expect fill(parse(label, 9), []) == label
+  expect fill(parse(label), []) == label
 }
 
 test "values are filled in once, and other placeholders are left" {
   values = [given("a", `{b}`), given("b", "2")]
-  expect fill(parse(`{a} {b}/{B} {*} {b}`, 9), values) == `{b} 2/{B} {*} 2`
+  expect fill(parse(`{a} {b}/{B} {*} {b}`), values) == `{b} 2/{B} {*} 2`
 }
 
 // Each way is shown as the values that it has, in the order that they were taken.
 fn ways(drawn: Str, logged: Str, values: [Binding] = []) -> List<Text> {
-  fit(parse(drawn, 9), logged, values).map(way => way.map(each => each.value).join(",")).sorted()
+  fit(parse_kept(drawn, until: 9), logged, values)
+    .map(way => way.map(each => each.value).join(","))
+    .sorted()
 }
 
 test "a value has one or more characters, with no space or slash" {
@@ -64,7 +66,7 @@ test "a label fits in just the ways that it can be filled in" (seed: u64) {
     drawn = filling.any_drawn(edit rng, 5)
     logged = filling.any_logged(edit rng, drawn)
     values = [given("b", "x"), given("c", "x-")][..rng.below(3)]
-    found = fit(parse(drawn, 9), logged, values).map(way => by_name(way))
+    found = fit(parse_kept(drawn, until: 9), logged, values).map(way => by_name(way))
     expected = filling.ways_to_fill(drawn, logged, by_name(values))
     expect found.size == expected.size and expected.all(way => found.has(way))
   }

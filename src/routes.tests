@@ -1,3 +1,5 @@
+import ./filling { parse_kept }
+
 fn message(label: Str) -> Message { Message { sender: "A", receiver: "B", label } }
 fn arrow(label: Str) -> Step { :arrow(Arrow { message: message(label), line_number: 1 }) }
 fn Walk.next_labels(self) -> Text { @next_arrows().map(next => next.message.label).join(" ") }
@@ -22,7 +24,7 @@ test "a loop with no arrow in it doesn't hang" {
 }
 
 fn template(label: Str, until: Int = 9) -> Step {
-  :template(Arrow { message: message(label), line_number: 1 }, labels.parse(label, until))
+  :template(Arrow { message: message(label), line_number: 1 }, parse_kept(label, until))
 }
 
 test "each route has its own values, and each text is shown once, in order of code points" {

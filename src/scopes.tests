@@ -69,6 +69,13 @@ fn Model.after_part(edit self, part: Part, arrow: Int, start: Progress) -> List<
   ends
 }
 
+fn walk_of(page: Page) -> Walk {
+  drawn = diagram.read(page.text())
+  var steps = drawn.steps()
+  allow_placeholders(edit steps, drawn.frames)
+  Walk(steps)
+}
+
 const drawn_labels: List<Text> = [
   `{a}`,
   `{a}`,
@@ -91,11 +98,7 @@ test "a drawing allows exactly the logs whose values agree along one route" (see
 
   parts = any_parts(edit rng, sends) + any_parts(edit rng, sends)
   page = Page.of(parts, seed)
-  drawn = diagram.read(page.text())
-  var steps = drawn.steps()
-  allow_placeholders(edit steps, drawn.frames)
-
-  var walk = Walk(steps), log = List<Send>()
+  var walk = walk_of(page), log = List<Send>()
   for _ in 0..12 {
     send = sends[rng.below(sends.size)]
     logged = Send { ..send, label: filling.any_logged(edit rng, send.label) }
@@ -111,4 +114,32 @@ test "a drawing allows exactly the logs whose values agree along one route" (see
     expect walk.next_arrows().map(arrow => (arrow.line_number, arrow.message.label))
       == model.next.map(((arrow, label)) => (page.arrows[arrow].line_number, label)).sorted()
   }
+}
+
+fn send(label: Str) -> Send { Send { from: 0, to: 1, label } }
+fn arrow(label: Str) -> Part { :send(send(label)) }
+
+// How many of the labels, which are parted by spaces, are accepted in a row.
+fn count_accepted(parts: [Part], log: Str) -> Int {
+  page = Page.of(parts, 0)
+  var walk = walk_of(page), count = 0
+  for label in log.words() {
+    if not walk.accept(page.message(send(label))) { break }
+    count += 1
+  }
+
+  count
+}
+
+test "a value holds through the loops inside its own, and is forgotten with its turn" {
+  inner: Part = :repeated([:repeated([arrow(`b{x}`)]), arrow("c")])
+  parts: List<Part> = [:repeated([arrow(`a{x}`), inner]), arrow(`d{x}`)]
+  expect count_accepted(parts, "a1 b1 b1 c b1 c a2 b2 c d3") == 10
+  expect count_accepted(parts, "a1 b1 c b2") == 3
+}
+
+test "routes that differ only in values that are done with don't multiply" {
+  var body = List<Part>()
+  for name in 0..40 { body += [arrow("\{{name}}-\{*}"), arrow("\{{name}}\{*}")] }
+  expect count_accepted([:repeated(body)], "x-y-z ".repeat(160)) == 160
 }
