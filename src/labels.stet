@@ -1,4 +1,5 @@
 // Labels with placeholders in them, and the values that those take from a message.
+part proofs/labels
 
 // A name that has taken a value, which a route keeps until it gets to the place `until`.
 pub data Binding { name: Text, value: Text, until: Int }
@@ -107,17 +108,10 @@ spec fn covers(piece: Piece, label: Str, from: Partial, to: Partial) -> Bool {
         return stretch == from.values[index].value.bytes and is_unchanged
       }
 
-      is_value(stretch)
-        and label.is_boundary(to.end)
-        and if placeholder.until is some(until) {
-          to.values.last() is some(taken)
-            and to.values == from.values + [taken]
-            and taken.name == placeholder.name
-            and taken.value.bytes == stretch
-            and taken.until == until
-        } else {
-          is_unchanged
-        }
+      is_value(stretch) and label.is_boundary(to.end) and match placeholder.until {
+        some(until) => takes(placeholder.name, until, label, from, to)
+        none => is_unchanged
+      }
     }
   }
 }
@@ -126,42 +120,148 @@ spec fn is_value(text: [u8]) -> Bool {
   text.size > 0 and every byte in text { byte != ' ' and byte != '/' }
 }
 
+// Whether `to` has the values of `from`, and then the name with what's between them as its value.
+spec fn takes(name: Str, until: Int, label: Str, from: Partial, to: Partial) -> Bool {
+  0 <= from.end <= to.end <= label.size
+    and to.values.last() is some(taken)
+    and to.values == from.values + [taken]
+    and taken.name == name
+    and taken.value.bytes == label.bytes[from.end..to.end]
+    and taken.until == until
+}
+
 // What `values` becomes in each way that the pieces can be filled in to make `label`. The ways are
 // followed together, since trying one at a time could take forever on a label with many `{*}`.
 pub fn fit(pieces: [Piece], label: Str, values: [Binding]) -> List<List<Binding>> {
   claim every after: List<Binding> { result.has(after) == fits(pieces, label, values, after) }
 
-  var partials = Set.of([Partial { end: 0, values }])
+  var ways = Set.of([Partial { end: 0, values }])
   for index, piece in pieces {
-    stops = if piece is :anything | :named(_) {
-      stops_before(pieces[index + 1..], label)
-    } else {
-      []
+    invariant has_ways(ways, pieces, index, label, values)
+
+    if ways.is_empty() {
+      proof stays_empty(ways, pieces, index, label, values)
+      return []
     }
 
-    var further = Set<Partial>()
-    for from in partials { add_past(edit further, from, piece, label, stops) }
-    if further.is_empty() { return [] }
-    partials = further
+    spec before = ways
+    ways = past_piece(ways, piece, pieces[index + 1..], label)
+    proof next_ways(before, ways, pieces, index, label, values)
   }
 
-  partials.filter_map(way => if way.end == label.size { way.values } else { none })
+  ways.into_list().filter(way => way.end == label.size).map(way => way.values)
 }
 
-// Adds each way for `piece` to go on from `from`.
+// Each way for `piece` to go on from one of `ways`, but for some that `rest` can't follow.
+fn past_piece(ways: Set<Partial>, piece: Piece, rest: [Piece], label: Str) -> Set<Partial> {
+  proved require every from in ways { 0 <= from.end <= label.size }
+  claim is_past(result, ways, piece, rest, label)
+
+  stops = if piece is :anything | :named(_) { stops_before(rest, label) } else { [] }
+  var further = Set<Partial>()
+  for from in ways {
+    invariant every to in further {
+      any earlier in ways { covers(piece, label, earlier, to) }
+    }
+
+    invariant every done in ways {
+      _rest.has(done) or has_all_past(further, done, piece, rest, label)
+    }
+
+    invariant has_longer(further, piece, label, stops)
+
+    spec before = further
+    add_past(edit further, from, piece, label, stops)
+    proof keeps_longer(before, further, from, piece, label, stops)
+  }
+
+  further
+}
+
 fn add_past(edit ways: Set<Partial>, from: Partial, piece: Piece, label: Str, stops: [Int]) {
-  end = match piece {
-    :text(text) => past_text(label, from.end, text)
-    :space => past_space(label, from.end)
-    :anything => return add_stretches(edit ways, from, none, label, stops)
+  proved require 0 <= from.end <= label.size and are_stops(stops, label)
+  proved require has_longer(ways, piece, label, stops)
+  claim every to: Partial {
+    ways.has(to) == ((old ways).has(to) or is_added(piece, label, stops, from, to))
+  }
+
+  start = from.end
+  match piece {
+    :text(text) => add_one(edit ways, from.values, past_text(label, start, text))
+    :space => add_one(edit ways, from.values, past_space(label, start))
+    :anything => add_stretches(edit ways, from.values, between(stops, start, label.size))
     :named(placeholder) => {
-      known = find(from.values, placeholder.name)
-        else return add_stretches(edit ways, from, placeholder, label, stops)
-      past_text(label, from.end, known.value)
+      if find(from.values, placeholder.name) is some(known) {
+        return add_one(edit ways, from.values, past_text(label, start, known.value))
+      }
+
+      ends = between(stops, start + 1, value_end(label, start))
+      until = placeholder.until else return add_stretches(edit ways, from.values, ends)
+      add_values(edit ways, from, placeholder.name, until, label, ends)
+    }
+  }
+}
+
+fn add_one(edit ways: Set<Partial>, values: [Binding], end: Int?) {
+  claim every to: Partial {
+    ways.has(to) == ((old ways).has(to) or (to.values == values and to.end == end))
+  }
+
+  if end is some(at) { ways.put(Partial { end: at, values }) }
+}
+
+// Stops at the first that's there already, since the way that added it added the longer ones too.
+fn add_stretches(edit ways: Set<Partial>, values: [Binding], ends: [Int]) {
+  proved require is_rising(ends)
+  proved require every way in ways {
+    every to: Partial {
+      if way.values == values
+          and to.values == values
+          and ends.has(way.end)
+          and ends.has(to.end)
+          and way.end < to.end {
+        ways.has(to)
+      }
     }
   }
 
-  if end is some(at) { ways.put(Partial { end: at, values: from.values }) }
+  claim every to: Partial {
+    ways.has(to) == ((old ways).has(to) or (to.values == values and ends.has(to.end)))
+  }
+
+  for index, end in ends {
+    invariant every to: Partial {
+      ways.has(to) == ((old ways).has(to) or (to.values == values and ends[..index].has(to.end)))
+    }
+
+    if not ways.put(Partial { end, values }) { return }
+  }
+}
+
+// Adds a way for each value that `name` could take.
+fn add_values(
+  edit ways: Set<Partial>,
+  from: Partial,
+  name: Str,
+  until: Int,
+  label: Str,
+  ends: [Int],
+) {
+  claim every to: Partial {
+    ways.has(to)
+      == ((old ways).has(to) or (ends.has(to.end) and takes(name, until, label, from, to)))
+  }
+
+  for index, end in ends {
+    invariant every to: Partial {
+      ways.has(to)
+        == ((old ways).has(to)
+          or (ends[..index].has(to.end) and takes(name, until, label, from, to)))
+    }
+
+    taken = Binding { name, value: label[from.end..end], until }
+    ways.put(Partial { end, values: from.values + [taken] })
+  }
 }
 
 fn past_text(label: Str, at: Int, text: Str) -> Int? {
@@ -174,11 +274,32 @@ fn past_space(label: Str, at: Int) -> Int? {
   if label[at] == ' ' { at + 1 } else if label[at - 1] == ' ' { at } else { none }
 }
 
+// Where the longest value that begins at `start` ends.
+fn value_end(label: Str, start: Int) -> Int {
+  proved require 0 <= start <= label.size
+  claim start <= result <= label.size
+  claim every end in start + 1..label.size + 1 {
+    is_value(label.bytes[start..end]) == (end <= result)
+  }
+
+  start + label.bytes[start..].find_in_or_end(ascii_set(" /"))
+}
+
 // The offsets where a placeholder may end, going by the piece that comes after it.
 fn stops_before(rest: [Piece], label: Str) -> List<Int> {
+  claim are_stops(result, label)
+  claim every at in 0..label.size + 1 {
+    if label.is_boundary(at) and can_go_on(rest, label, at) { result.has(at) }
+  }
+
   next = rest.first() else return [label.size]
   var stops = List<Int>()
   for at in 0..label.size + 1 {
+    invariant are_stops(stops, label) and every stop in stops { stop < at }
+    invariant every done in 0..at {
+      if label.is_boundary(done) and can_go_on(rest, label, done) { stops.has(done) }
+    }
+
     can_begin = match next {
       :text(text) => past_text(label, at, text) is not none
       :space => past_space(label, at) is not none
@@ -191,31 +312,12 @@ fn stops_before(rest: [Piece], label: Str) -> List<Int> {
   stops
 }
 
-// Adds each stretch of the label that a name with no value yet could take, or else that `{*}`
-// could.
-fn add_stretches(
-  edit ways: Set<Partial>,
-  from: Partial,
-  taker: read Placeholder?,
-  label: Str,
-  stops: [Int],
-) {
-  start = from.end
-  (first, last) = if taker is none {
-    (start, label.size)
-  } else {
-    (start + 1, start + label.bytes[start..].find_in_or_end(ascii_set(" /")))
-  }
+// The stops from `first` to `last`, including both.
+fn between(stops: [Int], first: Int, last: Int) -> [Int] {
+  proved require is_rising(stops)
+  claim is_rising(result)
+  claim every at: Int { result.has(at) == (stops.has(at) and first <= at <= last) }
 
-  for end in stops[stops.partition_point(stop => stop < first)..] {
-    if end > last { return }
-
-    var values = copy from.values
-    if taker is some(Placeholder { name, until: some(until) }) {
-      values.push(Binding { name, value: label[start..end], until })
-    }
-
-    // Whichever way got here first has added all the longer stretches too.
-    if not ways.put(Partial { end, values }) { return }
-  }
+  early = stops[..stops.partition_point(stop => stop <= last)]
+  early[early.partition_point(stop => stop < first)..]
 }

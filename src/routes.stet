@@ -150,6 +150,14 @@ pub fn Walk.next_arrows(self) -> List<Arrow> {
 
   var arrows = Set<Arrow>()
   for state in @states {
+    invariant every arrow in arrows {
+      any done in @states { arrow_at(@steps.value, done) == arrow }
+    }
+
+    invariant every done in @states {
+      if not _rest.has(done) and arrow_at(@steps.value, done) is some(arrow) { arrows.has(arrow) }
+    }
+
     if arrow_at(@steps.value, state) is some(arrow) { arrows.put(arrow) }
   }
 
