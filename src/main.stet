@@ -5,11 +5,11 @@
 import cli
 import io
 import system
-import ./conversations { Conversations }
+import ./conversations { Conversations, ids_of, passes }
 import ./diagram
 import ./grid
 import ./meaning { Diagram, allows, is_well_formed }
-import ./messages { Message }
+import ./messages { Message, Tagged }
 import ./report { FileNames, Unexpected, Verdict }
 import ./routes { Walk, reaches }
 import ./scopes
@@ -116,12 +116,48 @@ fn follow_log(edit walk: Walk, file: cli.FileOrDash, name: Str) -> (Verdict, Int
   }
 }
 
+// The same as `logged`, for lines that have ids.
+spec fn logged_with_ids() -> [Tagged] {
+  messages.parse_tagged_line.calls.flat_map(call => if call.result is some(some(tagged)) {
+    [tagged]
+  } else {
+    []
+  })
+}
+
 // Reads the log to its end, and follows each of its conversations from `start`.
 fn follow_each(start: Walk, file: cli.FileOrDash, name: Str) -> Conversations {
+  proved require start.log.size == 0
+
+  // Each line is parsed once, just as it was read, and one that can't be isn't skipped.
+  claim before messages.parse_tagged_line(line) {
+    last io.Reader.read_line returned some(latest)
+      and latest == line
+      and io.Reader.read_line.calls.size == messages.parse_tagged_line.calls.size + 1
+  }
+
+  claim before Conversations.add(_, _, number) { number == io.Reader.read_line.calls.size }
+  claim if succeeds {
+    messages.parse_tagged_line never failed
+      and io.Reader.read_line never failed
+      and last io.Reader.read_line returned none
+      and io.Reader.read_line.calls.size == messages.parse_tagged_line.calls.size + 1
+  }
+
+  claim if succeeds {
+    result.start.steps == start.steps and result.log == logged_with_ids() and result.log.size > 0
+  }
+
   var found = Conversations(start), line_number = 0
   {
     var input = io.reader_or_stdin(file.path())
-    while input.read_line() is some(line) {
+    loop {
+      invariant found.start.steps == start.steps and found.log == logged_with_ids()
+      invariant line_number == io.Reader.read_line.calls.size
+      invariant line_number == messages.parse_tagged_line.calls.size
+      invariant messages.parse_tagged_line never failed and io.Reader.read_line never failed
+
+      line = input.read_line() else break
       line_number += 1
       if messages.parse_tagged_line(line) is some(tagged) { found.add(tagged, line_number) }
     }
@@ -143,6 +179,22 @@ fn follow_each(start: Walk, file: cli.FileOrDash, name: Str) -> Conversations {
 
 // Returns whether every conversation matches.
 fn check_each(start: Walk, file: cli.FileOrDash, names: FileNames) -> Bool {
+  proved require start.log.size == 0
+  claim if succeeds {
+    result
+      == every id in ids_of(logged_with_ids()) { passes(start.steps.value, logged_with_ids(), id) }
+  }
+
+  // Each conversation is counted once, by its own messages.
+  claim before report.summary(total, failures) {
+    total == ids_of(logged_with_ids()).size
+      and failures == ids_of(logged_with_ids())
+        .count(id => not passes(start.steps.value, logged_with_ids(), id))
+  }
+
+  // Nothing is printed until the whole log has been read.
+  claim before io.with_stdout(_) { follow_each returned _ }
+
   found = follow_each(start, file, names.log)
   failed = found.count_failed()
   io.with_stdout(add => {

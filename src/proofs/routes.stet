@@ -132,3 +132,29 @@ proof fn misses_no_state(steps: [Step], log: [Message], states: Set<State>) {
     misses_no_route(steps, log, states, route.states)
   }
 }
+
+proof fn reaches_earlier(steps: [Step], log: [Message], message: Message, route: [State]) {
+  require is_route(steps, route, log + [message])
+  claim any place: Int { reaches(steps, log, place) }
+
+  earlier = route[..route.size - 1]
+  from = route[route.size - 2]
+  if moves(steps, from, route[route.size - 1]) {
+    reaches_earlier(steps, log, message, earlier)
+  } else {
+    reaches_by(steps, log, from, Route { states: earlier })
+    prove reaches(steps, log, from.place)
+  }
+}
+
+// No later message makes up for an unexpected one.
+pub proof fn stays_unreached(steps: [Step], log: [Message], message: Message) {
+  require every place: Int { not reaches(steps, log, place) }
+  claim every place: Int { not reaches(steps, log + [message], place) }
+
+  prove every route: Route {
+    if is_route(steps, route.states, log + [message]) { false }
+  } by {
+    reaches_earlier(steps, log, message, route.states)
+  }
+}
