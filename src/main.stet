@@ -5,7 +5,7 @@
 import cli
 import io
 import system
-import ./conversations { Conversations, ids_of, passes }
+import ./conversations { Conversations, ids_of, messages_of, passes }
 import ./diagram
 import ./grid
 import ./meaning { Diagram, allows, is_well_formed }
@@ -212,8 +212,30 @@ fn check_each(start: Walk, file: cli.FileOrDash, names: FileNames) -> Bool {
 
 // Returns whether the log matches.
 fn run(options: Options) -> Bool {
-  claim if succeeds and not options.values and not options.each {
-    any read_diagram returned drawn { result == allows(drawn, logged()) }
+  claim if succeeds and not options.values {
+    any read_diagram returned drawn {
+      result
+        == if options.each {
+          every id in ids_of(logged_with_ids()) {
+            allows(drawn, messages_of(logged_with_ids(), id))
+          }
+        } else {
+          allows(drawn, logged())
+        }
+    }
+  }
+
+  // With any options, a match is a route from top to bottom whose values agree.
+  claim if succeeds {
+    any Walk.new returned start {
+      steps = start.steps.value
+      result
+        == if options.each {
+          every id in ids_of(logged_with_ids()) { passes(steps, logged_with_ids(), id) }
+        } else {
+          reaches(steps, logged(), steps.size)
+        }
+    }
   }
 
   log_name = options.log.file()?.text() else "stdin"
@@ -222,7 +244,15 @@ fn run(options: Options) -> Bool {
   var steps = drawing.steps()
   if options.values { scopes.allow_placeholders(edit steps, drawing.frames) }
   var walk = Walk(steps)
-  if options.each { return check_each(walk, options.log, names) }
+  if options.each {
+    is_match = check_each(walk, options.log, names)
+    prove options.values or every id in ids_of(logged_with_ids()) {
+      alone = meaning.Log { messages: messages_of(logged_with_ids(), id) }
+      reaches(walk.steps.value, alone.messages, walk.steps.size) == allows(drawing, alone.messages)
+    }
+
+    return is_match
+  }
 
   (verdict, accepted) = follow_log(edit walk, options.log, names.log)
   spec whole = meaning.Log { messages: logged() }

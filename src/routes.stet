@@ -148,6 +148,14 @@ pub fn Walk.next_arrows(self) -> List<Arrow> {
     }
   }
 
+  claim every later, b in result {
+    every a in result[..later] {
+      a != b
+        and (a.line_number < b.line_number
+          or (a.line_number == b.line_number and a.message.label <= b.message.label))
+    }
+  }
+
   var arrows = Set<Arrow>()
   for state in @states {
     invariant every arrow in arrows {
