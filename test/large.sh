@@ -31,3 +31,32 @@ code=0
 repeat 1000 'A -> B: a' | "$PROGRAM" ambiguous - > out || code=$?
 [ "$code" = 1 ]
 grep -qx 'mismatch: the log ends too early, after 1,000 messages' out
+
+# A million messages in 100,000 conversations, all open at once. One in 100 ends with a wrong id.
+cat > orders <<'END'
+    A                       B
+    |-- open /{id} -------->|
++- loop --------------------|--+
+|   |-- add {item} {id} --->|  |
+|   |<-- added {item} ------|  |
++---------------------------|--+
+    |<-- paid {id} {*} -----|
+END
+awk 'BEGIN {
+  for (turn = 0; turn < 10; turn++) for (id = 0; id < 100000; id++) {
+    if (turn == 0) line = "A -> B: open /" id
+    else if (turn == 9) line = "B -> A: paid " (id % 100 ? id : id + 1) " in full"
+    else line = turn % 2 ? "A -> B: add tea" turn " " id : "B -> A: added tea" (turn - 1)
+    print "10:00:0" turn " [r" id "] " line
+  }
+}' > log
+code=0
+"$PROGRAM" --values --each orders log > out || code=$?
+[ "$code" = 1 ]
+[ "$(tail -n 1 out)" = '100,000 conversations: 99,000 matched, 1,000 failed' ]
+[ "$(grep -c '] mismatch: message 10 is unexpected$' out)" = 1000 ]
+
+# A label of 200,000 words, which its placeholders can split in billions of ways.
+printf 'A                         B\n|-- {*} {a} {*} {b}{*} -->|\n' > stars
+{ printf 'A -> B:'; repeat 200000 ' word' | tr -d '\n'; } | "$PROGRAM" --values stars - > out
+grep -qx 'match: the log follows the diagram (1 message)' out
