@@ -3,7 +3,7 @@
 Checks whether a log of messages follows a sequence diagram that's drawn in text.
 
     stet build -o tmp/seqcheck
-    tmp/seqcheck DIAGRAM LOG    # LOG may be - for standard input
+    tmp/seqcheck [--values] [--each] DIAGRAM LOG    # LOG may be - for standard input
 
 It exits with 0 for a match, 1 for a mismatch, 2 for input that it can't use, and 3 if it couldn't
 write its report.
@@ -59,6 +59,63 @@ of the diagram to the bottom. A line that begins with `#` is a comment.
 Both files are UTF-8, and in both, blank lines and comments are skipped. Lines end in LF or CRLF. A
 line that has a carriage return with writing on both sides of it is refused, even if it's a comment.
 
+## Values and conversations
+Two options, which work alone or together, are for real logs. This is examples/orders.txt:
+
+       Client                      Shop                Pay
+         |-- POST /orders/{id} ----->|                  |
+      +- loop [each item] -----------|--+               |
+      |  |-- add {item} to {id} ---->|  |               |
+      |  |<-- added {item} ----------|  |               |
+      +--|---------------------------|--+               |
+         |                           |-- charge {id} -->|
+         |                           |<- paid {id} {*} -|
+
+And examples/orders.log has two conversations, one of which gets a reply with the wrong id:
+
+    10:00:01 [r1] Client -> Shop: POST /orders/17
+    10:00:01 [r2] Client -> Shop: POST /orders/18
+    10:00:02 [r1] Client -> Shop: add tea to 17
+    10:00:02 [r1] Shop -> Client: added tea
+    10:00:03 [r2] Shop -> Pay: charge 18
+    10:00:03 [r1] Shop -> Pay: charge 17
+    10:00:04 [r1] Pay -> Shop: paid 17 by card
+    10:00:04 [r2] Pay -> Shop: paid 17
+
+    $ tmp/seqcheck --values --each examples/orders.txt examples/orders.log
+    [r2] mismatch: message 3 is unexpected
+
+    LOG                    FOUND                 |  DIAGRAM                COULD HAVE COME NEXT
+    examples/orders.log:8  Pay -> Shop: paid 17  |  examples/orders.txt:8  Pay -> Shop: paid 18 {*}
+
+    2 conversations: 1 matched, 1 failed
+
+**`--values`** allows placeholders in an arrow's label. A message fits the arrow if they can be
+filled in to make the two labels equal. Where there are several ways, as with `{a}-{b}` and `x-y-z`,
+all count.
+- `{name}`, named with ASCII letters, digits and `_`, stands for a value: one or more characters,
+  with no space or `/`. `{*}` stands for any text, even none, and remembers nothing. Every other
+  brace is plain text, as is all of the log.
+- Each route has its own values. A name takes its value at its first use, and every later use has to
+  agree, even in the same label.
+- A value that's taken in a loop is forgotten when that turn of the innermost loop around it ends.
+  One that's taken before a loop holds throughout it. Leaving an `opt` or an `alt` forgets nothing.
+- The arrows that could have come next are shown with the route's values filled in. If routes give
+  an arrow different texts, each is shown once, in order of code points.
+
+Every set of values that a later arrow could use is kept. So a diagram is slow if many names at once
+could each have several values, and are all used again.
+
+**`--each`** judges every conversation on its own, as far as its first unexpected message.
+- A line is `anything [id] Sender -> Receiver: label`. The id is in the last word, before the first
+  `->`, that begins with `[` and ends with `]`. It can't be empty, and its case matters.
+- So **a sender's name can't have a word in square brackets**, as `Shop [eu]` does, since that would
+  be taken for the id. `Shop[eu]` is fine. Nor can there be a `->` in the id or before it.
+- Each conversation that fails is reported, in the order of their first lines, and then all are
+  counted. It exits with 1 if any failed.
+- The whole log is read. If a line is unreadable or lacks an id, or there are no messages, it exits
+  with 2 and prints no report.
+
 ## The drawing
 Use ASCII or box-drawing characters, and spaces instead of tabs. What can't be read is rejected with
 its line and column.
@@ -94,12 +151,14 @@ A message to oneself is a hook:
 
 ## What's proved, and what's tested
 Proved, for the diagram that was read and the messages that were parsed:
-- The verdict is a match exactly when the frames allow the log. `allows`, in src/meaning.stet, says
-  what `opt`, `loop` and `alt` mean, and the steps that the matcher follows are proved to agree.
+- Without `--values`, the verdict is a match exactly when the frames allow the log, or with
+  `--each`, every conversation. `allows`, in src/meaning.stet, says what `opt`, `loop` and `alt`
+  mean, and the steps that the matcher follows are proved to agree.
 - Each line of the log is parsed once, in order, and one that can't be parsed isn't skipped. Unless a
   message is unexpected, the log is read to its end.
-- The unexpected message is the first that no route from the top accounts for, and has its own line
-  number. The arrows that could come next are exactly those that routes reach before it.
+- The unexpected message is the first that no route from the top accounts for, and without `--each`,
+  has its own line number. The arrows that could come next are exactly those that routes reach
+  before it.
 - Each arrow that's found has its sender's line at its tail and its receiver's at its head: the
   nearest line, with at most a space between. A hook comes back to the line that it left. A straight
   arrow never names a participant whose line it passes over.
@@ -108,6 +167,23 @@ Proved, for the diagram that was read and the messages that were parsed:
 - A diagram is only accepted if each frame that was found is above, below or wholly inside a branch
   of each other one, or around it. Otherwise the overlap check gives two of them that do clash.
 - A diagram is only accepted if no frame that was found has a side on a participant's line.
+
+Proved of `--values`, for the placeholders that were found in the labels:
+- The verdict is a match exactly when some one route, carrying its own values, accounts for every
+  message in order. The routes and arrows are the same as without the option.
+- A message fits an arrow in just the ways that `fits`, in src/labels.stet, allows. No way to split
+  a label is missed, and a name that has a value only fits that value.
+- A value is gone by the end of the turn that took it, and is kept for every later use of its name
+  in that turn, or in the diagram if it's in no loop.
+- The unexpected message is the first that no such route explains. What could have come next is just
+  the arrows that those routes reach, in order, with no text given twice for one arrow.
+
+Proved of `--each`, for the ids and messages that were parsed:
+- The log is read to its end, and no line is skipped, before any report is printed.
+- Each id is one conversation, in the order of their first lines. It has just its own messages, in
+  order, and its verdict and first unexpected message depend on those alone.
+- Each conversation is counted once, and as failed exactly when no route accounts for it. The log is
+  a match exactly when none failed.
 
 Checked on each run: that frames reach the overlap check in order from the top, that a frame's
 dividers are in order between its top and bottom, and that no arrow is on a frame's edge.
@@ -126,5 +202,10 @@ Only tested:
 - That a condition in brackets never changes a frame, and that an arrow on an edge is refused. Both
   are drawn at random against the participants' lines.
 - That a frame with a side on a line is found, and named by its top left corner.
-- Splitting the log into lines, parsing one, the report and the exit codes. A script runs a million
-  messages through the built program.
+- Finding the placeholders in a label, filling in values for the report, and that `fits` treats
+  spaces as filling in a label would. Random labels, and random drawings that have them, are
+  compared with a slow model.
+- That `--each` prints the report that a conversation would get alone, with the file's line numbers.
+  Conversations are mixed at random, and each is also run by itself.
+- Splitting the log into lines, parsing one and its id, the report and the exit codes. A script runs
+  a million messages through the built program, both as one conversation and as 100,000.

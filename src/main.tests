@@ -475,3 +475,20 @@ test "a conversation gets the report that it would alone, however others are mix
       == CommandResult { exit_code: if failed == 0 { 0 } else { 1 }, stdout }
   })
 }
+
+const orders_example: [u8] = embed "../examples/orders.txt"
+const orders_log: [u8] = embed "../examples/orders.log"
+
+test "the example of both options finds the reply with the wrong id" with scenarios {
+  stdout = """
+    [r2] mismatch: message 3 is unexpected
+
+    LOG      FOUND                 |  DIAGRAM  COULD HAVE COME NEXT
+    l.log:8  Pay -> Shop: paid 17  |  d.txt:8  Pay -> Shop: paid 18 \{*}
+
+    2 conversations: 1 matched, 1 failed
+
+    """
+  expected = CommandResult { exit_code: 1, stdout }
+  check_files("--values --each", orders_example.utf8_lossy(), orders_log.utf8_lossy(), expected)
+}
