@@ -123,6 +123,16 @@ pub fn Walk.can_end(self) -> Bool {
 
 // The arrow that a route in this state comes to next, if any, with the route's values filled in.
 fn arrow_at(steps: [Step], state: State) -> Arrow? {
+  claim match steps.get(state.place) {
+    some(:arrow(arrow)) => result == arrow
+    some(:template(arrow, pieces)) => result is some(shown)
+      and shown.line_number == arrow.line_number
+      and shown.message.sender == arrow.message.sender
+      and shown.message.receiver == arrow.message.receiver
+      and shown.message.label == labels.fill(pieces, state.values.value)
+    else => result is none
+  }
+
   match try steps.get(state.place) {
     :arrow(arrow) => arrow
     :template(arrow, pieces) => Arrow {
