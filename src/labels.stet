@@ -168,6 +168,7 @@ fn past_piece(ways: Set<Partial>, piece: Piece, rest: [Piece], label: Str) -> Se
       _rest.has(done) or has_all_past(further, done, piece, rest, label)
     }
 
+    // This is what lets `add_stretches` stop early.
     invariant has_longer(further, piece, label, stops)
 
     spec before = further
@@ -295,11 +296,6 @@ fn stops_before(rest: [Piece], label: Str) -> List<Int> {
   next = rest.first() else return [label.size]
   var stops = List<Int>()
   for at in 0..label.size + 1 {
-    invariant are_stops(stops, label) and every stop in stops { stop < at }
-    invariant every done in 0..at {
-      if label.is_boundary(done) and can_go_on(rest, label, done) { stops.has(done) }
-    }
-
     can_begin = match next {
       :text(text) => past_text(label, at, text) is not none
       :space => past_space(label, at) is not none

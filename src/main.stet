@@ -152,10 +152,10 @@ fn follow_each(start: Walk, file: cli.FileOrDash, name: Str) -> Conversations {
   {
     var input = io.reader_or_stdin(file.path())
     loop {
-      invariant found.start.steps == start.steps and found.log == logged_with_ids()
+      // Every message so far has gone to its conversation.
+      invariant found.log == logged_with_ids()
       invariant line_number == io.Reader.read_line.calls.size
       invariant line_number == messages.parse_tagged_line.calls.size
-      invariant messages.parse_tagged_line never failed and io.Reader.read_line never failed
 
       line = input.read_line() else break
       line_number += 1

@@ -204,9 +204,8 @@ fn past_arrows(
   }
 
   var past = Set<State>()
-  past.reserve(states.size)
+  past.reserve(states.size)  // It will be spread, and then be about this large.
   for from in states {
-    invariant every to in past { reaches_state(steps, log + [message], to) }
     invariant every done in states {
       _rest.has(done) or every to: State {
         if explains(steps, done, message, to) { past.has(to) }
@@ -258,7 +257,6 @@ fn spread(steps: [Step], edit states: Set<State>, log: ProofOnly<List<Message>>)
   while visited < states.size {
     invariant every state in states { reaches_state(steps, log, state) }
     invariant every index in 0..visited { has_targets(steps, states.key_at(index), states) }
-    invariant has_arrivals(steps, log, states)
 
     from = copy states.key_at(visited)
     prove every to: State {

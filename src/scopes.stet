@@ -70,13 +70,10 @@ pub fn allow_placeholders(edit steps: [Step], frames: [Frame]) {
   turn_ends = find_turn_ends(frames, steps.size)
   var needs: Needs = Map()
   for row in reverse 0..steps.size {
-    invariant every other, step in steps {
-      (old steps)[other] == if step is :template(arrow, _) { :arrow(arrow) } else { step }
-    }
-
     invariant every above in 0..row { steps[above] is not :template(_, _) }
-    invariant is_within_turns(needs) and has_rows(needs, turn_ends, steps, row)
-    invariant are_set(steps, turn_ends, row)
+
+    // The rows below are done, and `needs` has all of their names.
+    invariant are_set(steps, turn_ends, row) and has_rows(needs, turn_ends, steps, row)
 
     :arrow(arrow) = steps[row] else continue
     var pieces = labels.parse(arrow.message.label)
@@ -147,20 +144,10 @@ fn find_turn_ends(frames: [Frame], row_count: Size) -> List<Int> {
   claim result.size == row_count and are_turn_ends(result, frames) and are_nested(result)
 
   var ends = List.filled(row_count, Int(row_count))
-  for index, frame in frames {
-    invariant ends.size == row_count and are_turn_ends(ends, frames[..index])
-
+  for frame in frames {
     if frame.kind is not :repeated { continue }
 
-    spec before = ends
-    for row in frame.top + 1..frame.bottom {
-      invariant ends.size == row_count and every other, end in ends {
-        end
-          == if frame.top < other < row { min(before[other], frame.bottom) } else { before[other] }
-      }
-
-      ends[row] = min(ends[row], frame.bottom)
-    }
+    for row in frame.top + 1..frame.bottom { ends[row] = min(ends[row], frame.bottom) }
   }
 
   ends

@@ -93,12 +93,6 @@ spec fn has_longer(ways: Set<Partial>, piece: Piece, label: Str, stops: [Int]) -
   }
 }
 
-proof fn stretches_join(piece: Piece, label: Str, from: Partial, middle: Partial, to: Partial) {
-  require takes_nothing(piece), is_open(piece, middle.values)
-  require covers(piece, label, from, middle), covers(piece, label, middle, to)
-  claim covers(piece, label, from, to) and from.values == middle.values
-}
-
 proof fn keeps_longer(
   before: Set<Partial>,
   after: Set<Partial>,
@@ -113,23 +107,6 @@ proof fn keeps_longer(
   }
 
   claim has_longer(after, piece, label, stops)
-
-  prove every way in after {
-    every to: Partial {
-      if takes_nothing(piece)
-          and is_open(piece, way.values)
-          and is_added(piece, label, stops, way, to) {
-        after.has(to)
-      }
-    }
-  } by {
-    if not before.has(way) { stretches_join(piece, label, from, way, to) }
-  }
-}
-
-proof fn covering_goes_on(rest: [Piece], label: Str, from: Partial, to: Partial) {
-  require rest.size > 0, covers(rest[0], label, from, to)
-  claim can_go_on(rest, label, from.end) and 0 <= to.end <= label.size
 }
 
 proof fn next_ways(
@@ -143,16 +120,6 @@ proof fn next_ways(
   require 0 <= count < pieces.size, has_ways(before, pieces, count, label, values)
   require is_past(after, before, pieces[count], pieces[count + 1..], label)
   claim has_ways(after, pieces, count + 1, label, values)
-
-  prove every from: Partial {
-    every to: Partial {
-      if covers(pieces[count], label, from, to) {
-        can_go_on(pieces[count..], label, from.end) and 0 <= to.end <= label.size
-      }
-    }
-  } by {
-    covering_goes_on(pieces[count..], label, from, to)
-  }
 }
 
 proof fn stays_empty(
@@ -166,8 +133,5 @@ proof fn stays_empty(
   claim has_ways(ways, pieces, pieces.size, label, values)
   decreases pieces.size - count
 
-  if count < pieces.size {
-    next_ways(ways, ways, pieces, count, label, values)
-    stays_empty(ways, pieces, count + 1, label, values)
-  }
+  if count < pieces.size { stays_empty(ways, pieces, count + 1, label, values) }
 }

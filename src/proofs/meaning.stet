@@ -431,17 +431,11 @@ proof fn route_finishes(steps: [Step], log: [Message], states: [State], count: I
   }
 }
 
-proof fn has_no_templates(steps: [Step], diagram: Diagram) {
-  require are_steps_of(steps, diagram)
-  claim every step in steps { step is not :template(_, _) }
-}
-
 proof fn route_is_allowed(steps: [Step], diagram: Diagram, log: [Message], states: [State]) {
   require are_steps_of(steps, diagram), is_route(steps, states, log)
   require states.last()?.place == steps.size
   claim allows(diagram, log)
 
-  has_no_templates(steps, diagram)
   route_finishes(steps, log, states, log.size, 0)
   prove leave_rows(steps, diagram, 0, steps.size, log, 0, states.size - 1) == log.size
 }

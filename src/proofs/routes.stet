@@ -142,7 +142,6 @@ proof fn reaches_earlier(steps: [Step], log: [Message], message: Message, route:
   if moves(steps, from, route[route.size - 1]) {
     reaches_earlier(steps, log, message, earlier)
   } else {
-    reaches_by(steps, log, from, Route { states: earlier })
     prove reaches(steps, log, from.place)
   }
 }

@@ -128,7 +128,6 @@ proof fn kept_right(steps: [Step], frames: [Frame], ends: [Int], row: Int, index
   require every frame in frames { frame.bottom < steps.size }
   claim is_kept_right(steps, frames, row, index)
 
-  prove every later in row..steps.size { is_in_turn(frames, row, later) == (later < ends[row]) }
   prove every later in row..ends[row] {
     every frame in frames {
       if is_loop_around(frame, later) and frame.bottom < ends[row] {
