@@ -1,11 +1,13 @@
 # Notes
 
 ## Open questions
-None.
+- With `--each --retries`, does another conversation's message, logged between a message and its
+  repeat, count as "some other message"? It's taken not to, since rule 8 would break if it did.
 
 ## Rules that must always hold
 1. My log passes if, and only if, some route through the frames accounts for every message in order.
-   With `--values`, it has to be one route, with values that agree along it.
+   With `--values`, it has to be one route, with values that agree along it. With `--retries`, a
+   route may account for a repeat without an arrow.
 2. An arrow that passes over a participant's line never involves that participant.
 3. Frames that partly overlap are rejected, and I'm told where both of them are. Where the picture
    is unclear, refusing it is enough, and one that's also a good diagram's is read as that diagram.
@@ -16,6 +18,9 @@ None.
 7. An arrow that I drew on a frame's edge, with its head outside square brackets, is never lost.
 8. With `--each`, every conversation is counted once, and gets the verdict that it would get alone,
    however the others are mixed in.
+9. With `--retries`, sending a message again, straight after itself, never turns a match into a
+   mismatch.
+10. Without `--retries`, every message needs an arrow of its own, even a repeat.
 
 ## Other rules
 - The notation, for the drawing and for the log, is README.md's.
@@ -65,3 +70,7 @@ None.
   it is encoded doesn't matter. If that word is `[]`, the line is refused, whatever comes before it.
 - With `--each`, what's ignored before an id still has to be UTF-8, with no carriage return. A line
   is a comment only if it begins with `#`, so `[a] # note` is refused.
+- With `--retries`, a repeat may still take an arrow of its own, and both readings count. So what
+  could have come next has the arrows that follow either, and an arrow drawn twice needs two messages.
+- With `--each --retries`, a repeat is of the message just before it in its own conversation. Other
+  conversations' lines may come between, and a message never repeats one that has another id.
