@@ -1,4 +1,4 @@
-// seqcheck [--values] [--each] DIAGRAM LOG
+// seqcheck [--values] [--each] [--retries] DIAGRAM LOG
 //
 // Exits with 0 for a match, 1 for a mismatch, 2 for input that can't be used, and 3 if the report
 // couldn't be written.
@@ -18,6 +18,7 @@ import ./scopes
 data Options {
   values: Bool,         // let {name} and {*} in an arrow's label stand for values
   each: Bool,           // judge each conversation on its own, by the [id] before each message
+  retries: Bool,        // let a message that repeats the one just before it go without an arrow
   diagram: cli.File,    // the drawing
   log: cli.FileOrDash,  // lines such as "Client -> Server: hello", or - for standard input
 }
@@ -243,7 +244,7 @@ fn run(options: Options) -> Bool {
   drawing = read_diagram(options.diagram, names.diagram)
   var steps = drawing.steps()
   if options.values { scopes.allow_placeholders(edit steps, drawing.frames) }
-  var walk = Walk(steps)
+  var walk = Walk(steps, options.retries)
   if options.each {
     is_match = check_each(walk, options.log, names)
     prove options.values or every id in ids_of(logged_with_ids()) {

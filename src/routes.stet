@@ -80,7 +80,9 @@ pub spec fn reaches(steps: [Step], log: [Message], place: Int) -> Bool {
 // of a walk share its steps.
 pub type Walk {
   pub readonly steps: Frozen<List<Step>>,
+  pub readonly retries: Bool,  // Whether a repeat may go without an arrow.
   states: Set<State>,
+  repeatable: Message? = none,  // With retries, the last message.
   pub readonly log: ProofOnly<List<Message>>,
 }
   claim every state: State {
@@ -88,7 +90,7 @@ pub type Walk {
   }
   claim any place: Int { reaches(@steps.value, @log, place) }
 
-pub fn Walk.new(take steps: List<Step>) -> Walk {
+pub fn Walk.new(take steps: List<Step>, retries: Bool = false) -> Walk {
   claim result.steps.value == old steps and result.log.size == 0
 
   top = State { place: 0, values: Frozen.of([]) }
@@ -96,7 +98,7 @@ pub fn Walk.new(take steps: List<Step>) -> Walk {
   var states = Set.of([top])
   spread(steps, edit states, proof_only([]))
   proof reaches_top(steps)
-  Walk { steps: Frozen.of(steps), states, log: proof_only([]) }
+  Walk { steps: Frozen.of(steps), retries, states, log: proof_only([]) }
 }
 
 // Returns false, and changes nothing, if no route continues with this message.
@@ -106,11 +108,13 @@ pub fn Walk.accept(edit self, message: Message) -> Bool {
   claim @steps == old @steps
 
   var states = past_arrows(@steps.value, @states, message, @log)
+  if @repeatable == message { states.add_all(@states) }
   if states.is_empty() { return false }
 
   prove reaches(@steps.value, @log + [message], states.key_at(0).place)
   spread(@steps.value, edit states, proof_only(@log + [message]))
   @states = states
+  if @retries { @repeatable = message }
   @log = proof_only(@log + [message])
   true
 }

@@ -47,3 +47,16 @@ test "a label that fits isn't enough if the message has other ends" {
   (sender, receiver) = each(("B", "A"), ("A", "C"), ("C", "B"))
   expect not walk.accept(Message { sender, receiver, label: "" })
 }
+
+test "a repeat has the same sender, receiver and label, and was accepted the first time" {
+  var walk = Walk([arrow("a"), arrow("b")], retries: true)
+  expect walk.accept(message("a"))
+  other = each(
+    Message { ..message("a"), sender: "C" },
+    Message { ..message("a"), receiver: "C" },
+    message("A"),
+  )
+
+  expect not walk.accept(other) and not walk.accept(other)
+  expect walk.accept(message("a")) and walk.next_labels() == "b"
+}

@@ -21,3 +21,4 @@ check 0 'match: the log follows the diagram (1 message)' flow log
 echo 'B -> A: hi' | check 1 'stdin:1  B -> A: hi  |  flow:2   A -> B: hi' flow -
 check 2 'no such file or folder' flow missing
 check 0 usage --help
+check 0 '--retries  let a message that repeats the one just before it' --help
