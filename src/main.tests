@@ -449,11 +449,14 @@ test "a conversation gets the report that it would alone, however others are mix
   ]
 
   // Each has the script's lines in turn, but now and then it skips one or has another's value.
+  // With --retries, it often repeats one too.
+  options = each("--values", "--values --retries")
   var lines = List<(Int, Text)>(), next = [0; 3]
   for _ in 0..1 + rng.below(24) {
     id = rng.below(3)
     value = if rng.below(12) == 0 { rng.below(3) } else { id }
     if script.get(next[id]) is some(line) { lines.push((id, line.replace("N", "{value}"))) }
+    if options.contains("--retries") and rng.below(3) == 0 { continue }
     next[id] += if rng.below(12) == 0 { 2 } else { 1 }
   }
 
@@ -463,7 +466,7 @@ test "a conversation gets the report that it would alone, however others are mix
     for id in ids {
       // The others' lines are left blank, so that the line numbers are the same.
       input = lines.map(((owner, line)) => if owner == id { "{line}\n" } else { "\n" }).join("")
-      alone = run_command("--values flow -", input: input)
+      alone = run_command("{options} flow -", input: input)
       if alone.exit_code == 0 { continue }
       stdout += "[{id}] {alone.stdout}\n"
       failed += 1
@@ -471,7 +474,7 @@ test "a conversation gets the report that it would alone, however others are mix
 
     stdout += "{ids.size.with_noun("conversation")}: {ids.size - failed} matched, {failed} failed\n"
     mixed = lines.map(((id, line)) => "10:00 [{id}] {line}\n").join("")
-    expect run_command("--values --each flow -", input: mixed)
+    expect run_command("{options} --each flow -", input: mixed)
       == CommandResult { exit_code: if failed == 0 { 0 } else { 1 }, stdout }
   })
 }

@@ -69,11 +69,23 @@ fn Model.after_part(edit self, part: Part, arrow: Int, start: Progress) -> List<
   ends
 }
 
-fn walk_of(page: Page) -> Walk {
+// The logs that arrows could have to account for. With retries, any repeat may be left out.
+fn readings(log: [Send], retries: Bool) -> List<List<Send>> {
+  var found = Set.of([List<Send>()])
+  for index, send in log {
+    var longer = Set.of(found.map(kept => kept + [send]))
+    if retries and index > 0 and log[index - 1] == send { longer.add_all(found) }
+    found = longer
+  }
+
+  found.keys()
+}
+
+fn walk_of(page: Page, retries: Bool = false) -> Walk {
   drawn = diagram.read(page.text())
   var steps = drawn.steps()
   allow_placeholders(edit steps, drawn.frames)
-  Walk(steps)
+  Walk(steps, retries)
 }
 
 const drawn_labels: List<Text> = [
@@ -90,7 +102,7 @@ const drawn_labels: List<Text> = [
   "x",
 ]
 
-test "a drawing allows exactly the logs whose values agree along one route" (seed: u64) {
+fn compare_with_model(seed: u64, retries: Bool) {
   var rng = random.new(seed)
   sends = List.filled_by(4, _ => {
     Send { from: 0, to: 1 + rng.below(4) / 3, label: drawn_labels[rng.below(drawn_labels.size)] }
@@ -98,13 +110,23 @@ test "a drawing allows exactly the logs whose values agree along one route" (see
 
   parts = any_parts(edit rng, sends) + any_parts(edit rng, sends)
   page = Page.of(parts, seed)
-  var walk = walk_of(page), log = List<Send>()
+  var walk = walk_of(page, retries), log = List<Send>()
   for _ in 0..12 {
     send = sends[rng.below(sends.size)]
-    logged = Send { ..send, label: filling.any_logged(edit rng, send.label) }
-    var model = Model { log: log + [logged] }
-    is_whole = model.after(parts, 0, Progress { used: 0, values: Map() })
-      .any(route => route.used == log.size + 1)
+    var logged = Send { ..send, label: filling.any_logged(edit rng, send.label) }
+
+    // Often send the last message again, and now and then the one before it.
+    if retries and log.get(log.size - [0, 0, 0, 1, 1, 2][rng.below(6)]) is some(again) {
+      logged = again
+    }
+
+    var model = Model { log: [] }, is_whole = false
+    for kept in readings(log + [logged], retries) {
+      model.log = kept
+      ends = model.after(parts, 0, Progress { used: 0, values: Map() })
+      if ends.any(route => route.used == kept.size) { is_whole = true }
+    }
+
     is_allowed = is_whole or not model.next.is_empty()
     expect walk.accept(page.message(logged)) == is_allowed
     if not is_allowed { continue }
@@ -114,6 +136,14 @@ test "a drawing allows exactly the logs whose values agree along one route" (see
     expect walk.next_arrows().map(arrow => (arrow.line_number, arrow.message.label))
       == model.next.map(((arrow, label)) => (page.arrows[arrow].line_number, label)).sorted()
   }
+}
+
+test "a drawing allows exactly the logs whose values agree along one route" (seed: u64) {
+  compare_with_model(seed, retries: false)
+}
+
+test "with retries, it allows exactly the logs that it would without some repeats" (seed: u64) {
+  compare_with_model(seed, retries: true)
 }
 
 fn send(label: Str) -> Send { Send { from: 0, to: 1, label } }
