@@ -83,6 +83,7 @@ pub type Walk {
   pub readonly retries: Bool,  // Whether a repeat may go without an arrow.
   states: Set<State>,
   repeatable: Message? = none,  // With retries, the last message.
+  tried: Int = 0,               // How many of the states a repeat of it has been tried on.
   pub readonly log: ProofOnly<List<Message>>,
 }
   claim every state: State {
@@ -96,7 +97,7 @@ pub fn Walk.new(take steps: List<Step>, retries: Bool = false) -> Walk {
   top = State { place: 0, values: Frozen.of([]) }
   proof reaches_by(steps, [], top, Route { states: [top] })
   var states = Set.of([top])
-  spread(steps, edit states, proof_only([]))
+  spread(steps, edit states, 0, proof_only([]))
   proof reaches_top(steps)
   Walk { steps: Frozen.of(steps), retries, states, log: proof_only([]) }
 }
@@ -107,16 +108,35 @@ pub fn Walk.accept(edit self, message: Message) -> Bool {
   claim @log == if result { old @log + [message] } else { old @log }
   claim @steps == old @steps
 
+  if @repeatable == message {
+    @accept_repeat(message)
+    return true
+  }
+
   var states = past_arrows(@steps.value, @states, message, @log)
-  if @repeatable == message { states.add_all(@states) }
   if states.is_empty() { return false }
 
   prove reaches(@steps.value, @log + [message], states.key_at(0).place)
-  spread(@steps.value, edit states, proof_only(@log + [message]))
+  spread(@steps.value, edit states, 0, proof_only(@log + [message]))
   @states = states
   if @retries { @repeatable = message }
+  @tried = 0
   @log = proof_only(@log + [message])
   true
+}
+
+// A route may stay where it is, or give the repeat an arrow, so the states only grow. Each is tried
+// just once, or a long run of repeats could take quadratic time.
+fn Walk.accept_repeat(edit self, message: Message) {
+  known = @states.size
+  for index in @tried..known {
+    from = copy @states.key_at(index)
+    add_past_arrow(edit @states, @steps.value, from, message)
+  }
+
+  spread(@steps.value, edit @states, known, proof_only(@log + [message]))
+  @tried = known
+  @log = proof_only(@log + [message])
 }
 
 pub fn Walk.can_end(self) -> Bool {
@@ -251,13 +271,13 @@ fn add_past_arrow(edit past: Set<State>, steps: [Step], from: State, message: Me
 }
 
 // Adds each state that those in `states` lead to with no message. The set keeps its order, so it's
-// also the queue of states to visit.
-fn spread(steps: [Step], edit states: Set<State>, log: ProofOnly<List<Message>>) {
+// also the queue of states to visit. Those before `first` have been visited already.
+fn spread(steps: [Step], edit states: Set<State>, first: Int, log: ProofOnly<List<Message>>) {
   proved require every state in states { reaches_state(steps, log, state) }
   proved require has_arrivals(steps, log, states)
   claim every state: State { states.has(state) == reaches_state(steps, log, state) }
 
-  var visited = 0
+  var visited = first
   while visited < states.size {
     invariant every state in states { reaches_state(steps, log, state) }
     invariant every index in 0..visited { has_targets(steps, states.key_at(index), states) }

@@ -21,6 +21,10 @@ grep -qx 'mismatch: message 1,000,000 is unexpected' out
 repeat 100000 'A -> B: a' | "$PROGRAM" long - > out
 grep -qx 'match: the log follows the diagram (100,000 messages)' out
 
+# With --retries, a million repeats could have come to any of those arrows.
+repeat 1000000 'A -> B: a' | "$PROGRAM" --retries long - > out
+grep -qx 'match: the log follows the diagram (1,000,000 messages)' out
+
 # A loop of 1,000 options that are all alike. Trying one route at a time would never finish.
 {
   repeat 1 "$header\n+- loop ----------+"
@@ -55,6 +59,14 @@ code=0
 [ "$code" = 1 ]
 [ "$(tail -n 1 out)" = '100,000 conversations: 99,000 matched, 1,000 failed' ]
 [ "$(grep -c '] mismatch: message 10 is unexpected$' out)" = 1000 ]
+
+# The same, with each turn's messages all sent twice, so that 99,999 others come before a repeat.
+code=0
+for turn in 0 1 2 3 4 5 6 7 8 9; do grep "^10:00:0$turn" log; grep "^10:00:0$turn" log; done |
+  "$PROGRAM" --values --each --retries orders - > out || code=$?
+[ "$code" = 1 ]
+[ "$(tail -n 1 out)" = '100,000 conversations: 99,000 matched, 1,000 failed' ]
+[ "$(grep -c '] mismatch: message 19 is unexpected$' out)" = 1000 ]
 
 # A label of 200,000 words, which its placeholders can split in billions of ways.
 printf 'A                         B\n|-- {*} {a} {*} {b}{*} -->|\n' > stars
