@@ -12,20 +12,22 @@ pub type Conversation {
   claim @accepted == @walk.log.size
   claim if @unexpected is some(found) {
     is_first_unexpected(@walk, @log, found.message)
-      and every place: Int { not reaches(@walk.steps.value, @log, place) }
+      and every place: Int { not reaches(@walk.steps.value, @log, place, @walk.retries) }
   } else {
     @walk.log == @log
   }
 
 // Whether `log` has what the walk accepted and then `message`, which no route explains.
 pub spec fn is_first_unexpected(walk: Walk, log: [Message], message: Message) -> Bool {
-  (walk.log + [message]).is_prefix_of(log)
-    and every place: Int { not reaches(walk.steps.value, walk.log + [message], place) }
+  (walk.log + [message]).is_prefix_of(log) and every place: Int {
+    not reaches(walk.steps.value, walk.log + [message], place, walk.retries)
+  }
 }
 
 // Nothing after the first unexpected message is judged.
 fn Conversation.add(edit self, message: Message, line_number: Int) {
   claim @log == old @log + [message] and @walk.steps == (old @walk).steps
+  claim @walk.retries == (old @walk).retries
   claim if old @unexpected is none {
     @unexpected is none or @unexpected == Unexpected { message, line_number }
   } else {
@@ -33,7 +35,7 @@ fn Conversation.add(edit self, message: Message, line_number: Int) {
   }
 
   if @unexpected is not none {
-    proof routes.stays_unreached(@walk.steps.value, @log, message)
+    proof routes.stays_unreached(@walk.steps.value, @log, message, @walk.retries)
   } else if @walk.accept(message) {
     @accepted += 1
   } else {
@@ -44,7 +46,7 @@ fn Conversation.add(edit self, message: Message, line_number: Int) {
 }
 
 pub fn Conversation.verdict(self) -> Verdict {
-  claim (result is :matches) == reaches(@walk.steps.value, @log, @walk.steps.size)
+  claim (result is :matches) == reaches(@walk.steps.value, @log, @walk.steps.size, @walk.retries)
   claim if result is :unexpected(found) {
     is_first_unexpected(@walk, @log, found.message)
   } else {
@@ -78,18 +80,23 @@ pub type Conversations {
   claim @by_id.entry_list().map(entry => entry.key) == ids_of(@log)
   // Each has just its own messages, however the others are mixed in.
   claim every id, conversation in @by_id {
-    conversation.walk.steps == @start.steps and conversation.log == messages_of(@log, id)
+    conversation.walk.steps == @start.steps
+      and conversation.walk.retries == @start.retries
+      and conversation.log == messages_of(@log, id)
   }
 
 pub fn Conversations.new(take start: Walk) -> Conversations {
   proved require start.log.size == 0
-  claim result.start.steps == (old start).steps and result.log.size == 0
+  claim result.start.steps == (old start).steps
+    and result.start.retries == (old start).retries
+    and result.log.size == 0
 
   Conversations { start, by_id: Map(), log: proof_only([]) }
 }
 
 pub fn Conversations.add(edit self, tagged: Tagged, line_number: Int) {
   claim @log == old @log + [tagged] and @start.steps == (old @start).steps
+  claim @start.retries == (old @start).retries
 
   edit conversation = @by_id.get_or_insert_by(tagged.id, () => Conversation { walk: @start })
   conversation.add(tagged.message, line_number)
@@ -97,12 +104,12 @@ pub fn Conversations.add(edit self, tagged: Tagged, line_number: Int) {
 }
 
 // Whether some route accounts for all the messages that have this id, from top to bottom.
-pub spec fn passes(steps: [Step], log: [Tagged], id: Str) -> Bool {
-  reaches(steps, messages_of(log, id), steps.size)
+pub spec fn passes(steps: [Step], log: [Tagged], id: Str, retries: Bool) -> Bool {
+  reaches(steps, messages_of(log, id), steps.size, retries)
 }
 
 pub fn Conversations.count_failed(self) -> Int {
-  claim result == ids_of(@log).count(id => not passes(@start.steps.value, @log, id))
+  claim result == ids_of(@log).count(id => not passes(@start.steps.value, @log, id, @start.retries))
 
   @by_id.count((_, conversation) => conversation.verdict() is not :matches)
 }

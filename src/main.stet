@@ -56,7 +56,7 @@ spec fn logged() -> [Message] {
 // number of messages that were accepted.
 fn follow_log(edit walk: Walk, file: cli.FileOrDash, name: Str) -> (Verdict, Int) {
   proved require walk.log.size == 0
-  claim walk.steps == (old walk).steps
+  claim walk.steps == (old walk).steps and walk.retries == (old walk).retries
 
   // Each line is parsed once, just as it was read, and one that can't be isn't skipped.
   claim before messages.parse_line(line) {
@@ -75,14 +75,15 @@ fn follow_log(edit walk: Walk, file: cli.FileOrDash, name: Str) -> (Verdict, Int
       // It's the last message that was read, and routes explain all the others but not it.
       logged() == walk.log + [found.message]
         and found.line_number == io.Reader.read_line.calls.size
-        and (any place: Int { reaches(walk.steps.value, walk.log, place) })
-        and (every place: Int { not reaches(walk.steps.value, logged(), place) })
+        and (any place: Int { reaches(walk.steps.value, walk.log, place, walk.retries) })
+        and (every place: Int { not reaches(walk.steps.value, logged(), place, walk.retries) })
     } else {
       // The whole log was read.
       last io.Reader.read_line returned none
         and io.Reader.read_line.calls.size == messages.parse_line.calls.size + 1
         and logged() == walk.log
-        and (result.0 is :matches) == reaches(walk.steps.value, logged(), walk.steps.size)
+        and (result.0 is :matches)
+          == reaches(walk.steps.value, logged(), walk.steps.size, walk.retries)
     }
   }
 
@@ -91,6 +92,7 @@ fn follow_log(edit walk: Walk, file: cli.FileOrDash, name: Str) -> (Verdict, Int
     var input = io.reader_or_stdin(file.path())
     loop {
       invariant walk.steps == (old walk).steps
+        and walk.retries == (old walk).retries
         and walk.log == logged()
         and accepted == walk.log.size
       invariant line_number == io.Reader.read_line.calls.size
@@ -146,7 +148,10 @@ fn follow_each(start: Walk, file: cli.FileOrDash, name: Str) -> Conversations {
   }
 
   claim if succeeds {
-    result.start.steps == start.steps and result.log == logged_with_ids() and result.log.size > 0
+    result.start.steps == start.steps
+      and result.start.retries == start.retries
+      and result.log == logged_with_ids()
+      and result.log.size > 0
   }
 
   var found = Conversations(start), line_number = 0
@@ -182,15 +187,16 @@ fn follow_each(start: Walk, file: cli.FileOrDash, name: Str) -> Conversations {
 fn check_each(start: Walk, file: cli.FileOrDash, names: FileNames) -> Bool {
   proved require start.log.size == 0
   claim if succeeds {
-    result
-      == every id in ids_of(logged_with_ids()) { passes(start.steps.value, logged_with_ids(), id) }
+    result == every id in ids_of(logged_with_ids()) {
+      passes(start.steps.value, logged_with_ids(), id, start.retries)
+    }
   }
 
   // Each conversation is counted once, by its own messages.
   claim before report.summary(total, failures) {
     total == ids_of(logged_with_ids()).size
       and failures == ids_of(logged_with_ids())
-        .count(id => not passes(start.steps.value, logged_with_ids(), id))
+        .count(id => not passes(start.steps.value, logged_with_ids(), id, start.retries))
   }
 
   // Nothing is printed until the whole log has been read.
@@ -213,7 +219,7 @@ fn check_each(start: Walk, file: cli.FileOrDash, names: FileNames) -> Bool {
 
 // Returns whether the log matches.
 fn run(options: Options) -> Bool {
-  claim if succeeds and not options.values {
+  claim if succeeds and not options.values and not options.retries {
     any read_diagram returned drawn {
       result
         == if options.each {
@@ -232,9 +238,11 @@ fn run(options: Options) -> Bool {
       steps = start.steps.value
       result
         == if options.each {
-          every id in ids_of(logged_with_ids()) { passes(steps, logged_with_ids(), id) }
+          every id in ids_of(logged_with_ids()) {
+            passes(steps, logged_with_ids(), id, options.retries)
+          }
         } else {
-          reaches(steps, logged(), steps.size)
+          reaches(steps, logged(), steps.size, options.retries)
         }
     }
   }
@@ -247,9 +255,10 @@ fn run(options: Options) -> Bool {
   var walk = Walk(steps, options.retries)
   if options.each {
     is_match = check_each(walk, options.log, names)
-    prove options.values or every id in ids_of(logged_with_ids()) {
+    prove options.values or options.retries or every id in ids_of(logged_with_ids()) {
       alone = meaning.Log { messages: messages_of(logged_with_ids(), id) }
-      reaches(walk.steps.value, alone.messages, walk.steps.size) == allows(drawing, alone.messages)
+      reaches(walk.steps.value, alone.messages, walk.steps.size, walk.retries)
+        == allows(drawing, alone.messages)
     }
 
     return is_match
@@ -258,7 +267,9 @@ fn run(options: Options) -> Bool {
   (verdict, accepted) = follow_log(edit walk, options.log, names.log)
   spec whole = meaning.Log { messages: logged() }
   prove options.values
-    or reaches(walk.steps.value, whole.messages, walk.steps.size) == allows(drawing, whole.messages)
+    or options.retries
+    or reaches(walk.steps.value, whole.messages, walk.steps.size, walk.retries)
+      == allows(drawing, whole.messages)
 
   io.with_stdout(add => add(report.text(verdict, accepted, walk, names)))
   verdict is :matches

@@ -87,7 +87,7 @@ pub fn Diagram.steps(self) -> List<Step> {
 
   // Some route through the steps accounts for a log just if the frames allow it.
   claim every log: Log {
-    reaches(result, log.messages, result.size) == allows(self, log.messages)
+    reaches(result, log.messages, result.size, retries: false) == allows(self, log.messages)
   }
 
   // No arrow is lost, moved or made up.
@@ -117,7 +117,7 @@ pub fn Diagram.steps(self) -> List<Step> {
   }
 
   prove every log: Log {
-    reaches(steps, log.messages, steps.size) == allows(self, log.messages)
+    reaches(steps, log.messages, steps.size, retries: false) == allows(self, log.messages)
   } by {
     steps_mean_frames(steps, self, log.messages)
   }

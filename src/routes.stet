@@ -21,7 +21,8 @@ pub data State { place: Int, values: Frozen<List<Binding>> }
 pub spec data Route { states: List<State> }
 
 // Whether `states` starts at the top and follows the steps, and its arrows account for just `log`.
-pub spec fn is_route(steps: [Step], states: [State], log: [Message]) -> Bool {
+// With retries, it may also stay where it is for a repeat.
+pub spec fn is_route(steps: [Step], states: [State], log: [Message], retries: Bool) -> Bool {
   if states.size <= 1 {
     return states.size == 1 and is_top(states[0]) and log.size == 0
   }
@@ -29,10 +30,15 @@ pub spec fn is_route(steps: [Step], states: [State], log: [Message]) -> Bool {
   earlier = states[..states.size - 1]
   from = states[states.size - 2]
   to = states[states.size - 1]
-  (moves(steps, from, to) and is_route(steps, earlier, log))
+  (moves(steps, from, to) and is_route(steps, earlier, log, retries))
     or (log.size > 0
-      and explains(steps, from, log[log.size - 1], to)
-      and is_route(steps, earlier, log[..log.size - 1]))
+      and (explains(steps, from, log[log.size - 1], to)
+        or (retries and is_repeat(log, log.size - 1) and to == from))
+      and is_route(steps, earlier, log[..log.size - 1], retries))
+}
+
+pub spec fn is_repeat(log: [Message], index: Int) -> Bool {
+  1 <= index < log.size and log[index] == log[index - 1]
 }
 
 pub spec fn is_top(state: State) -> Bool { state.place == 0 and state.values.size == 0 }
@@ -65,15 +71,17 @@ pub spec fn explains(steps: [Step], from: State, message: Message, to: State) ->
 }
 
 // Whether some route to `state` accounts for every message of `log`, in order.
-pub spec fn reaches_state(steps: [Step], log: [Message], state: State) -> Bool {
+pub spec fn reaches_state(steps: [Step], log: [Message], state: State, retries: Bool) -> Bool {
   any route: Route {
-    is_route(steps, route.states, log) and route.states.last() == state
+    is_route(steps, route.states, log, retries) and route.states.last() == state
   }
 }
 
 // The same, for a route to `place` with any values.
-pub spec fn reaches(steps: [Step], log: [Message], place: Int) -> Bool {
-  any state: State { state.place == place and reaches_state(steps, log, state) }
+pub spec fn reaches(steps: [Step], log: [Message], place: Int, retries: Bool) -> Bool {
+  any state: State {
+    state.place == place and reaches_state(steps, log, state, retries)
+  }
 }
 
 // The states that a route could be in, after the messages that have been accepted so far. Copies
@@ -87,37 +95,44 @@ pub type Walk {
   pub readonly log: ProofOnly<List<Message>>,
 }
   claim every state: State {
-    @states.has(state) == reaches_state(@steps.value, @log, state)
+    @states.has(state) == reaches_state(@steps.value, @log, state, @retries)
   }
-  claim any place: Int { reaches(@steps.value, @log, place) }
+  claim any place: Int { reaches(@steps.value, @log, place, @retries) }
+  claim @repeatable == if @retries { @log.last() } else { none }
+  claim 0 <= @tried <= @states.size
+  claim if @repeatable is some(message) {
+    every index in 0..@tried {
+      has_past(@steps.value, @states.key_at(index), message, @states)
+    }
+  }
 
 pub fn Walk.new(take steps: List<Step>, retries: Bool = false) -> Walk {
-  claim result.steps.value == old steps and result.log.size == 0
+  claim result.steps.value == old steps and result.retries == retries and result.log.size == 0
 
   top = State { place: 0, values: Frozen.of([]) }
-  proof reaches_by(steps, [], top, Route { states: [top] })
+  proof reaches_by(steps, [], top, Route { states: [top] }, retries)
   var states = Set.of([top])
-  spread(steps, edit states, 0, proof_only([]))
-  proof reaches_top(steps)
+  spread(steps, edit states, 0, proof_only([]), proof_only(retries))
+  proof reaches_top(steps, retries)
   Walk { steps: Frozen.of(steps), retries, states, log: proof_only([]) }
 }
 
 // Returns false, and changes nothing, if no route continues with this message.
 pub fn Walk.accept(edit self, message: Message) -> Bool {
-  claim result == any place: Int { reaches(@steps.value, old @log + [message], place) }
+  claim result == any place: Int { reaches(@steps.value, old @log + [message], place, @retries) }
   claim @log == if result { old @log + [message] } else { old @log }
-  claim @steps == old @steps
+  claim @steps == old @steps and @retries == old @retries
 
   if @repeatable == message {
     @accept_repeat(message)
     return true
   }
 
-  var states = past_arrows(@steps.value, @states, message, @log)
+  var states = past_arrows(@steps.value, @states, message, @log, proof_only(@retries))
   if states.is_empty() { return false }
 
-  prove reaches(@steps.value, @log + [message], states.key_at(0).place)
-  spread(@steps.value, edit states, 0, proof_only(@log + [message]))
+  prove reaches(@steps.value, @log + [message], states.key_at(0).place, @retries)
+  spread(@steps.value, edit states, 0, proof_only(@log + [message]), proof_only(@retries))
   @states = states
   if @retries { @repeatable = message }
   @tried = 0
@@ -128,19 +143,39 @@ pub fn Walk.accept(edit self, message: Message) -> Bool {
 // A route may stay where it is, or give the repeat an arrow, so the states only grow. Each is tried
 // just once, or a long run of repeats could take quadratic time.
 fn Walk.accept_repeat(edit self, message: Message) {
+  proved require @repeatable == message
+  claim @log == old @log + [message] and @steps == old @steps and @retries == old @retries
+
+  spec log = @log + [message]
+  proof repeat_keeps_states(@steps.value, @log, message)
+  proof has_all_targets(@steps.value, @log, @states, @retries)
   known = @states.size
   for index in @tried..known {
+    invariant has_grown(old @states, @states)
+    invariant every state in @states { reaches_state(@steps.value, log, state, @retries) }
+    invariant every done in 0..index {
+      has_past(@steps.value, (old @states).key_at(done), message, @states)
+    }
+
     from = copy @states.key_at(index)
+    prove every to: State {
+      if explains(@steps.value, from, message, to) {
+        reaches_state(@steps.value, log, to, @retries)
+      }
+    } by {
+      state_by_arrow(@steps.value, @log, from, message, to, @retries)
+    }
+
     add_past_arrow(edit @states, @steps.value, from, message)
   }
 
-  spread(@steps.value, edit @states, known, proof_only(@log + [message]))
+  spread(@steps.value, edit @states, known, proof_only(@log + [message]), proof_only(@retries))
   @tried = known
   @log = proof_only(@log + [message])
 }
 
 pub fn Walk.can_end(self) -> Bool {
-  claim result == reaches(@steps.value, @log, @steps.size)
+  claim result == reaches(@steps.value, @log, @steps.size, @retries)
 
   @states.any(state => state.place == @steps.size)
 }
@@ -172,12 +207,13 @@ fn arrow_at(steps: [Step], state: State) -> Arrow? {
 pub fn Walk.next_arrows(self) -> List<Arrow> {
   claim every arrow in result {
     any state: State {
-      reaches_state(@steps.value, @log, state) and arrow_at(@steps.value, state) == arrow
+      reaches_state(@steps.value, @log, state, @retries) and arrow_at(@steps.value, state) == arrow
     }
   }
 
   claim every state: State {
-    if reaches_state(@steps.value, @log, state) and arrow_at(@steps.value, state) is some(arrow) {
+    if reaches_state(@steps.value, @log, state, @retries)
+        and arrow_at(@steps.value, state) is some(arrow) {
       result.has(arrow)
     }
   }
@@ -219,12 +255,17 @@ fn past_arrows(
   states: Set<State>,
   message: Message,
   log: ProofOnly<List<Message>>,
+  retries: ProofOnly<Bool>,
 ) -> Set<State> {
-  proved require every state: State { states.has(state) == reaches_state(steps, log, state) }
-  claim every state in result { reaches_state(steps, log + [message], state) }
-  claim has_arrivals(steps, log + [message], result)
+  proved require every state: State {
+    states.has(state) == reaches_state(steps, log, state, retries)
+  }
+
+  proved require not (retries and is_repeat(log + [message], log.size))
+  claim every state in result { reaches_state(steps, log + [message], state, retries) }
+  claim has_arrivals(steps, log + [message], result, retries)
   claim if result.size == 0 {
-    every state: State { not reaches_state(steps, log + [message], state) }
+    every state: State { not reaches_state(steps, log + [message], state, retries) }
   }
 
   var past = Set<State>()
@@ -238,14 +279,14 @@ fn past_arrows(
 
     add_past_arrow(edit past, steps, from, message)
     prove every to: State {
-      if explains(steps, from, message, to) { reaches_state(steps, log + [message], to) }
+      if explains(steps, from, message, to) { reaches_state(steps, log + [message], to, retries) }
     } by {
-      state_by_arrow(steps, log, from, message, to)
+      state_by_arrow(steps, log, from, message, to, retries)
     }
   }
 
   if past.size == 0 {
-    proof misses_no_state(steps, log + [message], past)
+    proof misses_no_state(steps, log + [message], past, retries)
   }
 
   past
@@ -255,6 +296,8 @@ fn add_past_arrow(edit past: Set<State>, steps: [Step], from: State, message: Me
   claim every to: State {
     past.has(to) == ((old past).has(to) or explains(steps, from, message, to))
   }
+
+  claim has_grown(old past, past)
 
   step = steps.get(from.place) else return
   match step {
@@ -272,28 +315,40 @@ fn add_past_arrow(edit past: Set<State>, steps: [Step], from: State, message: Me
 
 // Adds each state that those in `states` lead to with no message. The set keeps its order, so it's
 // also the queue of states to visit. Those before `first` have been visited already.
-fn spread(steps: [Step], edit states: Set<State>, first: Int, log: ProofOnly<List<Message>>) {
-  proved require every state in states { reaches_state(steps, log, state) }
-  proved require has_arrivals(steps, log, states)
-  claim every state: State { states.has(state) == reaches_state(steps, log, state) }
+fn spread(
+  steps: [Step],
+  edit states: Set<State>,
+  first: Int,
+  log: ProofOnly<List<Message>>,
+  retries: ProofOnly<Bool>,
+) {
+  proved require every state in states { reaches_state(steps, log, state, retries) }
+  proved require has_arrivals(steps, log, states, retries)
+  proved require 0 <= first <= states.size
+  proved require every index in 0..first { has_targets(steps, states.key_at(index), states) }
+  claim has_grown(old states, states)
+  claim every state: State {
+    states.has(state) == reaches_state(steps, log, state, retries)
+  }
 
   var visited = first
   while visited < states.size {
-    invariant every state in states { reaches_state(steps, log, state) }
+    invariant every state in states { reaches_state(steps, log, state, retries) }
+    invariant has_grown(old states, states)
     invariant every index in 0..visited { has_targets(steps, states.key_at(index), states) }
 
     from = copy states.key_at(visited)
     prove every to: State {
-      if moves(steps, from, to) { reaches_state(steps, log, to) }
+      if moves(steps, from, to) { reaches_state(steps, log, to, retries) }
     } by {
-      state_by_skip(steps, log, from, to)
+      state_by_skip(steps, log, from, to, retries)
     }
 
     add_targets(edit states, steps, from)
     visited += 1
   }
 
-  proof misses_no_state(steps, log, states)
+  proof misses_no_state(steps, log, states, retries)
 }
 
 fn add_targets(edit states: Set<State>, steps: [Step], from: State) {
@@ -301,8 +356,7 @@ fn add_targets(edit states: Set<State>, steps: [Step], from: State) {
     states.has(to) == ((old states).has(to) or moves(steps, from, to))
   }
 
-  claim (old states).size <= states.size
-  claim every index in 0..(old states).size { states.key_at(index) == (old states).key_at(index) }
+  claim has_grown(old states, states)
 
   some(:go_to(targets)) = steps.get(from.place) else return
   for place in targets { states.put(arrive(place, from.values)) }

@@ -119,7 +119,7 @@ proof fn branch_is_block(steps: [Step], diagram: Diagram, index: Int, branch: In
 spec fn arrives(steps: [Step], log: [Message], count: Int, place: Int) -> Bool {
   opaque
 
-  0 <= count <= log.size and reaches(steps, log[..count], place)
+  0 <= count <= log.size and reaches(steps, log[..count], place, retries: false)
 }
 
 proof fn arrives_by_skip(steps: [Step], log: [Message], count: Int, from: Int, to: Int) {
@@ -416,7 +416,10 @@ spec fn branch_taken(steps: [Step], frame: Frame, log: [Message], count: Int, mo
 
 proof fn route_finishes(steps: [Step], log: [Message], states: [State], count: Int, moves: Int) {
   require every step in steps { step is not :template(_, _) }
-  require 0 <= count <= log.size, is_route(steps, states, log[..count]), states.size > 0, moves >= 0
+  require 0 <= count <= log.size,
+    is_route(steps, states, log[..count], retries: false),
+    states.size > 0,
+    moves >= 0
   require finishes(steps, log, count, states[states.size - 1].place, moves)
   claim finishes(steps, log, 0, 0, moves + states.size - 1)
   decreases states.size
@@ -432,7 +435,7 @@ proof fn route_finishes(steps: [Step], log: [Message], states: [State], count: I
 }
 
 proof fn route_is_allowed(steps: [Step], diagram: Diagram, log: [Message], states: [State]) {
-  require are_steps_of(steps, diagram), is_route(steps, states, log)
+  require are_steps_of(steps, diagram), is_route(steps, states, log, retries: false)
   require states.last()?.place == steps.size
   claim allows(diagram, log)
 
@@ -442,10 +445,11 @@ proof fn route_is_allowed(steps: [Step], diagram: Diagram, log: [Message], state
 
 proof fn steps_mean_frames(steps: [Step], diagram: Diagram, log: [Message]) {
   require are_steps_of(steps, diagram)
-  claim reaches(steps, log, steps.size) == allows(diagram, log)
+  claim reaches(steps, log, steps.size, retries: false) == allows(diagram, log)
 
   prove every route: routes.Route {
-    if is_route(steps, route.states, log) and route.states.last()?.place == steps.size {
+    if is_route(steps, route.states, log, retries: false)
+        and route.states.last()?.place == steps.size {
       allows(diagram, log)
     }
   } by {
@@ -453,7 +457,7 @@ proof fn steps_mean_frames(steps: [Step], diagram: Diagram, log: [Message]) {
   }
 
   if allows(diagram, log) {
-    routes.reaches_top(steps)
+    routes.reaches_top(steps, retries: false)
     rows_lead_on(steps, diagram, 0, steps.size, log, 0, log.size)
   }
 }
