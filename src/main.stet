@@ -8,8 +8,9 @@ import system
 import ./conversations { Conversations, ids_of, messages_of, passes }
 import ./diagram
 import ./grid
-import ./meaning { Diagram, allows, is_well_formed }
+import ./meaning { Diagram, is_well_formed }
 import ./messages { Message, Tagged }
+import ./repeats
 import ./report { FileNames, Unexpected, Verdict }
 import ./routes { Walk, reaches }
 import ./scopes
@@ -219,15 +220,15 @@ fn check_each(start: Walk, file: cli.FileOrDash, names: FileNames) -> Bool {
 
 // Returns whether the log matches.
 fn run(options: Options) -> Bool {
-  claim if succeeds and not options.values and not options.retries {
+  claim if succeeds and not options.values {
     any read_diagram returned drawn {
       result
         == if options.each {
           every id in ids_of(logged_with_ids()) {
-            allows(drawn, messages_of(logged_with_ids(), id))
+            repeats.allows(drawn, messages_of(logged_with_ids(), id), options.retries)
           }
         } else {
-          allows(drawn, logged())
+          repeats.allows(drawn, logged(), options.retries)
         }
     }
   }
@@ -251,14 +252,15 @@ fn run(options: Options) -> Bool {
   names = FileNames { diagram: options.diagram.text(), log: log_name }
   drawing = read_diagram(options.diagram, names.diagram)
   var steps = drawing.steps()
+  proof repeats.steps_mean_frames(steps, drawing, options.retries)
   if options.values { scopes.allow_placeholders(edit steps, drawing.frames) }
   var walk = Walk(steps, options.retries)
   if options.each {
     is_match = check_each(walk, options.log, names)
-    prove options.values or options.retries or every id in ids_of(logged_with_ids()) {
+    prove options.values or every id in ids_of(logged_with_ids()) {
       alone = meaning.Log { messages: messages_of(logged_with_ids(), id) }
       reaches(walk.steps.value, alone.messages, walk.steps.size, walk.retries)
-        == allows(drawing, alone.messages)
+        == repeats.allows(drawing, alone.messages, options.retries)
     }
 
     return is_match
@@ -267,9 +269,8 @@ fn run(options: Options) -> Bool {
   (verdict, accepted) = follow_log(edit walk, options.log, names.log)
   spec whole = meaning.Log { messages: logged() }
   prove options.values
-    or options.retries
     or reaches(walk.steps.value, whole.messages, walk.steps.size, walk.retries)
-      == allows(drawing, whole.messages)
+      == repeats.allows(drawing, whole.messages, options.retries)
 
   io.with_stdout(add => add(report.text(verdict, accepted, walk, names)))
   verdict is :matches

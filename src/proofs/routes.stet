@@ -39,12 +39,12 @@ spec fn has_grown(before: Set<State>, after: Set<State>) -> Bool {
     and every index in 0..before.size { after.key_at(index) == before.key_at(index) }
 }
 
-proof fn reaches_by(steps: [Step], log: [Message], state: State, route: Route, retries: Bool) {
+pub proof fn reaches_by(steps: [Step], log: [Message], state: State, route: Route, retries: Bool) {
   require is_route(steps, route.states, log, retries), route.states.last() == state
   claim reaches_state(steps, log, state, retries)
 }
 
-proof fn state_by_skip(steps: [Step], log: [Message], from: State, to: State, retries: Bool) {
+pub proof fn state_by_skip(steps: [Step], log: [Message], from: State, to: State, retries: Bool) {
   require reaches_state(steps, log, from, retries), moves(steps, from, to)
   claim reaches_state(steps, log, to, retries)
 
@@ -57,7 +57,7 @@ proof fn state_by_skip(steps: [Step], log: [Message], from: State, to: State, re
   }
 }
 
-proof fn state_by_arrow(
+pub proof fn state_by_arrow(
   steps: [Step],
   log: [Message],
   from: State,
@@ -77,7 +77,7 @@ proof fn state_by_arrow(
   }
 }
 
-proof fn state_by_repeat(steps: [Step], log: [Message], state: State, message: Message) {
+pub proof fn state_by_repeat(steps: [Step], log: [Message], state: State, message: Message) {
   require reaches_state(steps, log, state, retries: true), log.last() == message
   claim reaches_state(steps, log + [message], state, retries: true)
 
