@@ -1,6 +1,7 @@
 // What --retries means, in terms of logs that are judged without it. Nothing here is ever run.
+import ./conversations { messages_of, passes }
 import ./meaning { Diagram, Log }
-import ./messages { Message }
+import ./messages { Message, Tagged }
 import ./routes { Route, State, Step, is_repeat, is_route, moves, reaches, reaches_state }
 
 part proofs/repeats
@@ -62,5 +63,61 @@ pub proof fn steps_mean_frames(steps: [Step], diagram: Diagram, retries: Bool) {
     reaches(steps, log.messages, steps.size, retries) == allows(diagram, log.messages, retries)
   } by {
     retries_leave_out_repeats(steps, log.messages, steps.size)
+  }
+}
+
+// Sending a message again, straight after itself, never turns a match into a mismatch.
+pub proof fn resending_is_harmless(steps: [Step], log: [Message], index: Int) {
+  require reaches(steps, log, steps.size, retries: true), 0 <= index < log.size
+  claim reaches(steps, log[..index + 1] + log[index..], steps.size, retries: true)
+
+  retries_leave_out_repeats(steps, log, steps.size)
+  retries_leave_out_repeats(steps, log[..index + 1] + log[index..], steps.size)
+  prove every kept: Log {
+    if leaves_out_repeats(log, kept.messages) {
+      leaves_out_repeats(log[..index + 1] + log[index..], kept.messages)
+    }
+  } by {
+    leaves_out_resent(log, kept.messages, index)
+  }
+}
+
+// Nor does it in a log of many conversations, for the one that sent it or for any other.
+pub proof fn resending_harms_no_conversation(steps: [Step], log: [Tagged], index: Int, id: Str) {
+  require passes(steps, log, id, retries: true), 0 <= index < log.size
+  claim passes(steps, log[..index + 1] + log[index..], id, retries: true)
+
+  before = messages_of(log[..index], id)
+  own = messages_of([log[index]], id)
+  after = messages_of(log[index + 1..], id)
+  prove log == log[..index] + [log[index]] + log[index + 1..]
+  prove messages_of(log, id) == before + own + after
+  prove log[..index + 1] + log[index..]
+    == log[..index] + [log[index]] + [log[index]] + log[index + 1..]
+  prove messages_of(log[..index + 1] + log[index..], id) == before + own + own + after
+  if log[index].id == id {
+    resending_is_harmless(steps, messages_of(log, id), before.size)
+  }
+}
+
+// Turning retries on never fails a log. And it changes nothing unless the log has the same message
+// twice in a row.
+pub proof fn retries_only_excuse_repeats(steps: [Step], log: [Message], place: Int) {
+  claim if reaches(steps, log, place, retries: false) { reaches(steps, log, place, retries: true) }
+  claim if every index in 1..log.size { log[index - 1] != log[index] } {
+    reaches(steps, log, place, retries: true) == reaches(steps, log, place, retries: false)
+  }
+
+  retries_leave_out_repeats(steps, log, place)
+  leaves_out_none(log)
+  whole = Log { messages: log }
+  prove leaves_out_repeats(log, whole.messages)
+  prove every kept: Log {
+    if leaves_out_repeats(log, kept.messages)
+        and every index in 1..log.size { log[index - 1] != log[index] } {
+      kept.messages == log
+    }
+  } by {
+    has_none_to_leave_out(log, kept.messages)
   }
 }

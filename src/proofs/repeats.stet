@@ -82,3 +82,36 @@ proof fn puts_repeats_back(steps: [Step], log: [Message], kept: [Message], route
     }
   }
 }
+
+proof fn leaves_out_resent(log: [Message], kept: [Message], index: Int) {
+  require leaves_out_repeats(log, kept), 0 <= index < log.size
+  claim leaves_out_repeats(log[..index + 1] + log[index..], kept)
+
+  resent = log[..index + 1] + log[index..]
+  earlier = log[..log.size - 1]
+  if index == log.size - 1 {
+    prove resent[..resent.size - 1] == log
+  } else {
+    prove resent[..resent.size - 1] == earlier[..index + 1] + earlier[index..]
+    if is_repeat(log, log.size - 1) and leaves_out_repeats(earlier, kept) {
+      leaves_out_resent(earlier, kept, index)
+    } else {
+      leaves_out_resent(earlier, kept[..kept.size - 1], index)
+    }
+  }
+}
+
+proof fn leaves_out_none(log: [Message]) {
+  claim leaves_out_repeats(log, log)
+
+  if log.size > 0 { leaves_out_none(log[..log.size - 1]) }
+}
+
+proof fn has_none_to_leave_out(log: [Message], kept: [Message]) {
+  require leaves_out_repeats(log, kept), every index in 1..log.size { log[index - 1] != log[index] }
+  claim kept == log
+
+  if log.size > 0 {
+    has_none_to_leave_out(log[..log.size - 1], kept[..kept.size - 1])
+  }
+}
