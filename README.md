@@ -3,7 +3,7 @@
 Checks whether a log of messages follows a sequence diagram that's drawn in text.
 
     stet build -o tmp/seqcheck
-    tmp/seqcheck [--values] [--each] DIAGRAM LOG    # LOG may be - for standard input
+    tmp/seqcheck [--values] [--each] [--retries] DIAGRAM LOG    # LOG may be - for standard input
 
 It exits with 0 for a match, 1 for a mismatch, 2 for input that it can't use, and 3 if it couldn't
 write its report.
@@ -116,6 +116,30 @@ could each have several values, and are all used again.
 - The whole log is read. If a line is unreadable or lacks an id, or there are no messages, it exits
   with 2 and prints no report.
 
+## Retries
+**`--retries`** is for services that send a request again when its reply is slow. A message that
+repeats the one just before it then needs no arrow of its own, however many times it's repeated.
+This is examples/retried.log:
+
+    Client -> Server: login
+    # no reply yet
+    Client -> Server: login
+    Server -> Client: denied
+
+    $ tmp/seqcheck --retries examples/shop.txt examples/retried.log
+    match: the log follows the diagram (3 messages)
+
+- A repeat has the same sender, receiver and label, apart from spacing. Comments and blank lines may
+  come between the two. Repeats are counted as messages in every report.
+- A message that comes back after another isn't a repeat. One that's unexpected is still reported the
+  first time.
+- A repeat may still take an arrow, if one fits it. The arrows that could have come next are those
+  that follow either way, and there's no row for a retry.
+- With `--values`, the logged labels have to be the same. So `charge 18` doesn't repeat `charge 17`,
+  though both fit `charge {id}`.
+- With `--each`, a repeat is of the message just before it in its own conversation, whatever other
+  conversations logged in between. What comes before the id is ignored as usual.
+
 ## The drawing
 Use ASCII or box-drawing characters, and spaces instead of tabs. What can't be read is rejected with
 its line and column.
@@ -151,8 +175,8 @@ A message to oneself is a hook:
 
 ## What's proved, and what's tested
 Proved, for the diagram that was read and the messages that were parsed:
-- Without `--values`, the verdict is a match exactly when the frames allow the log, or with
-  `--each`, every conversation. `allows`, in src/meaning.stet, says what `opt`, `loop` and `alt`
+- Without `--values` or `--retries`, the verdict is a match exactly when the frames allow the log, or
+  with `--each`, every conversation. `allows`, in src/meaning.stet, says what `opt`, `loop` and `alt`
   mean, and the steps that the matcher follows are proved to agree.
 - Each line of the log is parsed once, in order, and one that can't be parsed isn't skipped. Unless a
   message is unexpected, the log is read to its end.
@@ -185,6 +209,16 @@ Proved of `--each`, for the ids and messages that were parsed:
 - Each conversation is counted once, and as failed exactly when no route accounts for it. The log is
   a match exactly when none failed.
 
+Proved of `--retries`, for the messages that were parsed, and with `--each`, of each conversation:
+- A log matches exactly when leaving out some of its repeats, or none, gives one that would match
+  without the option. That holds with `--values` too.
+- Sending a message again, straight after itself, never turns a match into a mismatch.
+- A log that matches without the option matches with it. If it never has the same message twice in a
+  row, the option doesn't change whether it matches.
+- What's said above of routes still holds, where a route may take a repeat without an arrow. That
+  covers the unexpected message and what could have come next. The count of messages includes repeats.
+- Without the option, no route takes a message without an arrow.
+
 Checked on each run: that frames reach the overlap check in order from the top, that a frame's
 dividers are in order between its top and bottom, and that no arrow is on a frame's edge.
 
@@ -207,5 +241,9 @@ Only tested:
   compared with a slow model.
 - That `--each` prints the report that a conversation would get alone, with the file's line numbers.
   Conversations are mixed at random, and each is also run by itself.
+- That spacing, comments and what comes before an id don't hide a repeat, and the reports that
+  `--retries` prints. Random drawings and logs are also compared with a slow model, which tries every
+  way to leave repeats out.
 - Splitting the log into lines, parsing one and its id, the report and the exit codes. A script runs
-  a million messages through the built program, both as one conversation and as 100,000.
+  a million messages through the built program, both as one conversation and as 100,000, with
+  repeats and without.

@@ -683,3 +683,9 @@ test "with --each, a repeat is of the last message in its own conversation" with
     """
   check_files("--each --retries", greeting, log, CommandResult { exit_code: 1, stdout })
 }
+
+const retried_log: [u8] = embed "../examples/retried.log"
+
+test "the example of a retry matches" with scenarios {
+  check_files("--retries", shop.utf8_lossy(), retried_log.utf8_lossy(), matched("3 messages"))
+}

@@ -1,0 +1,4 @@
+Client -> Server: login
+# no reply yet
+Client -> Server: login
+Server -> Client: denied
