@@ -72,7 +72,6 @@ pub proof fn resending_is_harmless(steps: [Step], log: [Message], index: Int) {
   claim reaches(steps, log[..index + 1] + log[index..], steps.size, retries: true)
 
   retries_leave_out_repeats(steps, log, steps.size)
-  retries_leave_out_repeats(steps, log[..index + 1] + log[index..], steps.size)
   prove every kept: Log {
     if leaves_out_repeats(log, kept.messages) {
       leaves_out_repeats(log[..index + 1] + log[index..], kept.messages)
@@ -88,13 +87,6 @@ pub proof fn resending_harms_no_conversation(steps: [Step], log: [Tagged], index
   claim passes(steps, log[..index + 1] + log[index..], id, retries: true)
 
   before = messages_of(log[..index], id)
-  own = messages_of([log[index]], id)
-  after = messages_of(log[index + 1..], id)
-  prove log == log[..index] + [log[index]] + log[index + 1..]
-  prove messages_of(log, id) == before + own + after
-  prove log[..index + 1] + log[index..]
-    == log[..index] + [log[index]] + [log[index]] + log[index + 1..]
-  prove messages_of(log[..index + 1] + log[index..], id) == before + own + own + after
   if log[index].id == id {
     resending_is_harmless(steps, messages_of(log, id), before.size)
   }
@@ -110,14 +102,10 @@ pub proof fn retries_only_excuse_repeats(steps: [Step], log: [Message], place: I
 
   retries_leave_out_repeats(steps, log, place)
   leaves_out_none(log)
-  whole = Log { messages: log }
-  prove leaves_out_repeats(log, whole.messages)
   prove every kept: Log {
     if leaves_out_repeats(log, kept.messages)
         and every index in 1..log.size { log[index - 1] != log[index] } {
       kept.messages == log
     }
-  } by {
-    has_none_to_leave_out(log, kept.messages)
   }
 }

@@ -334,7 +334,6 @@ fn spread(
   var visited = first
   while visited < states.size {
     invariant every state in states { reaches_state(steps, log, state, retries) }
-    invariant has_grown(old states, states)
     invariant every index in 0..visited { has_targets(steps, states.key_at(index), states) }
 
     from = copy states.key_at(visited)

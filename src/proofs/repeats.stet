@@ -9,22 +9,12 @@ spec fn reaches_without_some(steps: [Step], log: [Message], state: State) -> Boo
   }
 }
 
-proof fn reaches_by_keeping(steps: [Step], log: [Message], state: State, kept: Log) {
-  require leaves_out_repeats(log, kept.messages),
-    reaches_state(steps, kept.messages, state, retries: false)
-  claim reaches_without_some(steps, log, state)
-}
-
 proof fn takes_repeats_out(steps: [Step], log: [Message], route: [State]) {
   require is_route(steps, route, log, retries: true)
   claim route.size > 0 and reaches_without_some(steps, log, route[route.size - 1])
 
   to = route[route.size - 1]
-  if route.size == 1 {
-    routes.reaches_by(steps, log, to, Route { states: route }, retries: false)
-    reaches_by_keeping(steps, log, to, Log { messages: log })
-    return
-  }
+  if route.size == 1 { return }
 
   earlier = route[..route.size - 1]
   from = route[route.size - 2]
@@ -52,9 +42,6 @@ proof fn takes_repeats_out(steps: [Step], log: [Message], route: [State]) {
   } by {
     if routes.explains(steps, from, message, to) {
       routes.state_by_arrow(steps, kept.messages, from, message, to, retries: false)
-      reaches_by_keeping(steps, log, to, Log { messages: kept.messages + [message] })
-    } else {
-      reaches_by_keeping(steps, log, to, kept)
     }
   }
 }
@@ -68,9 +55,7 @@ proof fn puts_repeats_back(steps: [Step], log: [Message], kept: [Message], route
   if is_repeat(log, log.size - 1) and leaves_out_repeats(log[..log.size - 1], kept) {
     puts_repeats_back(steps, log[..log.size - 1], kept, route)
     routes.state_by_repeat(steps, log[..log.size - 1], to, log[log.size - 1])
-  } else if route.size == 1 {
-    routes.reaches_by(steps, log, to, Route { states: route }, retries: true)
-  } else {
+  } else if route.size > 1 {
     earlier = route[..route.size - 1]
     from = route[route.size - 2]
     if moves(steps, from, to) {
@@ -87,12 +72,8 @@ proof fn leaves_out_resent(log: [Message], kept: [Message], index: Int) {
   require leaves_out_repeats(log, kept), 0 <= index < log.size
   claim leaves_out_repeats(log[..index + 1] + log[index..], kept)
 
-  resent = log[..index + 1] + log[index..]
   earlier = log[..log.size - 1]
-  if index == log.size - 1 {
-    prove resent[..resent.size - 1] == log
-  } else {
-    prove resent[..resent.size - 1] == earlier[..index + 1] + earlier[index..]
+  if index < log.size - 1 {
     if is_repeat(log, log.size - 1) and leaves_out_repeats(earlier, kept) {
       leaves_out_resent(earlier, kept, index)
     } else {
@@ -105,13 +86,4 @@ proof fn leaves_out_none(log: [Message]) {
   claim leaves_out_repeats(log, log)
 
   if log.size > 0 { leaves_out_none(log[..log.size - 1]) }
-}
-
-proof fn has_none_to_leave_out(log: [Message], kept: [Message]) {
-  require leaves_out_repeats(log, kept), every index in 1..log.size { log[index - 1] != log[index] }
-  claim kept == log
-
-  if log.size > 0 {
-    has_none_to_leave_out(log[..log.size - 1], kept[..kept.size - 1])
-  }
 }

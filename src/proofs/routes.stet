@@ -39,7 +39,7 @@ spec fn has_grown(before: Set<State>, after: Set<State>) -> Bool {
     and every index in 0..before.size { after.key_at(index) == before.key_at(index) }
 }
 
-pub proof fn reaches_by(steps: [Step], log: [Message], state: State, route: Route, retries: Bool) {
+proof fn reaches_by(steps: [Step], log: [Message], state: State, route: Route, retries: Bool) {
   require is_route(steps, route.states, log, retries), route.states.last() == state
   claim reaches_state(steps, log, state, retries)
 }
