@@ -216,7 +216,7 @@ Proved of `--retries`, for the messages that were parsed, and with `--each`, of 
 - A log that matches without the option matches with it. If it never has the same message twice in a
   row, the option doesn't change whether it matches.
 - What's said above of routes still holds, where a route may take a repeat without an arrow. That
-  covers the unexpected message and what could have come next. The count of messages includes repeats.
+  covers the unexpected message and what could have come next.
 - Without the option, no route takes a message without an arrow.
 
 Checked on each run: that frames reach the overlap check in order from the top, that a frame's
@@ -242,8 +242,8 @@ Only tested:
 - That `--each` prints the report that a conversation would get alone, with the file's line numbers.
   Conversations are mixed at random, and each is also run by itself.
 - That spacing, comments and what comes before an id don't hide a repeat, and the reports that
-  `--retries` prints. Random drawings and logs are also compared with a slow model, which tries every
-  way to leave repeats out.
+  `--retries` prints, with their counts. Random drawings and logs are also compared with a slow
+  model, which tries every way to leave repeats out.
 - Splitting the log into lines, parsing one and its id, the report and the exit codes. A script runs
   a million messages through the built program, both as one conversation and as 100,000, with
   repeats and without.
