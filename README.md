@@ -174,50 +174,53 @@ A message to oneself is a hook:
     |<-+
 
 ## What's proved, and what's tested
-Proved, for the diagram that was read and the messages that were parsed:
-- Without `--values` or `--retries`, the verdict is a match exactly when the frames allow the log, or
-  with `--each`, every conversation. `allows`, in src/meaning.stet, says what `opt`, `loop` and `alt`
-  mean, and the steps that the matcher follows are proved to agree.
-- Each line of the log is parsed once, in order, and one that can't be parsed isn't skipped. Unless a
-  message is unexpected, the log is read to its end.
-- The unexpected message is the first that no route from the top accounts for, and without `--each`,
-  has its own line number. The arrows that could come next are exactly those that routes reach
-  before it.
-- Each arrow that's found has its sender's line at its tail and its receiver's at its head: the
-  nearest line, with at most a space between. A hook comes back to the line that it left. A straight
-  arrow never names a participant whose line it passes over.
-- The diagram that's judged has just the arrows and frames that were found, and no arrow is lost on
-  the way to the steps.
-- A diagram is only accepted if each frame that was found is above, below or wholly inside a branch
-  of each other one, or around it. Otherwise the overlap check gives two of them that do clash.
-- A diagram is only accepted if no frame that was found has a side on a participant's line.
+The proofs cover the judging, from the arrows, frames and messages that were read to the verdict.
+Reading those from your files is mostly only tested, and so is printing the answer, with its counts
+and exit code. So it isn't proved that a good drawing is accepted, or that all of it is read.
 
-Proved of `--values`, for the placeholders that were found in the labels:
-- The verdict is a match exactly when some one route, carrying its own values, accounts for every
-  message in order. The routes and arrows are the same as without the option.
-- A message fits an arrow in just the ways that `fits`, in src/labels.stet, allows. No way to split
-  a label is missed, and a name that has a value only fits that value.
-- A value is gone by the end of the turn that took it, and is kept for every later use of its name
-  in that turn, or in the diagram if it's in no loop.
-- The unexpected message is the first that no such route explains. What could have come next is just
-  the arrows that those routes reach, in order, with no text given twice for one arrow.
+Proved of the verdict:
+- Without `--values` or `--retries`, a log matches exactly when some route through the frames
+  accounts for every message in order.
+- The log's lines are read in order, once each, and one that can't be read is never passed over. A
+  match is only given once the whole log has been read.
+- The unexpected message is the first that no route accounts for. Without `--each`, its line number
+  is right too.
+- The arrows that could have come next are exactly those that a route reaches just before it. They're
+  in order from the top, with no text given twice for one arrow.
 
-Proved of `--each`, for the ids and messages that were parsed:
-- The log is read to its end, and no line is skipped, before any report is printed.
-- Each id is one conversation, in the order of their first lines. It has just its own messages, in
-  order, and its verdict and first unexpected message depend on those alone.
-- Each conversation is counted once, and as failed exactly when no route accounts for it. The log is
-  a match exactly when none failed.
+Proved of the arrows, frames and lines that were found in a drawing:
+- An arrow's sender owns the nearest line at its tail, and its receiver the nearest at its head, with
+  at most a space between. A hook comes back to the line that it left.
+- A straight arrow never involves a participant whose line it passes over.
+- A diagram is only accepted if, of any two frames, one is above the other or wholly inside one of its
+  branches. When the overlap check picks out two frames, they do break that rule.
+- A diagram is only accepted if no frame has a side on a participant's line.
+- Without `--values`, the log is judged against just these arrows and frames, with none lost or added.
 
-Proved of `--retries`, for the messages that were parsed, and with `--each`, of each conversation:
+Proved of `--values`, one part at a time. That the command puts these parts together, with your
+diagram's arrows and loops, is only tested.
+- A log matches exactly when one route, with its own values, accounts for every message in order.
+- Allowing placeholders changes no route, and loses no arrow.
+- Every way to split a message's label among an arrow's placeholders is tried, and no other way
+  counts. A name that has a value fits only that value.
+- A value lasts for every later use of its name in the same turn of its loop, and is gone when that
+  turn ends. One that's taken outside any loop lasts for every later use.
+
+Proved of `--each`:
+- The whole log is read before any report is printed.
+- Each id is one conversation, and they're kept in the order of their first lines. A conversation's
+  verdict and first unexpected message depend on its own messages alone.
+- Each conversation is counted once, and as failed exactly when no route accounts for it. The log
+  matches exactly when none failed.
+
+Proved of `--retries`, with or without `--values`, and with `--each`, of each conversation:
 - A log matches exactly when leaving out some of its repeats, or none, gives one that would match
-  without the option. That holds with `--values` too.
+  without the option.
 - Sending a message again, straight after itself, never turns a match into a mismatch.
 - A log that matches without the option matches with it. If it never has the same message twice in a
   row, the option doesn't change whether it matches.
-- What's said above of routes still holds, where a route may take a repeat without an arrow. That
-  covers the unexpected message and what could have come next.
-- Without the option, no route takes a message without an arrow.
+- The unexpected message and the arrows that could have come next are as above, except that a route
+  may take a repeat without an arrow. Without the option, every message needs an arrow.
 
 Checked on each run: that frames reach the overlap check in order from the top, that a frame's
 dividers are in order between its top and bottom, and that no arrow is on a frame's edge.
@@ -230,15 +233,16 @@ Only tested:
   that the picture leaves unclear.
 - That nothing drawn is dropped. If a damaged drawing isn't refused, all the letters outside its
   names and frames' edges have to be in labels, and one slip may not change an arrow's ends, a frame
-  or a branch. A second arrow on a row has to be refused.
+  or a branch. A second arrow on a row has to be refused. But an arrow in a style that isn't listed
+  above can be taken for a label or a frame's title, as REVIEWS.md shows.
 - That no message, label or arrow is taken for a comment. Lines are ended in every way, and a `#` is
   put on any line of a drawing, at any indent.
 - That a condition in brackets never changes a frame, and that an arrow on an edge is refused. Both
   are drawn at random against the participants' lines.
 - That a frame with a side on a line is found, and named by its top left corner.
-- Finding the placeholders in a label, filling in values for the report, and that `fits` treats
-  spaces as filling in a label would. Random labels, and random drawings that have them, are
-  compared with a slow model.
+- Finding the placeholders in a label, filling in values for the report, and that spacing doesn't
+  matter once a label is filled in. Random labels, and random drawings that have them, are compared
+  with a slow model.
 - That `--each` prints the report that a conversation would get alone, with the file's line numbers.
   Conversations are mixed at random, and each is also run by itself.
 - That spacing, comments and what comes before an id don't hide a repeat, and the reports that
