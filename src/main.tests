@@ -689,3 +689,37 @@ const retried_log: [u8] = embed "../examples/retried.log"
 test "the example of a retry matches" with scenarios {
   check_files("--retries", shop.utf8_lossy(), retried_log.utf8_lossy(), matched("3 messages"))
 }
+
+test "a value in a JSON label doesn't run on into the next field" with scenarios {
+  drawing = """
+    A                        B
+    |-- \{*}"id":\{id},\{*} --->|
+    |<- ok \{id} -------------|
+    """
+  log = """
+    A -> B: [\{"id":1,"n":5},\{"id":2,"n":6}]
+    B -> A: ok 3
+    """
+  stdout = """
+    mismatch: message 2 is unexpected
+
+    LOG      FOUND         |  DIAGRAM  COULD HAVE COME NEXT
+    l.log:2  B -> A: ok 3  |  d.txt:3  B -> A: ok 1
+                           |  d.txt:3  B -> A: ok 2
+
+    """
+  check_files("--values", drawing, log, CommandResult { exit_code: 1, stdout })
+}
+
+test "a value may have commas, colons and quotes" with scenarios {
+  drawing = """
+    A                             B
+    |-- \{"key":\{k},"sum":\{s}} --->|
+    |<- ok \{k} \{s} ---------------|
+    """
+  log = """
+    A -> B: \{"key":"a:b","sum":1,000}
+    B -> A: ok "a:b" 1,000
+    """
+  check_files("--values", drawing, log, matched("2 messages"))
+}

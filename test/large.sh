@@ -72,3 +72,23 @@ for turn in 0 1 2 3 4 5 6 7 8 9; do grep "^10:00:0$turn" log; grep "^10:00:0$tur
 printf 'A                         B\n|-- {*} {a} {*} {b}{*} -->|\n' > stars
 { printf 'A -> B:'; repeat 200000 ' word' | tr -d '\n'; } | "$PROGRAM" --values stars - > out
 grep -qx 'match: the log follows the diagram (1 message)' out
+
+# check_id LABEL expects the message in the file "request" to fit that label, with 7 as one of its
+# ids. Each takes a few hundredths of a second, so the time limit only stops one that blows up.
+check_id() {
+  cat > ids <<END
+A                              B
+|$(printf ' %-29s' "$1")|
+|----------------------------->|
+|<- ok {id} -------------------|
+END
+  { cat request; echo 'B -> A: ok 7'; } | timeout 3 "$PROGRAM" --values ids - > out
+  grep -qx 'match: the log follows the diagram (2 messages)' out
+}
+
+# One name, which could take its value from any of 1,000 items or 4,000 words.
+items=$(seq 0 999 | sed 's/.*/{"id":&,"qty":1}/' | paste -sd ,)
+echo "A -> B: {\"order\":7,\"items\":[$items]}" > request
+check_id '{*}"id":{id},{*}'
+echo "A -> B: $(seq 4000 | paste -sd ' ') done" > request
+check_id '{*} {id} {*} done'
