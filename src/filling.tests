@@ -10,7 +10,7 @@ const letters: List<Text> = ["x", "x", "é", "-", "/", " "]
 
 pub fn tidy(label: Str) -> Text { label.words().list().join(" ") }
 
-fn any_text(edit rng: random.Rng, choices: [Text], max_size: Int) -> Text {
+pub fn any_text(edit rng: random.Rng, choices: [Text], max_size: Int) -> Text {
   tidy(List.filled_by(rng.below(max_size + 1), _ => choices[rng.below(choices.size)]).join(""))
 }
 
@@ -52,7 +52,7 @@ pub fn ways_to_fill(drawn: Str, logged: Str, values: Values, filled: Str = "") -
   for text in stretches(logged) {
     var taken = copy values
     if name != "*" {
-      if text.is_empty() or text.has(' ') or text.has('/') { continue }
+      if text.is_empty() or text.has(' ') or text.has('/') or text.contains(`":`) { continue }
       if taken.get_or_insert(name, text) != text { continue }
     }
 

@@ -117,7 +117,9 @@ spec fn covers(piece: Piece, label: Str, from: Partial, to: Partial) -> Bool {
 }
 
 spec fn is_value(text: [u8]) -> Bool {
-  text.size > 0 and every byte in text { byte != ' ' and byte != '/' }
+  text.size > 0
+    and (every byte in text { byte != ' ' and byte != '/' })
+    and every at in 1..text.size { not (text[at - 1] == '"' and text[at] == ':') }
 }
 
 // Whether `to` has the values of `from`, and then the name with what's between them as its value.

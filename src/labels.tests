@@ -60,15 +60,42 @@ test "braces in the log are plain text" {
 
 test "many stars don't take long" { expect ways(`{*}a`.repeat(20) + "b", "a".repeat(2000)) == [] }
 
+fn compare_with_model(drawn: Str, logged: Str, values: [Binding]) {
+  found = fit(parse_kept(drawn, until: 9), logged, values).map(way => by_name(way))
+  expected = filling.ways_to_fill(drawn, logged, by_name(values))
+  expect found.size == expected.size and expected.all(way => found.has(way))
+}
+
 test "a label fits in just the ways that it can be filled in" (seed: u64) {
   var rng = random.new(seed)
   for _ in 0..20 {
     drawn = filling.any_drawn(edit rng, 5)
     logged = filling.any_logged(edit rng, drawn)
-    values = [given("b", "x"), given("c", "x-")][..rng.below(3)]
-    found = fit(parse_kept(drawn, until: 9), logged, values).map(way => by_name(way))
-    expected = filling.ways_to_fill(drawn, logged, by_name(values))
-    expect found.size == expected.size and expected.all(way => found.has(way))
+    compare_with_model(drawn, logged, [given("b", "x"), given("c", "x-")][..rng.below(3)])
+  }
+}
+
+test "quotes and colons may be in a value, except for a quote and then a colon" (seed: u64) {
+  var rng = random.new(seed)
+  drawn = each(`{a}`, `{a}{b}`, `{*}{a}{*}`, `{a}:{*}`, `{*}"{a}`, `{*}":{a},{*}`)
+  compare_with_model(drawn, filling.any_text(edit rng, [`"`, ":", `":`, ",", "x"], 5), [])
+}
+
+test "one name's values don't multiply the ways, whatever text and stars follow it" (seed: u64) {
+  var rng = random.new(seed)
+  (field, item, after) = each(
+    (` {id} `, "N x ", [`{*}`, `{*} `, ` {*} `, " ", "x", "done"]),
+    (`"id":{id},`, `{"id":N,"qty":1},`, [`{*}`, `{*},`, `{*}"`, `"qty":`, "}", "done"]),
+  )
+
+  count = 60
+  logged = List.filled_by(count, id => item.replace("N", "{id}")).join("") + "done"
+  pieces =
+    parse_kept(`{*}` + field + filling.any_text(edit rng, after.map(x => "{x}"), 5), until: 9)
+  var found = Set.of([Partial { end: 0, values: [] }])
+  for index, piece in pieces {
+    found = past_piece(found, piece, pieces[index + 1..], logged)
+    expect found.size <= 5 * count  // A few for each item, and not one for each pair of them.
   }
 }
 
