@@ -94,8 +94,9 @@ And examples/orders.log has two conversations, one of which gets a reply with th
 filled in to make the two labels equal. Where there are several ways, as with `{a}-{b}` and `x-y-z`,
 all count.
 - `{name}`, named with ASCII letters, digits and `_`, stands for a value: one or more characters,
-  with no space or `/`. `{*}` stands for any text, even none, and remembers nothing. Every other
-  brace is plain text, as is all of the log.
+  with no space, `/` or `":`, so that it can't run on into the next field of some JSON. `{*}` stands
+  for any text, even none, and remembers nothing. Every other brace is plain text, as is all of the
+  log.
 - Each route has its own values. A name takes its value at its first use, and every later use has to
   agree, even in the same label.
 - A value that's taken in a loop is forgotten when that turn of the innermost loop around it ends.

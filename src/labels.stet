@@ -285,7 +285,14 @@ fn value_end(label: Str, start: Int) -> Int {
     is_value(label.bytes[start..end]) == (end <= result)
   }
 
-  start + label.bytes[start..].find_in_or_end(ascii_set(" /"))
+  var end = start
+  loop {
+    invariant start <= end <= label.size and (end == start or is_value(label.bytes[start..end]))
+
+    end += label.bytes[end..].find_in_or_end(ascii_set(" /:"))
+    if label.get(end) != ':' or (end > start and label[end - 1] == '"') { return end }
+    end += 1
+  }
 }
 
 // The offsets where a placeholder may end, going by the piece that comes after it.
