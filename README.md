@@ -105,7 +105,14 @@ all count.
   an arrow different texts, each is shown once, in order of code points.
 
 Every set of values that a later arrow could use is kept. So a diagram is slow if many names at once
-could each have several values, and are all used again.
+could each have several values, and are all used again. Even one name that's used again can be slow,
+or take gigabytes, if it could have thousands of values:
+- **They stay possible through a long loop,** as when `accept {id}` may name any `offer {id}` before
+  it. Each message is tried once for each value, so 8,000 offers take about 15 seconds.
+- **Nothing says where a value ends,** as with `{*}{id}{*}` on a long word, or `{*},{id},{*}` on a
+  long list with no spaces. Every stretch is then a value.
+- **A `{*}` and then a name come after it in its label,** as in `{*} {id} {*} {n} done`. Each value
+  is tried at each place where the text between those two fits.
 
 **`--each`** judges every conversation on its own, as far as its first unexpected message.
 - A line is `anything [id] Sender -> Receiver: label`. The id is in the last word, before the first

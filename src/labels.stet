@@ -151,15 +151,24 @@ pub fn fit(pieces: [Piece], label: Str, values: [Binding]) -> List<List<Binding>
     proof next_ways(before, ways, pieces, index, label, values)
   }
 
+  prove every way: Partial {
+    if begins(pieces, pieces.size, label, values, way) and way.end == label.size { ways.has(way) }
+  }
+
   ways.into_list().filter(way => way.end == label.size).map(way => way.values)
 }
 
-// Each way for `piece` to go on from one of `ways`, but for some that `rest` can't follow.
+// Each way for `piece` to go on from one of `ways`, but for some that `rest` has no use for.
 fn past_piece(ways: Set<Partial>, piece: Piece, rest: [Piece], label: Str) -> Set<Partial> {
   proved require every from in ways { 0 <= from.end <= label.size }
   claim is_past(result, ways, piece, rest, label)
 
   stops = if piece is :anything | :named(_) { stops_before(rest, label) } else { [] }
+
+  // The next {*} can take whatever this one leaves, so this one needn't try each later stop.
+  if piece is :anything and has_star_next(rest) { return to_first_stops(ways, rest, label, stops) }
+
+  colons = if piece is :named(_) { colons_after_quotes(label) } else { [] }
   var further = Set<Partial>()
   for from in ways {
     invariant every to in further {
@@ -174,15 +183,57 @@ fn past_piece(ways: Set<Partial>, piece: Piece, rest: [Piece], label: Str) -> Se
     invariant has_longer(further, piece, label, stops)
 
     spec before = further
-    add_past(edit further, from, piece, label, stops)
+    add_past(edit further, from, piece, label, stops, colons)
     proof keeps_longer(before, further, from, piece, label, stops)
   }
 
   further
 }
 
-fn add_past(edit ways: Set<Partial>, from: Partial, piece: Piece, label: Str, stops: [Int]) {
+// Whether the first placeholder is a {*}.
+fn has_star_next(pieces: [Piece]) -> Bool {
+  claim result == leads_to_star(pieces)
+
+  for index, piece in pieces {
+    invariant leads_to_star(pieces) == leads_to_star(pieces[index..])
+
+    if piece is :anything | :named(_) { return piece is :anything }
+  }
+
+  false
+}
+
+fn to_first_stops(ways: Set<Partial>, rest: [Piece], label: Str, stops: [Int]) -> Set<Partial> {
+  proved require every from in ways { 0 <= from.end <= label.size }
+  proved require leads_to_star(rest) and are_stops_before(stops, rest, label)
+  claim is_past(result, ways, :anything, rest, label)
+
+  var further = Set<Partial>()
+  for from in ways {
+    invariant every to in further {
+      any earlier in ways { covers(:anything, label, earlier, to) }
+    }
+
+    invariant every done in ways {
+      _rest.has(done) or has_all_past(further, done, :anything, rest, label)
+    }
+
+    add_one(edit further, from.values, between(stops, from.end, label.size).first())
+  }
+
+  further
+}
+
+fn add_past(
+  edit ways: Set<Partial>,
+  from: Partial,
+  piece: Piece,
+  label: Str,
+  stops: [Int],
+  colons: [Int],
+) {
   proved require 0 <= from.end <= label.size and are_stops(stops, label)
+  proved require piece is not :named(_) or are_colons(colons, label)
   proved require has_longer(ways, piece, label, stops)
   claim every to: Partial {
     ways.has(to) == ((old ways).has(to) or is_added(piece, label, stops, from, to))
@@ -198,7 +249,7 @@ fn add_past(edit ways: Set<Partial>, from: Partial, piece: Piece, label: Str, st
         return add_one(edit ways, from.values, past_text(label, start, known.value))
       }
 
-      ends = between(stops, start + 1, value_end(label, start))
+      ends = between(stops, start + 1, value_end(label, start, colons))
       until = placeholder.until else return add_stretches(edit ways, from.values, ends)
       add_values(edit ways, from, placeholder.name, until, label, ends)
     }
@@ -278,43 +329,68 @@ fn past_space(label: Str, at: Int) -> Int? {
 }
 
 // Where the longest value that begins at `start` ends.
-fn value_end(label: Str, start: Int) -> Int {
-  proved require 0 <= start <= label.size
+fn value_end(label: Str, start: Int, colons: [Int]) -> Int {
+  proved require 0 <= start <= label.size and are_colons(colons, label)
   claim start <= result <= label.size
   claim every end in start + 1..label.size + 1 {
     is_value(label.bytes[start..end]) == (end <= result)
   }
 
-  var end = start
-  loop {
-    invariant start <= end <= label.size and (end == start or is_value(label.bytes[start..end]))
-
-    end += label.bytes[end..].find_in_or_end(ascii_set(" /:"))
-    if label.get(end) != ':' or (end > start and label[end - 1] == '"') { return end }
-    end += 1
-  }
+  limit = between(colons, start + 1, label.size).first() else label.size
+  start + label.bytes[start..limit].find_in_or_end(ascii_set(" /"))
 }
 
-// The offsets where a placeholder may end, going by the piece that comes after it.
-fn stops_before(rest: [Piece], label: Str) -> List<Int> {
-  claim are_stops(result, label)
-  claim every at in 0..label.size + 1 {
-    if label.is_boundary(at) and can_go_on(rest, label, at) { result.has(at) }
+// These are found once for all the ways, which would otherwise each search the same text.
+fn colons_after_quotes(label: Str) -> List<Int> {
+  claim are_colons(result, label)
+
+  first_quote = label.bytes.find_or_end('"')
+  var colons = List<Int>()
+  for at in first_quote + 1..label.size {
+    if label[at] == ':' and label[at - 1] == '"' { colons.push(at) }
   }
+
+  colons
+}
+
+// The offsets where a placeholder may end, going by the text that comes after it.
+fn stops_before(rest: [Piece], label: Str) -> List<Int> {
+  claim are_stops_before(result, rest, label)
 
   next = rest.first() else return [label.size]
   var stops = List<Int>()
   for at in 0..label.size + 1 {
+    // The first piece alone rules out most offsets, and is quicker to try.
     can_begin = match next {
       :text(text) => past_text(label, at, text) is not none
       :space => past_space(label, at) is not none
       :anything | :named(_) => true
     }
 
-    if can_begin and label.is_boundary(at) { stops.push(at) }
+    if can_begin and label.is_boundary(at) and has_text_at(rest, label, at) { stops.push(at) }
   }
 
   stops
+}
+
+// Whether the pieces fit from `start`, as far as their first placeholder or else to the very end.
+fn has_text_at(pieces: [Piece], label: Str, start: Int) -> Bool {
+  proved require 0 <= start <= label.size
+  claim result == can_go_on(pieces, label, start)
+
+  var at = start
+  for index, piece in pieces {
+    invariant 0 <= at <= label.size
+    invariant can_go_on(pieces, label, start) == can_go_on(pieces[index..], label, at)
+
+    at = match piece {
+      :text(text) => past_text(label, at, text) else return false
+      :space => past_space(label, at) else return false
+      :anything | :named(_) => return true
+    }
+  }
+
+  at == label.size
 }
 
 // The stops from `first` to `last`, including both.

@@ -90,5 +90,7 @@ END
 items=$(seq 0 999 | sed 's/.*/{"id":&,"qty":1}/' | paste -sd ,)
 echo "A -> B: {\"order\":7,\"items\":[$items]}" > request
 check_id '{*}"id":{id},{*}'
+check_id '{*}"id":{id},{*}"qty":{*}'
 echo "A -> B: $(seq 4000 | paste -sd ' ') done" > request
 check_id '{*} {id} {*} done'
+check_id '{*} {id} {*} {*} done'

@@ -1,5 +1,6 @@
-// Why `fit` finds every way to fill in a label, although it skips those that the next piece can't
-// follow, and stops adding stretches at the first that it already has.
+// Why `fit` finds every way to fill in a label, although it skips those that the next text can't
+// follow, gives a {*} only its shortest stretch if another comes next, and stops adding stretches
+// at the first that it already has.
 part of labels
 
 spec fn is_rising(offsets: [Int]) -> Bool {
@@ -12,15 +13,54 @@ spec fn are_stops(stops: [Int], label: Str) -> Bool {
   is_rising(stops) and every stop in stops { 0 <= stop <= label.size and label.is_boundary(stop) }
 }
 
+// Whether there's a quote before `at` and a colon after it, so that no value can go on past it.
+spec fn is_split(label: Str, at: Int) -> Bool {
+  1 <= at < label.size and label[at - 1] == '"' and label[at] == ':'
+}
+
+spec fn are_colons(colons: [Int], label: Str) -> Bool {
+  is_rising(colons) and every at: Int { colons.has(at) == is_split(label, at) }
+}
+
 // This is true wherever the rest of the pieces can cover the rest of the label.
 spec fn can_go_on(rest: [Piece], label: Str, at: Int) -> Bool {
   if rest.size == 0 { return at == label.size }
 
   0 <= at <= label.size and match rest[0] {
-    :text(text) => at + text.size <= label.size and label.bytes[at..at + text.size] == text.bytes
-    :space => at == 0 or at == label.size or label[at] == ' ' or label[at - 1] == ' '
+    :text(text) => at + text.size <= label.size
+      and label.bytes[at..at + text.size] == text.bytes
+      and can_go_on(rest[1..], label, at + text.size)
+    :space => if 0 < at < label.size and label[at] == ' ' {
+      can_go_on(rest[1..], label, at + 1)
+    } else {
+      (at == 0 or at == label.size or label[at - 1] == ' ') and can_go_on(rest[1..], label, at)
+    }
     :anything | :named(_) => true
   }
+}
+
+spec fn are_stops_before(stops: [Int], rest: [Piece], label: Str) -> Bool {
+  are_stops(stops, label)
+    and (every stop in stops { can_go_on(rest, label, stop) })
+    and every at in 0..label.size + 1 {
+      if label.is_boundary(at) and can_go_on(rest, label, at) { stops.has(at) }
+    }
+}
+
+spec fn leads_to_star(rest: [Piece]) -> Bool {
+  rest.size > 0 and match rest[0] {
+    :text(_) | :space => leads_to_star(rest[1..])
+    :anything => true
+    :named(_) => false
+  }
+}
+
+// Whether `ways` has `way`, or one that ends sooner and that the next {*} can bring level with it.
+spec fn stands_for(ways: Set<Partial>, way: Partial, rest: [Piece], label: Str) -> Bool {
+  ways.has(way)
+    or (leads_to_star(rest) and any sooner in ways {
+      sooner.values == way.values and sooner.end < way.end and can_go_on(rest, label, sooner.end)
+    })
 }
 
 spec fn has_ways(
@@ -36,7 +76,7 @@ spec fn has_ways(
     })
     and every way: Partial {
       if begins(pieces, count, label, values, way) and can_go_on(pieces[count..], label, way.end) {
-        ways.has(way)
+        stands_for(ways, way, pieces[count..], label)
       }
     }
 }
@@ -49,7 +89,9 @@ spec fn has_all_past(
   label: Str,
 ) -> Bool {
   every to: Partial {
-    if covers(piece, label, from, to) and can_go_on(rest, label, to.end) { ways.has(to) }
+    if covers(piece, label, from, to) and can_go_on(rest, label, to.end) {
+      stands_for(ways, to, rest, label)
+    }
   }
 }
 
@@ -86,7 +128,8 @@ spec fn has_longer(ways: Set<Partial>, piece: Piece, label: Str, stops: [Int]) -
     every to: Partial {
       if takes_nothing(piece)
           and is_open(piece, way.values)
-          and is_added(piece, label, stops, way, to) {
+          and is_added(piece, label, stops, way, to)
+          and (piece is :anything or not is_split(label, way.end)) {
         ways.has(to)
       }
     }
@@ -120,6 +163,57 @@ proof fn next_ways(
   require 0 <= count < pieces.size, has_ways(before, pieces, count, label, values)
   require is_past(after, before, pieces[count], pieces[count + 1..], label)
   claim has_ways(after, pieces, count + 1, label, values)
+
+  prove every from: Partial {
+    every to: Partial {
+      if begins(pieces, count, label, values, from)
+          and covers(pieces[count], label, from, to)
+          and can_go_on(pieces[count + 1..], label, to.end) {
+        stands_for(after, to, pieces[count + 1..], label)
+      }
+    }
+  } by {
+    stands_past(before, after, pieces[count..], label, from, to)
+  }
+}
+
+// What stands for a way before a piece leads to something that stands for it afterward.
+proof fn stands_past(
+  before: Set<Partial>,
+  after: Set<Partial>,
+  pieces: [Piece],
+  label: Str,
+  from: Partial,
+  to: Partial,
+) {
+  require pieces.size > 0, is_past(after, before, pieces[0], pieces[1..], label)
+  require covers(pieces[0], label, from, to), can_go_on(pieces[1..], label, to.end)
+  require not can_go_on(pieces, label, from.end) or stands_for(before, from, pieces, label)
+  claim stands_for(after, to, pieces[1..], label)
+
+  prove can_go_on(pieces, label, from.end)
+  prove every sooner in before {
+    if leads_to_star(pieces)
+        and sooner.values == from.values
+        and sooner.end < from.end
+        and can_go_on(pieces, label, sooner.end) {
+      stands_for(after, to, pieces[1..], label)
+    }
+  } by {
+    end = match pieces[0] {
+      :text(text) => sooner.end + text.size
+      :space => if sooner.end > 0 and label[sooner.end] == ' ' {
+        sooner.end + 1
+      } else {
+        sooner.end
+      }
+      else => to.end
+    }
+
+    next = Partial { end, values: to.values }
+    prove covers(pieces[0], label, sooner, next) and can_go_on(pieces[1..], label, end)
+    prove stands_for(after, next, pieces[1..], label)
+  }
 }
 
 proof fn stays_empty(
