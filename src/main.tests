@@ -723,3 +723,16 @@ test "a value may have commas, colons and quotes" with scenarios {
     """
   check_files("--values", drawing, log, matched("2 messages"))
 }
+
+test "text that could label a hook or the arrow below it is refused" with scenarios {
+  drawing = """
+    A           B           C
+    |--+        |           |
+    |  | check  |           |
+    |<-+        |   save    |
+    |           |---------->|
+    """
+  log = each("A -> A: check save\nB -> C\n", "A -> A: check\nB -> C: save\n")
+  explanation = "this could label the hook or the arrow below it; move it, or put a row between"
+  check_files("", drawing, log, refusal("d.txt:4:17: {explanation}"))
+}
