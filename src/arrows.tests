@@ -139,6 +139,32 @@ test "a participant can send a message to itself" {
   expect drawn("{hook}\n|-- ok -->|") == "A -> A: try again; A -> B: ok"
 }
 
+test "text on a hook's rows is its label, unless it could be the next arrow's" {
+  // Each has the columns that its first row covers, and the message that it is.
+  (below, first, last, message) = each(
+    ("|-------->|", 1, 9, "A -> B"),
+    ("|         | <- - - -|", 12, 19, "C -> B"),
+    ("|------------------>|", 1, 19, "A -> C"),
+    ("|         |---+\n|         |<--+", 11, 14, "B -> B"),
+    ("|--- go ----------->|", 1, 19, "A -> C: go"),
+    ("|         |---+\n|         |<--+ go", 11, 14, "B -> B: go"),
+  )
+
+  row = each(0..3)
+  column = each(5..24)
+  var hook: List<Text> = ["|--+", "|  |", "|<-+"]
+  hook[row] = hook[row].pad_end(column) + "hi"
+  between = each("", "\n# a comment\n", "|         |         |\n")
+  found = drawn("{hook.join("\n")}\n{between}{below}")
+
+  is_just_above = row == 2 and not between.has('|') and first <= column + 1 and column <= last
+  if is_just_above and not message.has(':') {
+    expect found.starts_with("5:{column + 1}: this could label the hook or the arrow below it")
+  } else {
+    expect found == "A -> A: hi; {message}"
+  }
+}
+
 test "a hook has to be whole, and return to the line that it left" {
   rest = each(
     "",
