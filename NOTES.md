@@ -21,6 +21,7 @@
 9. With `--retries`, sending a message again, straight after itself, never turns a match into a
    mismatch.
 10. Without `--retries`, every message needs an arrow of its own, even a repeat.
+11. A hook never silently takes the label of the arrow just below it.
 
 ## Other rules
 - The notation, for the drawing and for the log, is README.md's.

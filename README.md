@@ -181,6 +181,10 @@ A message to oneself is a hook:
     |  | check the cache
     |<-+
 
+Any text on a hook's rows is its label, however far to the right. But if text on its last row is just
+above an arrow that has no label of its own, it could be either's, and the drawing is refused at that
+text. Move the text to another row, or put a row with just the lines between the two.
+
 ## What's proved, and what's tested
 The proofs cover the judging, from the arrows, frames and messages that were read to the verdict.
 Reading those from your files is mostly only tested, and so is printing the answer, with its counts

@@ -13,8 +13,8 @@ data Ends { left: Int, right: Int }
 // Text on a row of its own, which has to label the arrow on the next row.
 data Caption { text: Text, span: Span }
 
-// An arrow to oneself, and the index of its last row.
-data Hook { arrow: Arrow, bottom: Int }
+// An arrow to oneself, the index of its last row, and where the text on that row is.
+data Hook { arrow: Arrow, bottom: Int, bottom_text: Span? }
 
 // Whether `name` owns the nearest line that's at `column` or beyond it, with at most a space
 // between. `outward` is -1 to look left, and 1 to look right.
@@ -83,6 +83,7 @@ pub fn read(rows: [Row], participants: [Participant]) -> List<Arrow?> {
   }
 
   var arrows = List<Arrow?>(), caption: Caption? = none, next_free = 0
+  var hook_text: Span? = none  // What's on the row above, if a hook ends there.
   for index, row in rows {
     if index < next_free {
       arrows.push(none)
@@ -92,11 +93,17 @@ pub fn read(rows: [Row], participants: [Participant]) -> List<Arrow?> {
     hook = read_hook(rows, index, participants)
     if hook is some(taken) { next_free = taken.bottom + 1 }
     var found = hook?.arrow else read_arrow(row, participants)
+    if hook_text is some(above) and found is some(arrow) and could_label(above, row, arrow) {
+      fail rows[index - 1].mistake(
+        above.first,
+        "this could label the hook or the arrow below it; move it, or put a row between",
+      )
+    }
+
+    hook_text = hook?.bottom_text
     if caption.take() is some(above) {
       edit arrow = found else fail stray(rows[index - 1], above)
-      if not (is_above(above, row) and arrow.message.label.is_empty()) {
-        fail stray(rows[index - 1], above)
-      }
+      if not could_label(above.span, row, arrow) { fail stray(rows[index - 1], above) }
 
       arrow.message.label = above.text
     }
@@ -125,8 +132,12 @@ fn stray(row: Row, caption: Caption) -> grid.BadDrawing {
   row.mistake(caption.span.first, "\"{caption.text}\" isn't just above an arrow that lacks a label")
 }
 
-fn is_above(caption: Caption, row: Row) -> Bool {
-  row.ink() is some(span) and caption.span.first <= span.last and span.first <= caption.span.last
+// Whether the arrow that begins on `row` lacks a label, and is under some of the text above it.
+fn could_label(text: Span, row: Row, arrow: Arrow) -> Bool {
+  arrow.message.label.is_empty()
+    and row.ink() is some(span)
+    and text.first <= span.last
+    and span.first <= text.last
 }
 
 // Returns none if the row has no arrowhead at either end.
@@ -193,9 +204,11 @@ fn read_hook(rows: [Row], top: Int, participants: [Participant]) -> Hook? {
   if not is_joined or line_left_of(back.first, participants) != owner { return none }
 
   name = participants[owner].name
-  label = hook_label(copy rows[top..bottom + 1], Span { first: tail, last: turn }, back)
+  var own_rows = copy rows[top..bottom + 1]
+  label = hook_label(edit own_rows, Span { first: tail, last: turn }, back)
   message = Message { sender: name, receiver: name, label }
-  Hook { arrow: Arrow { message, line_number: rows[top].line_number }, bottom }
+  arrow = Arrow { message, line_number: rows[top].line_number }
+  Hook { arrow, bottom, bottom_text: own_rows[bottom - top].ink() }
 }
 
 // An arrow and its reply can look like a hook, if what's in their labels lines up like its corners.
@@ -207,8 +220,9 @@ fn are_two_arrows(out: Row, back: Row) -> Bool {
 
 fn begins_with_side(row: Row) -> Bool { row.ink() is some(span) and row.at(span.first) == '|' }
 
-// All that's written on a hook's rows. `out` and `back` are its first and last rows' lines.
-fn hook_label(take rows: List<Row>, out: Span, back: Span) -> Text {
+// Erases a hook, and returns all that's written on its rows. `out` and `back` are its first and
+// last rows' lines.
+fn hook_label(edit rows: [Row], out: Span, back: Span) -> Text {
   last = rows.size - 1
   var label = label_on(rows[0], Span { first: out.first, last: out.last - 1 })
   check_unbroken(rows[0], out)

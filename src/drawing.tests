@@ -57,6 +57,7 @@ pub type Page {
   pub name_lines: Set<Int> = Set(),
   pub edge_lines: Set<Int> = Set(),
   pub uses_box_characters: Bool,
+  hook_text: (Int, Columns)? = none,  // The line and columns of a label on a hook's last row.
   rng: random.Rng,
 }
 
@@ -195,12 +196,22 @@ fn Page.record(edit self, send: Send, line: Int) {
   @arrows.push(Arrow { message: @message(send), line_number: line + 1 })
 }
 
+// An arrow with no label can't be just below a hook's label, which could then be its own.
+fn Page.keep_clear(edit self, send: Send, left: Int, right: Int) {
+  (line, text) = @hook_text else return
+  is_below = line == @lines.size - 1 and text.left <= right and left < text.right
+  if is_below and send.label.is_empty() { _ = @add_line() }
+}
+
 fn Page.draw_straight(edit self, send: Send) -> Columns {
+  left = @columns[min(send.from, send.to)]
+  right = @columns[max(send.from, send.to)]
+  @keep_clear(send, left, right)
   label_line = @add_line()
   line = if @chance() { label_line } else { @add_line() }
   @record(send, line)
   @draw_arrow(send, line, label_line)
-  Columns { left: @columns[min(send.from, send.to)], right: @columns[max(send.from, send.to)] }
+  Columns { left, right }
 }
 
 // Draws a straight arrow over whatever is on the line.
@@ -243,6 +254,7 @@ fn Page.meet_label(edit self, line: Int, column: Int, outward: Int) {
 fn Page.draw_hook(edit self, send: Send) -> Columns {
   left = @columns[send.from]
   turn = left + 3 + @rng.below(3)
+  @keep_clear(send, left, turn)
   above = @add_line()
   top = if @chance() { above } else { @add_line() }
   @record(send, top)
@@ -255,7 +267,11 @@ fn Page.draw_hook(edit self, send: Send) -> Columns {
 
   @lines[bottom][left + 1] = :mark('<')
   if top == above {
-    @write(top + @rng.below(bottom - top + 1), turn + 2, send.label)
+    line = top + @rng.below(bottom - top + 1)
+    @write(line, turn + 2, send.label)
+    if line == bottom and not send.label.is_empty() {
+      @hook_text = (line, Columns { left: turn + 2, right: turn + 1 + width(send.label) })
+    }
   } else {
     @write(above, left + 2, send.label)
   }
