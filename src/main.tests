@@ -736,3 +736,41 @@ test "text that could label a hook or the arrow below it is refused" with scenar
   explanation = "this could label the hook or the arrow below it; move it, or put a row between"
   check_files("", drawing, log, refusal("d.txt:4:17: {explanation}"))
 }
+
+const other_style = `an arrow needs a shaft of "-", "=" or ".", and "<" or ">" as its head`
+
+test "an arrow in another style isn't lost in a frame's title" with scenarios {
+  drawing = """
+           A           B
+           |           |
+    +- opt {each("|~~ ping ~~>|", "|—— ping ——>|")}--+
+    |      |-- a ----->|  |
+    +---------------------+
+    """
+  expected = refusal("d.txt:3:4: an arrow can't share a row with a frame's edge")
+  check_files("", drawing, "A -> B: a\n", expected)
+}
+
+test "an arrow in another style isn't the next arrow's label" with scenarios {
+  row = each("|<··· ready ···|", "|--lost--x|", "|--ping--)|", "|──ping──▸|")
+  room = row.char_count() - 2
+  drawing = "A{" ".repeat(room)}B\n{row}\n|{"-".repeat(room - 1)}>|\n"
+  check_files("", drawing, "B -> A: ready\nA -> B\n", refusal("d.txt:2:2: {other_style}"))
+}
+
+test "labels and titles that only have angle brackets or dots are read" with scenarios {
+  drawing = """
+       A                B
+       |--+ check       |
+       |<-+ the cache   |
+       |-- go --------->|
+    +- loop while x > 5 ---+
+    |  |     <ack>      |  |
+    |  |<---------------|  |
+    |  |     wait…      |  |
+    |  |--------------->|  |
+    +----------------------+
+    """
+  log = "A -> A: check the cache\nA -> B: go\nB -> A: <ack>\nA -> B: wait…\n"
+  check_files("", drawing, log, matched("4 messages"))
+}
