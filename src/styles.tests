@@ -1,0 +1,135 @@
+// Draws arrows in styles that aren't read, wherever text is allowed. Each has to be refused, and
+// ordinary text in the same places has to be read.
+import random
+import unicode
+import ./diagram
+
+const strokes = "-=.~_*#^:·…⎯‐—─•∙⋯≈⇢－"
+
+const heads: List<Text> = [
+  ">", ">>", "▶", "▸", "➤", "⇒", "›", "»", ")", "))", "\\", "x", "X", "o", "＞",
+]
+
+fn mirrored(text: Str) -> Text {
+  text.char_list()
+    .reversed()
+    .map(character => match character {
+      '>' => "<"
+      '▶' => "◀"
+      ')' => "("
+      else => "{character}"
+    })
+    .join("")
+}
+
+fn any_arrow(edit rng: random.Rng) -> Text {
+  stroke = "{strokes.char_list()[rng.below(strokes.char_count())]}"
+  head = heads[rng.below(heads.size)]
+  fewest = if head is ">" | ">>" | "▶" { 1 } else { 2 }
+  gap = ["", "", " "][rng.below(3)]
+  shafts = List.filled_by(2, _ => List.filled(fewest + rng.below(3), stroke).join(gap))
+  has_two_heads = fewest == 2 and rng.below(4) == 0
+  arrow = (if has_two_heads { mirrored(head) } else { "" })
+    + shafts.join(["", "ping", " ping ", " a b ", " [注] "][rng.below(5)])
+    + head
+  if rng.below(2) == 0 { mirrored(arrow) } else { arrow }
+}
+
+type Place = above_arrow | after_label | beside_hook | top_edge | divider
+
+// A drawing whose fourth line has `text`, which fills the room between the lines of B and C.
+// `lines` are what's drawn at those two.
+fn drawing_with(text: Str, place: Place, lines: Str = "||") -> Text {
+  room = unicode.display_width(text)
+  between = "{lines[..1]}{text}{lines[1..]}"
+  blank = " ".repeat(room)
+  shaft = "-".repeat(room)
+  rows: List<Text> = match place {
+    :above_arrow => ["", "  |       {between}", "  |-------|{shaft}>"]
+    :after_label => ["", "  |    hi {between}", "  |-------|{shaft}>"]
+    :beside_hook => ["", "  |--+    {between}", "  |<-+"]
+    :top_edge => ["", "+- opt ---{between}--+", "+----------{shaft}---+"]
+    :divider => ["+- alt ----{shaft}---+", "+- else --{between}--+", "+----------{shaft}---+"]
+  }
+
+  "  A       B{blank}C\n  |       |{blank}|\n{rows.join("\n")}"
+}
+
+fn expect_refused(drawing: Str) {
+  _ = diagram.read(drawing) catch e {
+    expect e.position.line_number == 4
+    return
+  }
+
+  Console.print(drawing)
+  panic("the arrow was lost")
+}
+
+test "an arrow in any style, from one line to another, is never a label or a title" (seed: u64) {
+  var rng = random.new(seed)
+  for _ in 0..10 {
+    text = " ".repeat(rng.below(2)) + any_arrow(edit rng) + " ".repeat(rng.below(2))
+    for place in Place.all { expect_refused(drawing_with(text, place)) }
+  }
+}
+
+test "such an arrow isn't a title, even if the edge hides its lines" {
+  arrow = each("~~ ping ~~>", "<··· ready ···", "——ping——x")
+  expect_refused(drawing_with(arrow, each(Place.top_edge, :divider), each("|-", "-|", "--", "++")))
+}
+
+test "in brackets, such an arrow is part of a title" {
+  arrow = each("~~ ping ~~>", "<··· ready ···", "--lost--x")
+  (text, lines) = each((arrow, "[]"), ("[{arrow}]", "||"))
+  expect diagram.read(drawing_with(text, :top_edge, lines)).frames.size == 1
+}
+
+test "ordinary text is read, even if it fills the room between two lines" {
+  text = each(
+    "<ack>",
+    "<<start>>",
+    "</a><b/>",
+    "<?xml?>",
+    "wait…",
+    "…wait…",
+    "1. wait...",
+    "x > 5",
+    "«create»",
+    "__init__",
+    "**bold**",
+    "--dry-run",
+    "--all -x",
+    "./a.o",
+    "/users/*",
+    "C++",
+    "x--",
+    "(...)",
+    `"hi".`,
+    `{*} a {*}`,
+    `{"a":{b}}`,
+    "「注文」。",
+    "book",
+    "oops",
+  )
+  padded = each(text, " {text} ")
+  found = diagram.read(drawing_with(padded, :above_arrow)).arrows
+  expect found.filter_map(arrow => arrow?.message.label) == ["{text}"]
+  expect diagram.read(drawing_with(padded, each(Place.top_edge, :divider))).frames.size == 1
+}
+
+test "an ordinary title is read, wherever it falls against the lines" {
+  stroke: u8 = each('-', '=')
+  title = each("loop while x > 5", "loop while 5 < x", "loop a != b", "opt (retry)", "opt ready ?")
+  edge = " {title} ".pad_start(each(20..44), stroke).pad_end(50, stroke)
+
+  // A line may show wherever there's no writing.
+  var top = "+{edge}+".into_bytes()
+  if each(false, true) {
+    for column in [2, 14, 26] {
+      if top[column] == ' ' or top[column - 1..column + 1] == [stroke, stroke] { top[column] = '|' }
+    }
+  }
+
+  header = "  A           B           C\n  |           |           |"
+  expect diagram.read("{header}\n{top.utf8_lossy()}\n+{"-".repeat(50)}+").frames.size == 1
+}
