@@ -16,6 +16,7 @@
 5. Nothing that I drew is silently dropped. What can't be read is rejected with its position.
 6. No message that I logged, and no label or arrow that I drew, is silently taken for a comment.
 7. An arrow that I drew on a frame's edge, with its head outside square brackets, is never lost.
+   Here and in rule 5, an arrow in another style is only known as far as README.md's rule goes.
 8. With `--each`, every conversation is counted once, and gets the verdict that it would get alone,
    however the others are mixed in.
 9. With `--retries`, sending a message again, straight after itself, never turns a match into a
@@ -59,8 +60,11 @@
   of the arrow. So `cat -` goes above a `--->` arrow, or in a `===>` one.
 - On a participant's line, a `+` beside a `-`, or between two dashes, is a crossing and not text. A
   `|` there is always the line, and parts a label's words as a space does.
-- A label is rejected if it runs from one line to another and looks like an arrow in some other
-  style, such as `|~~~>|`.
+- Besides README.md's rule for other styles, a label is rejected if it runs from one line to another,
+  with `<` or `>` at one end and any of `-`, `=`, `.`, `~`, `_` or a long dash at the other, and one
+  of those or a space behind the head, as in `|- hello >|`.
+- On an edge, an arrow in another style is refused even if the edge hides its lines, unless its shaft
+  is of `-`, `=` or `.`, like an edge's own.
 - A comment may be indented with tabs, which stop every eight columns.
 - With `--values`, spacing still doesn't matter once a label is filled in. So `a {*} b` fits `a b`,
   but not `ab`.

@@ -172,6 +172,13 @@ its line and column.
 | `loop` | any number of times, including none |
 | `alt` | in exactly one of its branches, which `+- else -+`, `+- [condition] -+` or `+---+` divide |
 
+**An arrow in another style** is refused, even where a label or a title could be. It's known by its
+shape: text that runs from one line to another, with a head at an end, and whose shaft begins and ends
+with the same symbol twice, as in `|--lost--x|`. A head is another symbol, an `x` or an `o`. If the only
+head is `<` or `>`, once is enough, as in `|<· ready ·|`. That's the limit of the rule. An arrow such
+as `|-lost-x|` or `|== ping ··>|`, or one that stops short of a line or covers it, can still be taken
+for a label or a title. If a real label has that shape, leave two spaces between it and a line.
+
 Frames that overlap are refused. But an overlap that's also the picture of a good diagram is read as
 that diagram, with no warning. For example, `+- else ++ opt -+` is read as one divider and its title.
 
@@ -245,8 +252,10 @@ Only tested:
   that the picture leaves unclear.
 - That nothing drawn is dropped. If a damaged drawing isn't refused, all the letters outside its
   names and frames' edges have to be in labels, and one slip may not change an arrow's ends, a frame
-  or a branch. A second arrow on a row has to be refused. But an arrow in a style that isn't listed
-  above can be taken for a label or a frame's title, as REVIEWS.md shows.
+  or a branch. A second arrow on a row has to be refused.
+- That an arrow in another style is refused, within the limit above, and that ordinary labels and
+  titles aren't. Shafts and heads are mixed at random, and drawn wherever text may be.
+- That a hook never takes the label of the arrow below it. Text is put at every place on its rows.
 - That no message, label or arrow is taken for a comment. Lines are ended in every way, and a `#` is
   put on any line of a drawing, at any indent.
 - That a condition in brackets never changes a frame, and that an arrow on an edge is refused. Both

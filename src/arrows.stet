@@ -3,6 +3,7 @@ import ./grid { Row, Span, is_stroke, reach }
 import ./messages { Message }
 import ./participants { Participant, are_distinct }
 import ./routes { Arrow }
+import ./styles
 
 // A label with one of these in it is more likely a broken arrow, or two arrows on one row.
 const line_fragments: List<Text> = ["|", "---", " -- ", "- -", "===", "....", "+-", "-+"]
@@ -339,6 +340,13 @@ fn label_text(row: Row, span: Span) -> Text {
   }
 
   check_unbroken(row, span)
+  if styles.has_other_arrow(row, span) {
+    fail row.mistake(
+      span.first,
+      `an arrow needs a shaft of "-", "=" or ".", and "<" or ">" as its head`,
+    )
+  }
+
   row.words(span.first, span.last)
 }
 

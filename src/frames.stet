@@ -3,6 +3,7 @@
 // Frames that overlap are drawn over one another, so this goes by their corners alone. Whether the
 // rest of a frame is whole is only asked once they're known to nest.
 import ./grid { BadDrawing, Position, Row, Span, is_stroke, reach }
+import ./styles
 
 pub table Kind | keyword: Str {
   repeated     | "loop"
@@ -381,7 +382,10 @@ fn check_sides(row: Row, frame: Frame, name: Str) {
 
 fn check_edge(row: Row, frame: Frame, lines: [Int], is_top: Bool) {
   text = edge_text(row, frame.left, frame.right) else return
-  if grid.has_arrowhead(row.marks) or points_at_line(row, text, lines) {
+  has_arrow = grid.has_arrowhead(row.marks)
+    or points_at_line(row, text, lines)
+    or styles.has_other_arrow(row, Span { first: frame.left, last: frame.right }, lines)
+  if has_arrow {
     fail row.mistake(text.first, "an arrow can't share a row with a frame's edge")
   }
 

@@ -135,13 +135,13 @@ pub fn Row.erase(edit self, first: Int, last: Int) {
   for column in first..=last { @marks[column] = ' ' }
 }
 
-// Gives the mark of a letter to all that's inside a matched pair of square brackets.
+// Makes all that's inside a matched pair of square brackets read as the letter "a".
 pub fn Row.mask_brackets(edit self) {
   var open = List<Int>()
   for column in 0..@marks.size {
     if @marks[column] == '[' { open.push(column) }
     if @marks[column] == ']' and open.pop() is some(start) {
-      for inside in start + 1..column { @marks[inside] = 'x' }
+      for inside in start + 1..column { @marks[inside] = 'a' }
     }
   }
 }
@@ -151,6 +151,14 @@ pub fn Row.is_erased(self, column: Int) -> Bool {
 }
 
 pub fn Row.drawn(self, column: Int) -> Str { @source[@offsets[column]..@offsets[column + 1]] }
+
+// The mark, except that an "x" gives way to the character that it stands for.
+pub fn Row.character(self, column: Int) -> Char {
+  if @at(column) != 'x' { return Char(@at(column)) }
+
+  // A wide character is drawn in its first column.
+  @drawn(column).chars.first() else @character(column - 1)
+}
 
 // Whether a "+" was drawn here, even if it has since been erased with a line.
 pub fn Row.had_plus(self, column: Int) -> Bool {

@@ -28,7 +28,7 @@ test "what's erased is no longer read" {
 test "only what's between matched brackets is masked" {
   var row = read_row("]> [->] [> [[<]-] >", 1)
   row.mask_brackets()
-  expect row.marks == "]> [xx] [> [xxxx] >".bytes
+  expect row.marks == "]> [aa] [> [aaaa] >".bytes
 }
 
 test "a tab or an escape is refused where it stands" {

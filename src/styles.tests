@@ -25,10 +25,13 @@ fn mirrored(text: Str) -> Text {
 fn any_arrow(edit rng: random.Rng) -> Text {
   stroke = "{strokes.char_list()[rng.below(strokes.char_count())]}"
   head = heads[rng.below(heads.size)]
-  fewest = if head is ">" | ">>" | "▶" { 1 } else { 2 }
+  is_pointed = head is ">" | ">>" | "▶"
+  if is_pointed and "-=.─".contains(stroke) { return any_arrow(edit rng) }  // That style is read.
+
+  fewest = if is_pointed { 1 } else { 2 }
   gap = ["", "", " "][rng.below(3)]
   shafts = List.filled_by(2, _ => List.filled(fewest + rng.below(3), stroke).join(gap))
-  has_two_heads = fewest == 2 and rng.below(4) == 0
+  has_two_heads = not is_pointed and rng.below(4) == 0
   arrow = (if has_two_heads { mirrored(head) } else { "" })
     + shafts.join(["", "ping", " ping ", " a b ", " [注] "][rng.below(5)])
     + head
