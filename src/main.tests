@@ -774,3 +774,10 @@ test "labels and titles that only have angle brackets or dots are read" with sce
   log = "A -> A: check the cache\nA -> B: go\nB -> A: <ack>\nA -> B: wait…\n"
   check_files("", drawing, log, matched("4 messages"))
 }
+
+test "a zero-width space or a byte-order mark doesn't make two labels differ" with scenarios {
+  unseen = each("\u{200b}", "\u{feff}")
+  drawing = "A            B\n|-- hi{unseen} ----->|\n|<- ok ------|\n"
+  log = "A -> B: hi{unseen}\n\u{feff}B -> A: o\u{200b}k\n"
+  check_files("", drawing, log, matched("2 messages"))
+}
