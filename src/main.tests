@@ -781,3 +781,36 @@ test "a zero-width space or a byte-order mark doesn't make two labels differ" wi
   log = "A -> B: hi{unseen}\n\u{feff}B -> A: o\u{200b}k\n"
   check_files("", drawing, log, matched("2 messages"))
 }
+
+// Puts them anywhere between two characters, or at either end.
+fn with_unseen(edit rng: random.Rng, text: Str) -> Text {
+  var characters = text.char_list()
+  for _ in 0..[1, 5, text.size][rng.below(3)] {
+    characters.insert(rng.below(characters.size + 1), ['\u{200b}', '\u{feff}'][rng.below(2)])
+  }
+
+  characters.map(character => "{character}").join("")
+}
+
+test "zero-width spaces and byte-order marks change nothing, wherever they are" (seed: u64)
+    with scenarios {
+  var rng = random.new(seed)
+  accents = "# a note\r\n\r\nA            B\r\n│── cafe\u{301} ───▶│\r\n"
+  (options, drawing, log) = each(
+    ("", shop.utf8_lossy(), good_log.utf8_lossy()),
+    ("", shop.utf8_lossy(), bad_log.utf8_lossy()),
+    ("--retries", shop.utf8_lossy(), retried_log.utf8_lossy()),
+    ("--values --each", orders_example.utf8_lossy(), orders_log.utf8_lossy()),
+    ("", accents, "\r\n # a note\r\nA -> B: cafe\u{301}\r\n"),
+    ("", accents, "A --> B: cafe\u{301}"),
+    ("", accents + "  # too far right", ""),
+  )
+
+  with_tool(drawing, () => {
+    write_file("log", log)
+    expected = run_command("{options} flow log")
+    write_file("flow", with_unseen(edit rng, drawing))
+    write_file("log", with_unseen(edit rng, log))
+    expect run_command("{options} flow log") == expected
+  })
+}
