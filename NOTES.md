@@ -23,6 +23,7 @@
    mismatch.
 10. Without `--retries`, every message needs an arrow of its own, even a repeat.
 11. A hook never silently takes the label of the arrow just below it.
+12. Putting U+200B or U+FEFF anywhere in either file never changes the verdict.
 
 ## Other rules
 - The notation, for the drawing and for the log, is README.md's.

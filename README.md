@@ -58,6 +58,7 @@ of the diagram to the bottom. A line that begins with `#` is a comment.
 
 Both files are UTF-8, and in both, blank lines and comments are skipped. Lines end in LF or CRLF. A
 line that has a carriage return with writing on both sides of it is refused, even if it's a comment.
+Zero-width spaces (U+200B) and byte-order marks (U+FEFF) are ignored, wherever they are.
 
 ## Values and conversations
 Two options, which work alone or together, are for real logs. This is examples/orders.txt:
@@ -258,6 +259,7 @@ Only tested:
 - That a hook never takes the label of the arrow below it. Text is put at every place on its rows.
 - That no message, label or arrow is taken for a comment. Lines are ended in every way, and a `#` is
   put on any line of a drawing, at any indent.
+- That U+200B and U+FEFF change nothing. They're scattered through both files at random.
 - That a condition in brackets never changes a frame, and that an arrow on an edge is refused. Both
   are drawn at random against the participants' lines.
 - That a frame with a side on a line is found, and named by its top left corner.

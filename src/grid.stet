@@ -67,7 +67,9 @@ fn position_after(start: Str, line_number: Int) -> Position {
   Position { line_number, column: column + 1 }
 }
 
-fn lines_of(drawing: Str) -> List<Str> { drawing.trim_prefix("\u{feff}").lines() }
+fn lines_of(drawing: Str) -> List<Text> {
+  drawing.lines().map(line => messages.without_unseen(line))
+}
 
 fn is_comment(line: Str) -> Bool { unicode.trim(line).starts_with("#") }
 

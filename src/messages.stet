@@ -16,6 +16,13 @@ pub table BadLine | explanation: Str {
 // Removes the differences that a reader can't see: spacing, and how accents are encoded.
 pub fn normalize(text: Str) -> Text { unicode.nfc(unicode.words(text).join(" ")) }
 
+// Pasted text can have a zero-width space or a byte-order mark anywhere. A line of either file
+// loses them before anything else looks at it.
+pub fn without_unseen(line: Str) -> Text {
+  if not (line.bytes.has(0xe2) or line.bytes.has(0xef)) { return line }  // Their first bytes.
+  line.replace("\u{200b}", "").replace("\u{feff}", "")
+}
+
 // Whether a line of the log could have this name as its sender and as its receiver.
 pub fn is_loggable_name(name: Str) -> Bool {
   not (name.is_empty() or name.starts_with("#") or name.contains(":") or name.contains("->"))
@@ -30,11 +37,12 @@ pub fn find_inner_return(line: Str) -> Int? {
 }
 
 // Reads "Sender -> Receiver: label". Returns none for a blank line or a comment.
-pub fn parse_line(line: [u8]) -> Message? { parse_message(try content(line)) }
+pub fn parse_line(line: [u8]) -> Message? { parse_message(try content(decode(line))) }
 
 // The same for "anything [id] Sender -> Receiver: label".
 pub fn parse_tagged_line(line: [u8]) -> Tagged? {
-  (before, some(after)) = (try content(line)).cut_text("->") else fail BadLine.no_id
+  text = decode(line)
+  (before, some(after)) = (try content(text)).cut_text("->") else fail BadLine.no_id
   words = unicode.words(before)
   index = words.find_last_where(word => word.starts_with("[") and word.ends_with("]"))
     else fail BadLine.no_id
@@ -45,8 +53,10 @@ pub fn parse_tagged_line(line: [u8]) -> Tagged? {
   Tagged { id: unicode.nfc(id), message: parse_message("{sender}->{after}") }
 }
 
-fn content(line: [u8]) -> Str? {
-  text = unicode.trim(line.utf8() else fail BadLine.not_utf8)
+fn decode(line: [u8]) -> Text { without_unseen(line.utf8() else fail BadLine.not_utf8) }
+
+fn content(line: Str) -> Str? {
+  text = unicode.trim(line)
   if find_inner_return(text) is not none { fail BadLine.inner_return }
   if text.is_empty() or text.starts_with("#") { return none }
   text
