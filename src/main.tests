@@ -814,3 +814,10 @@ test "zero-width spaces and byte-order marks change nothing, wherever they are" 
     expect run_command("{options} flow log") == expected
   })
 }
+
+test "a line with another kind of arrow is unreadable, and names nobody" with scenarios {
+  line = "B {each("-->", "->>", "<->")} A: ok"
+  expected = refusal("l.log:2: expected a message, such as \"Client -> Server: hello\"")
+  check_files("", greeting, "A -> B: hi\n{line}\n", expected)
+  check_files("--each", greeting, "[a] A -> B: hi\n[a] {line}\n", expected)
+}
