@@ -55,3 +55,20 @@ test "what follows an id has to be a message, and is never a comment" {
   expect parse_tagged_line("x\r[a] A -> B") fails BadLine.inner_return
   expect parse_tagged_line(concat([[0xff], " [a] A -> B"])) fails BadLine.not_utf8
 }
+
+test "an arrow is just \"->\", and a name only has its marks if a space parts them" {
+  sender = "A" + each("", "-", "--", "<", " <<", " -", ">")
+  receiver = each("", ">", ">> ", "-", "<") + "B"
+  (before, after) = (each("", " ", "\u{a0}"), each("", "\t"))
+  label = each("", "a --> b ->> c <-> d")
+  line = "{sender}{before}->{after}{receiver}: {label}"
+
+  if ["-->", "<->", "->>"].any(arrow => line.cut(':').0.contains(arrow)) {
+    expect parse_line(line) fails BadLine.not_a_message
+    expect parse_tagged_line("[r] {line}") fails BadLine.not_a_message
+  } else {
+    message = Message { sender, receiver, label }
+    expect parse_line(line) == message
+    expect parse_tagged_line("[r] {line}") == Tagged { id: "r", message }
+  }
+}
