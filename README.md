@@ -56,6 +56,9 @@ Each line is `Sender -> Receiver: label`, or `Sender -> Receiver` for an arrow w
 three parts have to equal the arrow's, apart from spacing. The log has to go all the way from the top
 of the diagram to the bottom. A line that begins with `#` is a comment.
 
+A line is unreadable if its `->` has `-` or `<` straight before it, or `>` straight after, as in
+`A --> B`, `A <-> B` or `A ->> B`. A label may hold these, and `A- -> B` is from a sender named `A-`.
+
 Both files are UTF-8, and in both, blank lines and comments are skipped. Lines end in LF or CRLF. A
 line that has a carriage return with writing on both sides of it is refused, even if it's a comment.
 Zero-width spaces (U+200B) and byte-order marks (U+FEFF) are ignored, wherever they are.

@@ -50,7 +50,8 @@ pub fn parse_tagged_line(line: [u8]) -> Tagged? {
   if id.is_empty() { fail BadLine.no_id }
 
   sender = words[index + 1..].join(" ")
-  Tagged { id: unicode.nfc(id), message: parse_message("{sender}->{after}") }
+  (_, gap) = unicode.split_suffix_where(before, character => character.is_space())
+  Tagged { id: unicode.nfc(id), message: parse_message("{sender}{gap}->{after}") }
 }
 
 fn decode(line: [u8]) -> Text { without_unseen(line.utf8() else fail BadLine.not_utf8) }
@@ -65,6 +66,9 @@ fn content(line: Str) -> Str? {
 fn parse_message(text: Str) -> Message {
   (names, label) = text.cut(':')
   (before, some(after)) = names.cut_text("->") else fail BadLine.not_a_message
+  is_other_arrow = before.ends_with("-") or before.ends_with("<") or after.starts_with(">")
+  if is_other_arrow { fail BadLine.not_a_message }
+
   sender = normalize(before)
   receiver = normalize(after)
   if not (is_loggable_name(sender) and is_loggable_name(receiver)) { fail BadLine.not_a_message }
