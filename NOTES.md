@@ -1,9 +1,5 @@
 # Notes
 
-## Open questions
-- With `--each --retries`, does another conversation's message, logged between a message and its
-  repeat, count as "some other message"? It's taken not to, since rule 8 would break if it did.
-
 ## Rules that must always hold
 1. My log passes if, and only if, some route through the frames accounts for every message in order.
    With `--values`, it has to be one route, with values that agree along it. With `--retries`, a
