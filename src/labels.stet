@@ -163,12 +163,15 @@ fn past_piece(ways: Set<Partial>, piece: Piece, rest: [Piece], label: Str) -> Se
   proved require every from in ways { 0 <= from.end <= label.size }
   claim is_past(result, ways, piece, rest, label)
 
-  stops = if piece is :anything | :named(_) { stops_before(rest, label) } else { [] }
+  is_free = piece is :anything
+    or (piece is :named(placeholder)
+      and ways.any(from => find(from.values, placeholder.name) is none))
+  stops = if is_free { stops_before(rest, label) } else { [] }
 
   // The next {*} can take whatever this one leaves, so this one needn't try each later stop.
   if piece is :anything and has_star_next(rest) { return to_first_stops(ways, rest, label, stops) }
 
-  colons = if piece is :named(_) { colons_after_quotes(label) } else { [] }
+  colons = if is_free and piece is :named(_) { colons_after_quotes(label) } else { [] }
   var further = Set<Partial>()
   for from in ways {
     invariant every to in further {
@@ -233,7 +236,7 @@ fn add_past(
   colons: [Int],
 ) {
   proved require 0 <= from.end <= label.size and are_stops(stops, label)
-  proved require piece is not :named(_) or are_colons(colons, label)
+  proved require if piece is :named(_) and is_open(piece, from.values) { are_colons(colons, label) }
   proved require has_longer(ways, piece, label, stops)
   claim every to: Partial {
     ways.has(to) == ((old ways).has(to) or is_added(piece, label, stops, from, to))

@@ -41,17 +41,25 @@ pub fn parse_line(line: [u8]) -> Message? { parse_message(try content(decode(lin
 
 // The same for "anything [id] Sender -> Receiver: label".
 pub fn parse_tagged_line(line: [u8]) -> Tagged? {
-  text = decode(line)
-  (before, some(after)) = (try content(text)).cut_text("->") else fail BadLine.no_id
-  words = unicode.words(before)
-  index = words.find_last_where(word => word.starts_with("[") and word.ends_with("]"))
-    else fail BadLine.no_id
-  id = words[index][1..words[index].size - 1]
-  if id.is_empty() { fail BadLine.no_id }
+  decoded = decode(line)
+  text = try content(decoded)
+  var end = text.bytes.find_bytes("->") else fail BadLine.no_id
+  loop {
+    (before, word) = last_word(text[..end])
+    if word.is_empty() or word == "[]" { fail BadLine.no_id }
+    if word.starts_with("[") and word.ends_with("]") {
+      id = unicode.nfc(word[1..word.size - 1])
+      return Tagged { id, message: parse_message(text[before.size + word.size..]) }
+    }
 
-  sender = words[index + 1..].join(" ")
-  (_, gap) = unicode.split_suffix_where(before, character => character.is_space())
-  Tagged { id: unicode.nfc(id), message: parse_message("{sender}{gap}->{after}") }
+    end = before.size
+  }
+}
+
+// What comes before the last word, and that word.
+fn last_word(text: Str) -> (Str, Str) {
+  (trimmed, _) = unicode.split_suffix_where(text, character => character.is_space())
+  unicode.split_suffix_where(trimmed, character => not character.is_space())
 }
 
 fn decode(line: [u8]) -> Text { without_unseen(line.utf8() else fail BadLine.not_utf8) }

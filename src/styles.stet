@@ -11,15 +11,17 @@ import ./grid { Row, Span, is_stroke, reach }
 pub fn has_other_arrow(row: Row, span: Span, lines: [Int] = []) -> Bool {
   for tip in span.first..=span.last {
     if not may_be_head(row, tip) { continue }
-    if [-1, 1].any(outward => ends_other_arrow(row, span, lines, tip, outward)) { return true }
+
+    for outward in [-1, 1] {
+      if not reaches_line(row, lines, tip, outward) { continue }
+      if ends_other_arrow(row, span, lines, tip, outward) { return true }
+    }
   }
 
   false
 }
 
 fn ends_other_arrow(row: Row, span: Span, lines: [Int], tip: Int, outward: Int) -> Bool {
-  if row.character(tip + outward) == row.character(tip) { return false }
-
   is_pointed = row.at(tip) == if outward < 0 { '<' } else { '>' }
   var neck = past_head(row, tip, inward: -outward)
   if is_pointed and row.at(neck) == ' ' { neck -= outward }
@@ -44,12 +46,16 @@ fn ends_other_arrow(row: Row, span: Span, lines: [Int], tip: Int, outward: Int) 
   false
 }
 
-// Any symbol may be a head, but for those that lines and frames are drawn with.
-fn may_be_head(row: Row, column: Int) -> Bool {
+// An "x", an "o", or any symbol that isn't part of a frame's edge or of a condition's brackets.
+const head_marks = ascii_set_where(mark => {
+  mark is 'x' | 'X' | 'o' | 'O' or not (mark.is_letter() or mark.is_digit() or " -=.+|[]".has(mark))
+})
+
+inline fn may_be_head(row: Row, column: Int) -> Bool {
+  if not head_marks.has(row.at(column)) { return false }
+
   character = row.character(column)
-  character is 'x' | 'X' | 'o' | 'O'
-    or (character is not ('-' | '=' | '.' | '+' | '|' | '[' | ']')
-      and unicode.is_punctuation_or_symbol(character))
+  character <= '~' or unicode.is_punctuation_or_symbol(character)
 }
 
 // Steps over a head, if there is one. It may be repeated, as in ">>".
