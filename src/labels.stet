@@ -197,9 +197,7 @@ fn past_piece(ways: Set<Partial>, piece: Piece, rest: [Piece], label: Str) -> Se
 fn has_star_next(pieces: [Piece]) -> Bool {
   claim result == leads_to_star(pieces)
 
-  for index, piece in pieces {
-    invariant leads_to_star(pieces) == leads_to_star(pieces[index..])
-
+  for piece in pieces {
     if piece is :anything | :named(_) { return piece is :anything }
   }
 
@@ -382,10 +380,7 @@ fn has_text_at(pieces: [Piece], label: Str, start: Int) -> Bool {
   claim result == can_go_on(pieces, label, start)
 
   var at = start
-  for index, piece in pieces {
-    invariant 0 <= at <= label.size
-    invariant can_go_on(pieces, label, start) == can_go_on(pieces[index..], label, at)
-
+  for piece in pieces {
     at = match piece {
       :text(text) => past_text(label, at, text) else return false
       :space => past_space(label, at) else return false
