@@ -68,7 +68,7 @@ fn position_after(start: Str, line_number: Int) -> Position {
 }
 
 fn lines_of(drawing: Str) -> List<Text> {
-  drawing.lines().map(line => messages.without_unseen(line))
+  messages.without_unseen(drawing).lines().map(line => copy line)
 }
 
 fn is_comment(line: Str) -> Bool { unicode.trim(line).starts_with("#") }

@@ -16,12 +16,9 @@ pub table BadLine | explanation: Str {
 // Removes the differences that a reader can't see: spacing, and how accents are encoded.
 pub fn normalize(text: Str) -> Text { unicode.nfc(unicode.words(text).join(" ")) }
 
-// Pasted text can have a zero-width space or a byte-order mark anywhere. A line of either file
-// loses them before anything else looks at it.
-pub fn without_unseen(line: Str) -> Text {
-  if not (line.bytes.has(0xe2) or line.bytes.has(0xef)) { return line }  // Their first bytes.
-  line.replace("\u{200b}", "").replace("\u{feff}", "")
-}
+// Pasted text can have a zero-width space or a byte-order mark anywhere. Both files lose them
+// before anything else looks at a line.
+pub fn without_unseen(text: Str) -> Text { text.replace("\u{200b}", "").replace("\u{feff}", "") }
 
 // Whether a line of the log could have this name as its sender and as its receiver.
 pub fn is_loggable_name(name: Str) -> Bool {
@@ -37,12 +34,20 @@ pub fn find_inner_return(line: Str) -> Int? {
 }
 
 // Reads "Sender -> Receiver: label". Returns none for a blank line or a comment.
-pub fn parse_line(line: [u8]) -> Message? { parse_message(try content(decode(line))) }
+pub fn parse_line(line: [u8]) -> Message? { parse_with(line, parse_message) }
 
 // The same for "anything [id] Sender -> Receiver: label".
-pub fn parse_tagged_line(line: [u8]) -> Tagged? {
-  decoded = decode(line)
-  text = try content(decoded)
+pub fn parse_tagged_line(line: [u8]) -> Tagged? { parse_with(line, parse_tagged) }
+
+fn parse_with<T: Owned>(line: [u8], parse: fn(Str) -> T fails BadLine) -> T? {
+  text = line.utf8() else fail BadLine.not_utf8
+
+  // Most lines needn't be copied, since they lack the first byte of either unseen character.
+  if not (line.has(0xe2) or line.has(0xef)) { return parse(try content(text)) }
+  parse(try content(without_unseen(text)))
+}
+
+fn parse_tagged(text: Str) -> Tagged {
   var end = text.bytes.find_bytes("->") else fail BadLine.no_id
   loop {
     (before, word) = last_word(text[..end])
@@ -61,8 +66,6 @@ fn last_word(text: Str) -> (Str, Str) {
   (trimmed, _) = unicode.split_suffix_where(text, character => character.is_space())
   unicode.split_suffix_where(trimmed, character => not character.is_space())
 }
-
-fn decode(line: [u8]) -> Text { without_unseen(line.utf8() else fail BadLine.not_utf8) }
 
 fn content(line: Str) -> Str? {
   text = unicode.trim(line)
