@@ -57,11 +57,11 @@
   of the arrow. So `cat -` goes above a `--->` arrow, or in a `===>` one.
 - On a participant's line, a `+` beside a `-`, or between two dashes, is a crossing and not text. A
   `|` there is always the line, and parts a label's words as a space does.
-- Besides README.md's rule for other styles, a label is rejected if it runs from one line to another,
-  with `<` or `>` at one end and any of `-`, `=`, `.`, `~`, `_` or a long dash at the other, and one
-  of those or a space behind the head, as in `|- hello >|`.
-- On an edge, an arrow in another style is refused even if the edge hides its lines, unless its shaft
-  is of `-`, `=` or `.`, like an edge's own.
+- Besides README.md's rule for other styles, a label is rejected if it runs from line to line, with
+  `<` or `>` at one end and any of `-`, `=`, `.`, `~`, `_` or a long dash at the other, and one of
+  those or a space behind the head, as in `|- hello >|`.
+- On an edge, an arrow in another style is refused even if the edge hides its lines, unless its
+  shaft is of `-`, `=` or `.`, like an edge's own.
 - A comment may be indented with tabs, which stop every eight columns.
 - With `--values`, spacing still doesn't matter once a label is filled in. So `a {*} b` fits `a b`,
   but not `ab`.

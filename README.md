@@ -112,7 +112,7 @@ Every set of values that a later arrow could use is kept. So a diagram is slow i
 could each have several values, and are all used again. Even one name that's used again can be slow,
 or take gigabytes, if it could have thousands of values:
 - **They stay possible through a long loop,** as when `accept {id}` may name any `offer {id}` before
-  it. Each message is tried once for each value, so 8,000 offers take about 15 seconds.
+  it. Each later message is tried once for each value, so 8,000 offers take about 15 seconds.
 - **Nothing says where a value ends,** as with `{*}{id}{*}` on a long word, or `{*},{id},{*}` on a
   long list with no spaces. Every stretch is then a value.
 - **A `{*}` and then a name come after it in its label,** as in `{*} {id} {*} {n} done`. Each value
@@ -177,11 +177,12 @@ its line and column.
 | `alt` | in exactly one of its branches, which `+- else -+`, `+- [condition] -+` or `+---+` divide |
 
 **An arrow in another style** is refused, even where a label or a title could be. It's known by its
-shape: text that runs from one line to another, with a head at an end, and whose shaft begins and ends
-with the same symbol twice, as in `|--lost--x|`. A head is another symbol, an `x` or an `o`. If the only
-head is `<` or `>`, once is enough, as in `|<· ready ·|`. That's the limit of the rule. An arrow such
-as `|-lost-x|` or `|== ping ··>|`, or one that stops short of a line or covers it, can still be taken
-for a label or a title. If a real label has that shape, leave two spaces between it and a line.
+shape: text that runs from one line to another, with a head at an end, and whose shaft begins and
+ends with the same symbol twice, as in `|--lost--x|`. A head is another symbol, an `x` or an `o`. If
+the only head is `<` or `>`, once is enough, as in `|<· ready ·|`. That's the limit of the rule. An
+arrow such as `|-lost-x|` or `|== ping ··>|`, or one that stops short of a line or covers it, can
+still be taken for a label or a title. If a real label has that shape, leave two spaces between it
+and a line.
 
 Frames that overlap are refused. But an overlap that's also the picture of a good diagram is read as
 that diagram, with no warning. For example, `+- else ++ opt -+` is read as one divider and its title.
@@ -192,9 +193,9 @@ A message to oneself is a hook:
     |  | check the cache
     |<-+
 
-Any text on a hook's rows is its label, however far to the right. But if text on its last row is just
-above an arrow that has no label of its own, it could be either's, and the drawing is refused at that
-text. Move the text to another row, or put a row with just the lines between the two.
+Any text on a hook's rows is its label, however far to the right. But if text on its last row is
+just above an arrow that has no label of its own, it could be either's, and the drawing is refused
+at that text. Move the text to another row, or put a row with just the lines between the two.
 
 ## What's proved, and what's tested
 The proofs cover the judging, from the arrows, frames and messages that were read to the verdict.
@@ -224,8 +225,8 @@ Proved of `--values`, one part at a time. That the command puts these parts toge
 diagram's arrows and loops, is only tested.
 - A log matches exactly when one route, with its own values, accounts for every message in order.
 - Allowing placeholders changes no route, and loses no arrow.
-- Every way to split a message's label among an arrow's placeholders is tried, and no other way
-  counts. A name that has a value fits only that value.
+- Every way to split a message's label among an arrow's placeholders counts, and no other way does.
+  A value that's taken has no space, `/` or `":`. A name that has a value fits only that value.
 - A value lasts for every later use of its name in the same turn of its loop, and is gone when that
   turn ends. One that's taken outside any loop lasts for every later use.
 
@@ -269,6 +270,8 @@ Only tested:
 - Finding the placeholders in a label, filling in values for the report, and that spacing doesn't
   matter once a label is filled in. Random labels, and random drawings that have them, are compared
   with a slow model.
+- That one name's values don't multiply the work, when only text and `{*}` follow it in its label.
+  The ways are counted on random labels, and a script runs 1,000 JSON items and 4,000 words.
 - That `--each` prints the report that a conversation would get alone, with the file's line numbers.
   Conversations are mixed at random, and each is also run by itself.
 - That spacing, comments and what comes before an id don't hide a repeat, and the reports that
