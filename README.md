@@ -197,6 +197,20 @@ Any text on a hook's rows is its label, however far to the right. But if text on
 just above an arrow that has no label of its own, it could be either's, and the drawing is refused
 at that text. Move the text to another row, or put a row with just the lines between the two.
 
+## Known limits
+These drawings and logs may not be read as you meant them.
+- A title only has to begin with a keyword, so `opt-in flow` makes an `opt`. A hook that's labeled
+  `+opt` can be refused as a frame.
+- A frame that's drawn with `#`, left of the first line, is all comments, and so are the arrows in it.
+- A dashed shaft's dashes can join a label, so `|<- - -token- - -|` has the label `-token-`. So can
+  its `+` crossing, as in `|<- - + done - -|`. Leave spaces around the label, and cross with `|`.
+- Two spaces between a label and a line that its arrow passes can be refused as too wide a gap.
+- An `X` or `...` just above an unlabeled arrow becomes its label.
+- With `--values`, `{user-id}` is plain text, since a name has no `-`. A space can't be left out, so
+  `{"id":17}` doesn't fit `{"id": {id}}`.
+- With `--each`, a line that begins with `[r1] [INFO]` has the id `INFO`. Memory grows with both the
+  size of the diagram and the number of conversations.
+
 ## What's proved, and what's tested
 The proofs cover the judging, from the arrows, frames and messages that were read to the verdict.
 Reading those from your files is mostly only tested, and so is printing the answer, with its counts
