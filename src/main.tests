@@ -1,6 +1,7 @@
 // These tests run the real main on a simulated machine.
 import random
-import server/scenarios { CommandResult, run_command, write_file }
+import server/scenarios { CommandResult }
+import ./command { matched, mismatched, refused, seqcheck }
 
 const greeting = """
   A          B
@@ -8,19 +9,9 @@ const greeting = """
   |<-- ok ---|
   """
 
-fn with_tool(drawing: Str, scene: fn()) {
-  scenarios.run(main, autostart: false, () => {
-    write_file("flow", drawing)
-    scene()
-  })
-}
-
 test "a log that follows the diagram matches" with scenarios {
-  with_tool(greeting, () => {
-    write_file("log", "\u{feff}A -> B: hi\r\n\r\n# later\r\nB -> A: ok")
-    expect run_command("flow log")
-      == CommandResult { stdout: "match: the log follows the diagram (2 messages)\n" }
-  })
+  log = "\u{feff}A -> B: hi\r\n\r\n# later\r\nB -> A: ok"
+  expect seqcheck("d.txt l.log", greeting, log) == matched("2 messages")
 }
 
 test "only the first unexpected message is shown" with scenarios {
@@ -28,13 +19,11 @@ test "only the first unexpected message is shown" with scenarios {
     mismatch: message 2 is unexpected
 
     LOG      FOUND       |  DIAGRAM  COULD HAVE COME NEXT
-    stdin:3  A -> B: ok  |  flow:3   B -> A: ok
+    stdin:3  A -> B: ok  |  d.txt:3  B -> A: ok
 
     """
-  with_tool(greeting, () => {
-    expect run_command("flow -", input: "A -> B: hi\n\nA -> B: ok\nA -> C: no\n")
-      == CommandResult { exit_code: 1, stdout }
-  })
+  expect seqcheck("d.txt -", greeting, "A -> B: hi\n\nA -> B: ok\nA -> C: no\n")
+    == mismatched(stdout)
 }
 
 test "a log that stops early doesn't match" with scenarios {
@@ -42,12 +31,10 @@ test "a log that stops early doesn't match" with scenarios {
     mismatch: the log ends too early, after 1 message
 
     LOG    FOUND               |  DIAGRAM  COULD HAVE COME NEXT
-    stdin  (no more messages)  |  flow:3   B -> A: ok
+    stdin  (no more messages)  |  d.txt:3  B -> A: ok
 
     """
-  with_tool(greeting, () => {
-    expect run_command("flow -", input: "A -> B: hi\n") == CommandResult { exit_code: 1, stdout }
-  })
+  expect seqcheck("d.txt -", greeting, "A -> B: hi\n") == mismatched(stdout)
 }
 
 test "a message after the end doesn't match, and can't control the terminal" with scenarios {
@@ -55,52 +42,39 @@ test "a message after the end doesn't match, and can't control the terminal" wit
     mismatch: message 3 is unexpected
 
     LOG      FOUND         |  DIAGRAM  COULD HAVE COME NEXT
-    stdin:3  A -> B: \u{fffd}[2J  |  flow     (no more messages)
+    stdin:3  A -> B: \u{fffd}[2J  |  d.txt    (no more messages)
 
     """
-  with_tool(greeting, () => {
-    expect run_command("flow -", input: "A -> B: hi\nB -> A: ok\nA -> B: \u{1b}[2J")
-      == CommandResult { exit_code: 1, stdout }
-  })
-}
-
-fn refusal(explanation: Str) -> CommandResult {
-  CommandResult { exit_code: 2, stderr: "seqcheck: {explanation}\n" }
+  expect seqcheck("d.txt -", greeting, "A -> B: hi\nB -> A: ok\nA -> B: \u{1b}[2J")
+    == mismatched(stdout)
 }
 
 test "input that can't be used is neither a match nor a mismatch" with scenarios {
-  with_tool(greeting, () => {
-    write_file("twins", "A  A\n|  |")
-    expect run_command("twins -") == refusal("twins:1:4: two participants are named \"A\"")
-    expect run_command("missing -") == refusal("missing: no such file or folder")
-    expect run_command("flow missing") == refusal("missing: no such file or folder")
-    expect run_command("flow -", input: "A -> B: hi\nB -> A: ok\noops")
-      == refusal("stdin:3: expected a message, such as \"Client -> Server: hello\"")
-    expect run_command("flow").exit_code == 2
-  })
+  expect seqcheck("d.txt -", "A  A\n|  |", "")
+    == refused("d.txt:1:4: two participants are named \"A\"")
+  expect seqcheck("missing -", greeting, "") == refused("missing: no such file or folder")
+  expect seqcheck("d.txt missing", greeting, "") == refused("missing: no such file or folder")
+  expect seqcheck("d.txt -", greeting, "A -> B: hi\nB -> A: ok\noops")
+    == refused("stdin:3: expected a message, such as \"Client -> Server: hello\"")
+  expect seqcheck("d.txt", greeting, "").exit_code == 2
 }
 
-const shop: [u8] = embed "../examples/shop.txt"
-const good_log: [u8] = embed "../examples/good.log"
-const bad_log: [u8] = embed "../examples/bad.log"
+const shop: Str = embed "../examples/shop.txt"
+const good_log: Str = embed "../examples/good.log"
+const bad_log: Str = embed "../examples/bad.log"
 
 test "an unexpected message is shown beside every arrow that could have come next" with scenarios {
   stdout = """
     mismatch: message 3 is unexpected
 
-    LOG    FOUND                        |  DIAGRAM  COULD HAVE COME NEXT
-    bad:3  Client -> Server: rate shop  |  flow:12  Client -> Server: add item
-                                        |  flow:18  Client -> Store: rate shop
-                                        |  flow:21  Client -> Server: logout
+    LOG      FOUND                        |  DIAGRAM   COULD HAVE COME NEXT
+    l.log:3  Client -> Server: rate shop  |  d.txt:12  Client -> Server: add item
+                                          |  d.txt:18  Client -> Store: rate shop
+                                          |  d.txt:21  Client -> Server: logout
 
     """
-  with_tool(shop.utf8_lossy(), () => {
-    write_file("good", good_log)
-    write_file("bad", bad_log)
-    expect run_command("flow good")
-      == CommandResult { stdout: "match: the log follows the diagram (10 messages)\n" }
-    expect run_command("flow bad") == CommandResult { exit_code: 1, stdout }
-  })
+  expect seqcheck("d.txt l.log", shop, good_log) == matched("10 messages")
+  expect seqcheck("d.txt l.log", shop, bad_log) == mismatched(stdout)
 }
 
 test "a condition in brackets may hold what looks like an arrow" with scenarios {
@@ -120,16 +94,13 @@ test "a condition in brackets may hold what looks like an arrow" with scenarios 
     mismatch: message 1 is unexpected
 
     LOG      FOUND         |  DIAGRAM  COULD HAVE COME NEXT
-    stdin:1  A -> B: high  |  flow:4   A -> B: low
-                           |  flow:6   A -> B: more
-                           |  flow:8   B -> A: busy
+    stdin:1  A -> B: high  |  d.txt:4  A -> B: low
+                           |  d.txt:6  A -> B: more
+                           |  d.txt:8  B -> A: busy
 
     """
-  with_tool(drawing, () => {
-    expect run_command("flow -", input: "B -> A: busy\n")
-      == CommandResult { stdout: "match: the log follows the diagram (1 message)\n" }
-    expect run_command("flow -", input: "A -> B: high\n") == CommandResult { exit_code: 1, stdout }
-  })
+  expect seqcheck("d.txt -", drawing, "B -> A: busy\n") == matched("1 message")
+  expect seqcheck("d.txt -", drawing, "A -> B: high\n") == mismatched(stdout)
 }
 
 test "an arrow between a condition and other brackets is still refused" with scenarios {
@@ -141,10 +112,8 @@ test "an arrow between a condition and other brackets is still refused" with sce
     +--|-----------|------------|--+
        |           |            |
     """
-  with_tool(drawing, () => {
-    expect run_command("flow -", input: "A -> B: go\n")
-      == refusal("flow:3:4: an arrow can't share a row with a frame's edge")
-  })
+  expect seqcheck("d.txt -", drawing, "A -> B: go\n")
+    == refused("d.txt:3:4: an arrow can't share a row with a frame's edge")
 }
 
 test "a frame with its side on a participant's line is told to move it" with scenarios {
@@ -156,10 +125,8 @@ test "a frame with its side on a participant's line is told to move it" with sce
     +--|------------+         |
        |            |         |
     """
-  with_tool(drawing, () => {
-    expect run_command("flow -", input: "A -> B: go\n")
-      == refusal("flow:3:1: this opt's side is on a participant's line, and has to be moved clear")
-  })
+  expect seqcheck("d.txt -", drawing, "A -> B: go\n")
+    == refused("d.txt:3:1: this opt's side is on a participant's line, and has to be moved clear")
 }
 
 test "frames that partly overlap are rejected with both positions" with scenarios {
@@ -174,36 +141,29 @@ test "frames that partly overlap are rejected with both positions" with scenario
       |  |-- c --->|     |
       +--|---------|-----+
     """
-  with_tool(drawing, () => {
-    expect run_command("flow -")
-      == refusal("flow:5:3: frames partly overlap: the loop at 3:1 and the opt at 5:3")
-  })
+  expect seqcheck("d.txt -", drawing, "")
+    == refused("d.txt:5:3: frames partly overlap: the loop at 3:1 and the opt at 5:3")
 }
 
 const lone_return = "a carriage return can't be inside a line; end lines with LF or CRLF"
 
 test "a comment doesn't swallow what follows a carriage return" with scenarios {
-  with_tool("A   B\n|   |", () => {
-    write_file("log", "# log\rB -> A: boom\r")
-    expect run_command("flow log") == refusal("log:1: {lone_return}")
+  expect seqcheck("d.txt l.log", "A   B\n|   |", "# log\rB -> A: boom\r")
+    == refused("l.log:1: {lone_return}")
 
-    write_file("hidden", "A          B\n|          |\n|--- go -->|\n# reply\r|<-- ok ---|\n")
-    expect run_command("hidden -", input: "A -> B: go\n") == refusal("hidden:4:8: {lone_return}")
-  })
+  drawing = "A          B\n|          |\n|--- go -->|\n# reply\r|<-- ok ---|\n"
+  expect seqcheck("d.txt -", drawing, "A -> B: go\n") == refused("d.txt:4:8: {lone_return}")
 }
 
 test "a carriage return isn't looked for after the first unexpected message" with scenarios {
-  with_tool(greeting, () => {
-    expect run_command("flow -", input: "A -> B: bye\r\n# log\rB -> A: ok\r").exit_code == 1
-  })
+  expect seqcheck("d.txt -", greeting, "A -> B: bye\r\n# log\rB -> A: ok\r").exit_code == 1
 }
 
 test "a label that begins with # isn't dropped as a comment" with scenarios {
-  with_tool("A            B\n|            |\n  #1 hello\n|----------->|\n", () => {
-    expect run_command("flow -", input: "A -> B\n") == refusal(
-      "flow:3:3: a comment goes at the left margin, and a label needs the lines drawn beside it"
-    )
-  })
+  drawing = "A            B\n|            |\n  #1 hello\n|----------->|\n"
+  expect seqcheck("d.txt -", drawing, "A -> B\n") == refused(
+    "d.txt:3:3: a comment goes at the left margin, and a label needs the lines drawn beside it"
+  )
 }
 
 test "a comment may be above the names, in or left of the first line, or in a log" with scenarios {
@@ -217,22 +177,8 @@ test "a comment may be above the names, in or left of the first line, or in a lo
        |----------->|
 
     """
-  with_tool(drawing.replace("\n", "\r\n"), () => {
-    expect run_command("flow -", input: "      # log\r\nA -> B: #1 hello\r\n")
-      == CommandResult { stdout: "match: the log follows the diagram (1 message)\n" }
-  })
-}
-
-fn check_files(options: Str, drawing: Str, log: Str, expected: CommandResult) {
-  scenarios.run(main, autostart: false, () => {
-    write_file("d.txt", drawing)
-    write_file("l.log", log)
-    expect run_command("{options} d.txt l.log") == expected
-  })
-}
-
-fn matched(count: Str) -> CommandResult {
-  CommandResult { stdout: "match: the log follows the diagram ({count})\n" }
+  expect seqcheck("d.txt -", drawing.replace("\n", "\r\n"), "      # log\r\nA -> B: #1 hello\r\n")
+    == matched("1 message")
 }
 
 const orders = """
@@ -261,7 +207,7 @@ test "a value from before a loop holds in it, and each turn takes its own" with 
     Shop -> Pay: charge 17
     Pay -> Shop: error
     """
-  check_files("--values", orders, log, matched("7 messages"))
+  expect seqcheck("--values d.txt l.log", orders, log) == matched("7 messages")
 }
 
 test "a wrong value is unexpected, and the right one is shown" with scenarios {
@@ -279,7 +225,7 @@ test "a wrong value is unexpected, and the right one is shown" with scenarios {
                                             |  d.txt:8  Shop -> Pay: charge 17
 
     """
-  check_files("--values", orders, log, CommandResult { exit_code: 1, stdout })
+  expect seqcheck("--values d.txt l.log", orders, log) == mismatched(stdout)
 }
 
 test "each way to split a label is shown" with scenarios {
@@ -300,10 +246,10 @@ test "each way to split a label is shown" with scenarios {
                                    |  d.txt:3  B -> A: \{"key": x} \{c}
 
     """
-  check_files("--values", drawing, log, CommandResult { exit_code: 1, stdout })
+  expect seqcheck("--values d.txt l.log", drawing, log) == mismatched(stdout)
 }
 
-const retries = """
+const attempts = """
      A                  B
      |                  |
   +- opt ---------------|--+
@@ -324,7 +270,7 @@ test "a route that skips an opt takes its value later" with scenarios {
     B -> A: use 2 9
     A -> B: done 2
     """
-  check_files("--values", retries, log, matched("4 messages"))
+  expect seqcheck("--values d.txt l.log", attempts, log) == matched("4 messages")
 }
 
 test "an opt's value is kept, and a loop's is forgotten" with scenarios {
@@ -341,15 +287,14 @@ test "an opt's value is kept, and a loop's is forgotten" with scenarios {
                                |  d.txt:10  B -> A: use \{x} \{y}
 
     """
-  check_files("--values", retries, log, CommandResult { exit_code: 1, stdout })
+  expect seqcheck("--values d.txt l.log", attempts, log) == mismatched(stdout)
 }
 
 test "without --values, braces are plain text" with scenarios {
-  with_tool("A               B\n|-- get \{id} -->|", () => {
-    expect run_command("flow -", input: `A -> B: get {id}`) == matched("1 message")
-    expect run_command("flow -", input: "A -> B: get 7").exit_code == 1
-    expect run_command("flow - --values", input: "A -> B: get 7") == matched("1 message")
-  })
+  drawing = "A               B\n|-- get \{id} -->|"
+  expect seqcheck("d.txt -", drawing, `A -> B: get {id}`) == matched("1 message")
+  expect seqcheck("d.txt -", drawing, "A -> B: get 7").exit_code == 1
+  expect seqcheck("d.txt - --values", drawing, "A -> B: get 7") == matched("1 message")
 }
 
 test "each conversation that fails is reported, in the order of their first lines" with scenarios {
@@ -386,7 +331,7 @@ test "each conversation that fails is reported, in the order of their first line
     4 conversations: 1 matched, 3 failed
 
     """
-  check_files("--values --each", orders, log, CommandResult { exit_code: 1, stdout })
+  expect seqcheck("--values --each d.txt l.log", orders, log) == mismatched(stdout)
 }
 
 const lookup = """
@@ -411,30 +356,28 @@ test "--each works alone, and case matters in an id" with scenarios {
     2 conversations: 1 matched, 1 failed
 
     """
-  with_tool(lookup, () => {
-    write_file("d.txt", lookup)
-    expect run_command("--each d.txt -", input: input) == CommandResult { exit_code: 1, stdout }
-  })
+  expect seqcheck("--each d.txt -", lookup, input) == mismatched(stdout)
 }
 
 test "with --each, a bad line is refused even after a mismatch, as is an empty log" with scenarios {
   no_id = "expected an id and a message, such as \"[r1] Client -> Server: hello\""
   log = "[a] B -> A: boom\n[b] A -> B: get \{id}\nB -> A: ok [b]\n"
-  check_files("--each", lookup, log, refusal("l.log:3: {no_id}"))
-  check_files("--each", lookup, "[a] B -> A\n[a] A\r-> B\n", refusal("l.log:2: {lone_return}"))
-  check_files("--each", lookup, each("", "# none\n\n"), refusal("l.log: the log has no messages"))
+  expect seqcheck("--each d.txt l.log", lookup, log) == refused("l.log:3: {no_id}")
+  expect seqcheck("--each d.txt l.log", lookup, "[a] B -> A\n[a] A\r-> B\n")
+    == refused("l.log:2: {lone_return}")
+  expect seqcheck("--each d.txt l.log", lookup, each("", "# none\n\n"))
+    == refused("l.log: the log has no messages")
 }
 
 test "if every conversation matches, there's only the count" with scenarios {
   stdout = "1 conversation: 1 matched, 0 failed\n"
-  check_files("--each", greeting, "[a] A -> B: hi\n[a] B -> A: ok", CommandResult { stdout })
+  expect seqcheck("--each d.txt l.log", greeting, "[a] A -> B: hi\n[a] B -> A: ok")
+    == CommandResult { stdout }
 }
 
 test "an id can't control the terminal" with scenarios {
-  with_tool(greeting, () => {
-    expect run_command("--each flow -", input: "[\u{1b}[2J] A -> B: hi").stdout
-      .starts_with("[\u{fffd}[2J] mismatch: ")
-  })
+  expect seqcheck("--each d.txt -", greeting, "[\u{1b}[2J] A -> B: hi").stdout
+    .starts_with("[\u{fffd}[2J] mismatch: ")
 }
 
 test "a conversation gets the report that it would alone, however others are mixed in" (seed: u64)
@@ -460,27 +403,25 @@ test "a conversation gets the report that it would alone, however others are mix
     next[id] += if rng.below(12) == 0 { 2 } else { 1 }
   }
 
-  with_tool(orders, () => {
-    ids = Set.of(lines.map(line => line.0))
-    var stdout = "", failed = 0
-    for id in ids {
-      // The others' lines are left blank, so that the line numbers are the same.
-      input = lines.map(((owner, line)) => if owner == id { "{line}\n" } else { "\n" }).join("")
-      alone = run_command("{options} flow -", input: input)
-      if alone.exit_code == 0 { continue }
-      stdout += "[{id}] {alone.stdout}\n"
-      failed += 1
-    }
+  ids = Set.of(lines.map(line => line.0))
+  var stdout = "", failed = 0
+  for id in ids {
+    // The others' lines are left blank, so that the line numbers are the same.
+    input = lines.map(((owner, line)) => if owner == id { "{line}\n" } else { "\n" }).join("")
+    alone = seqcheck("{options} d.txt -", orders, input)
+    if alone.exit_code == 0 { continue }
+    stdout += "[{id}] {alone.stdout}\n"
+    failed += 1
+  }
 
-    stdout += "{ids.size.with_noun("conversation")}: {ids.size - failed} matched, {failed} failed\n"
-    mixed = lines.map(((id, line)) => "10:00 [{id}] {line}\n").join("")
-    expect run_command("{options} --each flow -", input: mixed)
-      == CommandResult { exit_code: if failed == 0 { 0 } else { 1 }, stdout }
-  })
+  stdout += "{ids.size.with_noun("conversation")}: {ids.size - failed} matched, {failed} failed\n"
+  mixed = lines.map(((id, line)) => "10:00 [{id}] {line}\n").join("")
+  expect seqcheck("{options} --each d.txt -", orders, mixed)
+    == CommandResult { exit_code: if failed == 0 { 0 } else { 1 }, stdout }
 }
 
-const orders_example: [u8] = embed "../examples/orders.txt"
-const orders_log: [u8] = embed "../examples/orders.log"
+const orders_example: Str = embed "../examples/orders.txt"
+const orders_log: Str = embed "../examples/orders.log"
 
 test "the example of both options finds the reply with the wrong id" with scenarios {
   stdout = """
@@ -492,8 +433,7 @@ test "the example of both options finds the reply with the wrong id" with scenar
     2 conversations: 1 matched, 1 failed
 
     """
-  expected = CommandResult { exit_code: 1, stdout }
-  check_files("--values --each", orders_example.utf8_lossy(), orders_log.utf8_lossy(), expected)
+  expect seqcheck("--values --each d.txt l.log", orders_example, orders_log) == mismatched(stdout)
 }
 
 const payment = """
@@ -516,7 +456,7 @@ test "a message may be repeated, whatever its spacing, and even if it's the last
     Shop -> Client: done
     Shop -> Client: done
     """
-  check_files("--retries", payment, log, matched("7 messages"))
+  expect seqcheck("--retries d.txt l.log", payment, log) == matched("7 messages")
 }
 
 test "without --retries, a repeat is unexpected" with scenarios {
@@ -534,7 +474,7 @@ test "without --retries, a repeat is unexpected" with scenarios {
     l.log:3  Shop -> Pay: charge  |  d.txt:4  Pay -> Shop: paid
 
     """
-  check_files("", payment, log, CommandResult { exit_code: 1, stdout })
+  expect seqcheck("d.txt l.log", payment, log) == mismatched(stdout)
 }
 
 test "a message that comes back after another isn't a repeat" with scenarios {
@@ -553,7 +493,7 @@ test "a message that comes back after another isn't a repeat" with scenarios {
     l.log:5  Shop -> Pay: charge  |  d.txt:5  Shop -> Client: done
 
     """
-  check_files("--retries", payment, log, CommandResult { exit_code: 1, stdout })
+  expect seqcheck("--retries d.txt l.log", payment, log) == mismatched(stdout)
 }
 
 test "a repeat is counted in a log that ends too early" with scenarios {
@@ -569,7 +509,7 @@ test "a repeat is counted in a log that ends too early" with scenarios {
     l.log  (no more messages)  |  d.txt:4  Pay -> Shop: paid
 
     """
-  check_files("--retries", payment, log, CommandResult { exit_code: 1, stdout })
+  expect seqcheck("--retries d.txt l.log", payment, log) == mismatched(stdout)
 }
 
 test "an unexpected message is reported the first time, though it's repeated" with scenarios {
@@ -586,7 +526,7 @@ test "an unexpected message is reported the first time, though it's repeated" wi
     l.log:2  Pay -> Shop: paid  |  d.txt:3  Shop -> Pay: charge
 
     """
-  check_files("--retries", payment, log, CommandResult { exit_code: 1, stdout })
+  expect seqcheck("--retries d.txt l.log", payment, log) == mismatched(stdout)
 }
 
 test "a repeat may take an arrow of its own, and needn't" with scenarios {
@@ -605,10 +545,10 @@ test "a repeat may take an arrow of its own, and needn't" with scenarios {
 
     """
   ping = "A -> B: ping\n"
-  check_files("--retries", drawing, ping.repeat(2), CommandResult { exit_code: 1, stdout })
+  expect seqcheck("--retries d.txt l.log", drawing, ping.repeat(2)) == mismatched(stdout)
   for count in 2..5 {
     log = ping.repeat(count) + "B -> A: ok"
-    check_files("--retries", drawing, log, matched("{count + 1} messages"))
+    expect seqcheck("--retries d.txt l.log", drawing, log) == matched("{count + 1} messages")
   }
 }
 
@@ -638,7 +578,7 @@ test "a message with another value isn't a repeat, though it fits the same arrow
                                      |  d.txt:7  Pay -> Shop: refused 17
 
     """
-  check_files("--values --retries", charge, log, CommandResult { exit_code: 1, stdout })
+  expect seqcheck("--values --retries d.txt l.log", charge, log) == mismatched(stdout)
 }
 
 test "with --each, a repeat may be logged at another time" with scenarios {
@@ -660,7 +600,7 @@ test "with --each, a repeat may be logged at another time" with scenarios {
     2 conversations: 1 matched, 1 failed
 
     """
-  check_files("--values --each --retries", charge, log, CommandResult { exit_code: 1, stdout })
+  expect seqcheck("--values --each --retries d.txt l.log", charge, log) == mismatched(stdout)
 }
 
 test "with --each, a repeat is of the last message in its own conversation" with scenarios {
@@ -681,13 +621,13 @@ test "with --each, a repeat is of the last message in its own conversation" with
     3 conversations: 2 matched, 1 failed
 
     """
-  check_files("--each --retries", greeting, log, CommandResult { exit_code: 1, stdout })
+  expect seqcheck("--each --retries d.txt l.log", greeting, log) == mismatched(stdout)
 }
 
-const retried_log: [u8] = embed "../examples/retried.log"
+const retried_log: Str = embed "../examples/retried.log"
 
 test "the example of a retry matches" with scenarios {
-  check_files("--retries", shop.utf8_lossy(), retried_log.utf8_lossy(), matched("3 messages"))
+  expect seqcheck("--retries d.txt l.log", shop, retried_log) == matched("3 messages")
 }
 
 test "a value in a JSON label doesn't run on into the next field" with scenarios {
@@ -708,7 +648,7 @@ test "a value in a JSON label doesn't run on into the next field" with scenarios
                            |  d.txt:3  B -> A: ok 2
 
     """
-  check_files("--values", drawing, log, CommandResult { exit_code: 1, stdout })
+  expect seqcheck("--values d.txt l.log", drawing, log) == mismatched(stdout)
 }
 
 test "a value may have commas, colons and quotes" with scenarios {
@@ -721,7 +661,7 @@ test "a value may have commas, colons and quotes" with scenarios {
     A -> B: \{"key":"a:b","sum":1,000}
     B -> A: ok "a:b" 1,000
     """
-  check_files("--values", drawing, log, matched("2 messages"))
+  expect seqcheck("--values d.txt l.log", drawing, log) == matched("2 messages")
 }
 
 test "text that could label a hook or the arrow below it is refused" with scenarios {
@@ -734,7 +674,7 @@ test "text that could label a hook or the arrow below it is refused" with scenar
     """
   log = each("A -> A: check save\nB -> C\n", "A -> A: check\nB -> C: save\n")
   explanation = "this could label the hook or the arrow below it; move it, or put a row between"
-  check_files("", drawing, log, refusal("d.txt:4:17: {explanation}"))
+  expect seqcheck("d.txt l.log", drawing, log) == refused("d.txt:4:17: {explanation}")
 }
 
 const other_style = `an arrow needs a shaft of "-", "=" or ".", and "<" or ">" as its head`
@@ -747,15 +687,16 @@ test "an arrow in another style isn't lost in a frame's title" with scenarios {
     |      |-- a ----->|  |
     +---------------------+
     """
-  expected = refusal("d.txt:3:4: an arrow can't share a row with a frame's edge")
-  check_files("", drawing, "A -> B: a\n", expected)
+  expected = refused("d.txt:3:4: an arrow can't share a row with a frame's edge")
+  expect seqcheck("d.txt l.log", drawing, "A -> B: a\n") == expected
 }
 
 test "an arrow in another style isn't the next arrow's label" with scenarios {
   row = each("|<··· ready ···|", "|--lost--x|", "|--ping--)|", "|──ping──▸|")
   room = row.char_count() - 2
   drawing = "A{" ".repeat(room)}B\n{row}\n|{"-".repeat(room - 1)}>|\n"
-  check_files("", drawing, "B -> A: ready\nA -> B\n", refusal("d.txt:2:2: {other_style}"))
+  expect seqcheck("d.txt l.log", drawing, "B -> A: ready\nA -> B\n")
+    == refused("d.txt:2:2: {other_style}")
 }
 
 test "labels and titles that only have angle brackets or dots are read" with scenarios {
@@ -772,14 +713,14 @@ test "labels and titles that only have angle brackets or dots are read" with sce
     +----------------------+
     """
   log = "A -> A: check the cache\nA -> B: go\nB -> A: <ack>\nA -> B: wait…\n"
-  check_files("", drawing, log, matched("4 messages"))
+  expect seqcheck("d.txt l.log", drawing, log) == matched("4 messages")
 }
 
 test "a zero-width space or a byte-order mark doesn't make two labels differ" with scenarios {
   unseen = each("\u{200b}", "\u{feff}")
   drawing = "A            B\n|-- hi{unseen} ----->|\n|<- ok ------|\n"
   log = "A -> B: hi{unseen}\n\u{feff}B -> A: o\u{200b}k\n"
-  check_files("", drawing, log, matched("2 messages"))
+  expect seqcheck("d.txt l.log", drawing, log) == matched("2 messages")
 }
 
 // Puts them anywhere between two characters, or at either end.
@@ -797,27 +738,23 @@ test "zero-width spaces and byte-order marks change nothing, wherever they are" 
   var rng = random.new(seed)
   accents = "# a note\r\n\r\nA            B\r\n│── cafe\u{301} ───▶│\r\n"
   (options, drawing, log) = each(
-    ("", shop.utf8_lossy(), good_log.utf8_lossy()),
-    ("", shop.utf8_lossy(), bad_log.utf8_lossy()),
-    ("--retries", shop.utf8_lossy(), retried_log.utf8_lossy()),
-    ("--values --each", orders_example.utf8_lossy(), orders_log.utf8_lossy()),
+    ("", shop, good_log),
+    ("", shop, bad_log),
+    ("--retries", shop, retried_log),
+    ("--values --each", orders_example, orders_log),
     ("", accents, "\r\n # a note\r\nA -> B: cafe\u{301}\r\n"),
     ("", accents, "A --> B: cafe\u{301}"),
     ("", accents + "  # too far right", ""),
   )
 
-  with_tool(drawing, () => {
-    write_file("log", log)
-    expected = run_command("{options} flow log")
-    write_file("flow", with_unseen(edit rng, drawing))
-    write_file("log", with_unseen(edit rng, log))
-    expect run_command("{options} flow log") == expected
-  })
+  arguments = "{options} d.txt l.log"
+  expect seqcheck(arguments, with_unseen(edit rng, drawing), with_unseen(edit rng, log))
+    == seqcheck(arguments, drawing, log)
 }
 
 test "a line with another kind of arrow is unreadable, and names nobody" with scenarios {
   line = "B {each("-->", "->>", "<->")} A: ok"
-  expected = refusal("l.log:2: expected a message, such as \"Client -> Server: hello\"")
-  check_files("", greeting, "A -> B: hi\n{line}\n", expected)
-  check_files("--each", greeting, "[a] A -> B: hi\n[a] {line}\n", expected)
+  expected = refused("l.log:2: expected a message, such as \"Client -> Server: hello\"")
+  expect seqcheck("d.txt l.log", greeting, "A -> B: hi\n{line}\n") == expected
+  expect seqcheck("--each d.txt l.log", greeting, "[a] A -> B: hi\n[a] {line}\n") == expected
 }
