@@ -24,3 +24,5 @@ pub fn mismatched(report: Str) -> CommandResult { CommandResult { exit_code: 1, 
 pub fn refused(explanation: Str) -> CommandResult {
   CommandResult { exit_code: 2, stderr: "seqcheck: {explanation}\n" }
 }
+
+pub const lone_return = "a carriage return can't be inside a line; end lines with LF or CRLF"

@@ -1,13 +1,8 @@
 // These tests run the real main on a simulated machine.
 import random
-import server/scenarios { CommandResult }
-import ./command { matched, mismatched, refused, seqcheck }
-
-const greeting = """
-  A          B
-  |--- hi -->|
-  |<-- ok ---|
-  """
+import server/scenarios
+import ./command { lone_return, matched, mismatched, refused, seqcheck }
+import ./samples { bad_log, good_log, greeting, orders_example, orders_log, retried_log, shop }
 
 test "a log that follows the diagram matches" with scenarios {
   log = "\u{feff}A -> B: hi\r\n\r\n# later\r\nB -> A: ok"
@@ -57,24 +52,6 @@ test "input that can't be used is neither a match nor a mismatch" with scenarios
   expect seqcheck("d.txt -", greeting, "A -> B: hi\nB -> A: ok\noops")
     == refused("stdin:3: expected a message, such as \"Client -> Server: hello\"")
   expect seqcheck("d.txt", greeting, "").exit_code == 2
-}
-
-const shop: Str = embed "../examples/shop.txt"
-const good_log: Str = embed "../examples/good.log"
-const bad_log: Str = embed "../examples/bad.log"
-
-test "an unexpected message is shown beside every arrow that could have come next" with scenarios {
-  stdout = """
-    mismatch: message 3 is unexpected
-
-    LOG      FOUND                        |  DIAGRAM   COULD HAVE COME NEXT
-    l.log:3  Client -> Server: rate shop  |  d.txt:12  Client -> Server: add item
-                                          |  d.txt:18  Client -> Store: rate shop
-                                          |  d.txt:21  Client -> Server: logout
-
-    """
-  expect seqcheck("d.txt l.log", shop, good_log) == matched("10 messages")
-  expect seqcheck("d.txt l.log", shop, bad_log) == mismatched(stdout)
 }
 
 test "a condition in brackets may hold what looks like an arrow" with scenarios {
@@ -145,8 +122,6 @@ test "frames that partly overlap are rejected with both positions" with scenario
     == refused("d.txt:5:3: frames partly overlap: the loop at 3:1 and the opt at 5:3")
 }
 
-const lone_return = "a carriage return can't be inside a line; end lines with LF or CRLF"
-
 test "a comment doesn't swallow what follows a carriage return" with scenarios {
   expect seqcheck("d.txt l.log", "A   B\n|   |", "# log\rB -> A: boom\r")
     == refused("l.log:1: {lone_return}")
@@ -179,489 +154,6 @@ test "a comment may be above the names, in or left of the first line, or in a lo
     """
   expect seqcheck("d.txt -", drawing.replace("\n", "\r\n"), "      # log\r\nA -> B: #1 hello\r\n")
     == matched("1 message")
-}
-
-const orders = """
-     Client                          Shop                  Pay
-       |                               |                    |
-       |-- POST /orders/\{id} --------->|                    |
-    +- loop [each item] ---------------|--+                 |
-    |  |-- add \{item} to \{id} -------->|  |                 |
-    |  |<-- added \{item} --------------|  |                 |
-    +--|-------------------------------|--+                 |
-       |                               |-- charge \{id} ---->|
-    +- alt ----------------------------|--------------------|--+
-    |  |                               |<-- paid \{id} ------|  |
-    +- else ---------------------------|--------------------|--+
-    |  |                               |<-- error \{*} ------|  |
-    +--|-------------------------------|--------------------|--+
-  """
-
-test "a value from before a loop holds in it, and each turn takes its own" with scenarios {
-  log = """
-    Client -> Shop: POST /orders/17
-    Client -> Shop: add tea to 17
-    Shop -> Client: added tea
-    Client -> Shop: add jam to 17
-    Shop -> Client: added jam
-    Shop -> Pay: charge 17
-    Pay -> Shop: error
-    """
-  expect seqcheck("--values d.txt l.log", orders, log) == matched("7 messages")
-}
-
-test "a wrong value is unexpected, and the right one is shown" with scenarios {
-  log = """
-    Client -> Shop: POST /orders/17
-    Client -> Shop: add tea to 17
-    Shop -> Client: added tea
-    Client -> Shop: add jam to 18
-    """
-  stdout = """
-    mismatch: message 4 is unexpected
-
-    LOG      FOUND                          |  DIAGRAM  COULD HAVE COME NEXT
-    l.log:4  Client -> Shop: add jam to 18  |  d.txt:5  Client -> Shop: add \{item} to 17
-                                            |  d.txt:8  Shop -> Pay: charge 17
-
-    """
-  expect seqcheck("--values d.txt l.log", orders, log) == mismatched(stdout)
-}
-
-test "each way to split a label is shown" with scenarios {
-  drawing = """
-    A                        B
-    |-- put \{a}-\{b} -------->|
-    |<-- \{"key": \{a}} \{c} ---|
-    """
-  log = """
-    A -> B: put x-y-z
-    B -> A: \{"key": y} 1
-    """
-  stdout = """
-    mismatch: message 2 is unexpected
-
-    LOG      FOUND                 |  DIAGRAM  COULD HAVE COME NEXT
-    l.log:2  B -> A: \{"key": y} 1  |  d.txt:3  B -> A: \{"key": x-y} \{c}
-                                   |  d.txt:3  B -> A: \{"key": x} \{c}
-
-    """
-  expect seqcheck("--values d.txt l.log", drawing, log) == mismatched(stdout)
-}
-
-const attempts = """
-     A                  B
-     |                  |
-  +- opt ---------------|--+
-  |  |-- try \{x} ------>|  |
-  +--|------------------|--+
-     |                  |
-  +- loop --------------|--+
-  |  |-- try \{y} ------>|  |
-  +--|------------------|--+
-     |<-- use \{x} \{y} --|
-     |-- done \{x} ----->|
-  """
-
-test "a route that skips an opt takes its value later" with scenarios {
-  log = """
-    A -> B: try 1
-    A -> B: try 2
-    B -> A: use 2 9
-    A -> B: done 2
-    """
-  expect seqcheck("--values d.txt l.log", attempts, log) == matched("4 messages")
-}
-
-test "an opt's value is kept, and a loop's is forgotten" with scenarios {
-  log = """
-    A -> B: try 1
-    A -> B: try 2
-    """
-  stdout = """
-    mismatch: the log ends too early, after 2 messages
-
-    LOG    FOUND               |  DIAGRAM   COULD HAVE COME NEXT
-    l.log  (no more messages)  |  d.txt:8   A -> B: try \{y}
-                               |  d.txt:10  B -> A: use 1 \{y}
-                               |  d.txt:10  B -> A: use \{x} \{y}
-
-    """
-  expect seqcheck("--values d.txt l.log", attempts, log) == mismatched(stdout)
-}
-
-test "without --values, braces are plain text" with scenarios {
-  drawing = "A               B\n|-- get \{id} -->|"
-  expect seqcheck("d.txt -", drawing, `A -> B: get {id}`) == matched("1 message")
-  expect seqcheck("d.txt -", drawing, "A -> B: get 7").exit_code == 1
-  expect seqcheck("d.txt - --values", drawing, "A -> B: get 7") == matched("1 message")
-}
-
-test "each conversation that fails is reported, in the order of their first lines" with scenarios {
-  log = """
-    # a morning's traffic
-    10:00:01 [r1] Client -> Shop: POST /orders/17
-    10:00:01 [r2] Client -> Shop: POST /orders/18
-    10:00:02 [r3] Client -> Shop: POST /orders/19
-    10:00:02 [r4] Client -> Shop: POST /orders/20/items
-    10:00:03 [r2] Shop -> Pay: charge 18
-    10:00:03 [r3] Shop -> Pay: charge 19
-    10:00:04 [r2] Pay -> Shop: paid 19
-    10:00:04 [r3] Pay -> Shop: error card was declined
-    10:00:05 [r2] Pay -> Shop: paid 18
-    """
-  stdout = """
-    [r1] mismatch: the log ends too early, after 1 message
-
-    LOG    FOUND               |  DIAGRAM  COULD HAVE COME NEXT
-    l.log  (no more messages)  |  d.txt:5  Client -> Shop: add \{item} to 17
-                               |  d.txt:8  Shop -> Pay: charge 17
-
-    [r2] mismatch: message 3 is unexpected
-
-    LOG      FOUND                 |  DIAGRAM   COULD HAVE COME NEXT
-    l.log:8  Pay -> Shop: paid 19  |  d.txt:10  Pay -> Shop: paid 18
-                                   |  d.txt:12  Pay -> Shop: error \{*}
-
-    [r4] mismatch: message 1 is unexpected
-
-    LOG      FOUND                                  |  DIAGRAM  COULD HAVE COME NEXT
-    l.log:5  Client -> Shop: POST /orders/20/items  |  d.txt:3  Client -> Shop: POST /orders/\{id}
-
-    4 conversations: 1 matched, 3 failed
-
-    """
-  expect seqcheck("--values --each d.txt l.log", orders, log) == mismatched(stdout)
-}
-
-const lookup = """
-  A               B
-  |-- get \{id} -->|
-  |<-- ok --------|
-  """
-
-test "--each works alone, and case matters in an id" with scenarios {
-  input = """
-    [2027-01-07 10:00] [INFO] [a] A -> B: get \{id}
-    [A] A -> B: get 7
-
-    [a] B -> A: ok
-    """
-  stdout = """
-    [A] mismatch: message 1 is unexpected
-
-    LOG      FOUND          |  DIAGRAM  COULD HAVE COME NEXT
-    stdin:2  A -> B: get 7  |  d.txt:2  A -> B: get \{id}
-
-    2 conversations: 1 matched, 1 failed
-
-    """
-  expect seqcheck("--each d.txt -", lookup, input) == mismatched(stdout)
-}
-
-test "with --each, a bad line is refused even after a mismatch, as is an empty log" with scenarios {
-  no_id = "expected an id and a message, such as \"[r1] Client -> Server: hello\""
-  log = "[a] B -> A: boom\n[b] A -> B: get \{id}\nB -> A: ok [b]\n"
-  expect seqcheck("--each d.txt l.log", lookup, log) == refused("l.log:3: {no_id}")
-  expect seqcheck("--each d.txt l.log", lookup, "[a] B -> A\n[a] A\r-> B\n")
-    == refused("l.log:2: {lone_return}")
-  expect seqcheck("--each d.txt l.log", lookup, each("", "# none\n\n"))
-    == refused("l.log: the log has no messages")
-}
-
-test "if every conversation matches, there's only the count" with scenarios {
-  stdout = "1 conversation: 1 matched, 0 failed\n"
-  expect seqcheck("--each d.txt l.log", greeting, "[a] A -> B: hi\n[a] B -> A: ok")
-    == CommandResult { stdout }
-}
-
-test "an id can't control the terminal" with scenarios {
-  expect seqcheck("--each d.txt -", greeting, "[\u{1b}[2J] A -> B: hi").stdout
-    .starts_with("[\u{fffd}[2J] mismatch: ")
-}
-
-test "a conversation gets the report that it would alone, however others are mixed in" (seed: u64)
-    with scenarios {
-  var rng = random.new(seed)
-  script = [
-    "Client -> Shop: POST /orders/N",
-    "Client -> Shop: add tea to N",
-    "Shop -> Client: added tea",
-    "Shop -> Pay: charge N",
-    "Pay -> Shop: paid N",
-  ]
-
-  // Each has the script's lines in turn, but now and then it skips one or has another's value.
-  // With --retries, it often repeats one too.
-  options = each("--values", "--values --retries")
-  var lines = List<(Int, Text)>(), next = [0; 3]
-  for _ in 0..1 + rng.below(24) {
-    id = rng.below(3)
-    value = if rng.below(12) == 0 { rng.below(3) } else { id }
-    if script.get(next[id]) is some(line) { lines.push((id, line.replace("N", "{value}"))) }
-    if options.contains("--retries") and rng.below(3) == 0 { continue }
-    next[id] += if rng.below(12) == 0 { 2 } else { 1 }
-  }
-
-  ids = Set.of(lines.map(line => line.0))
-  var stdout = "", failed = 0
-  for id in ids {
-    // The others' lines are left blank, so that the line numbers are the same.
-    input = lines.map(((owner, line)) => if owner == id { "{line}\n" } else { "\n" }).join("")
-    alone = seqcheck("{options} d.txt -", orders, input)
-    if alone.exit_code == 0 { continue }
-    stdout += "[{id}] {alone.stdout}\n"
-    failed += 1
-  }
-
-  stdout += "{ids.size.with_noun("conversation")}: {ids.size - failed} matched, {failed} failed\n"
-  mixed = lines.map(((id, line)) => "10:00 [{id}] {line}\n").join("")
-  expect seqcheck("{options} --each d.txt -", orders, mixed)
-    == CommandResult { exit_code: if failed == 0 { 0 } else { 1 }, stdout }
-}
-
-const orders_example: Str = embed "../examples/orders.txt"
-const orders_log: Str = embed "../examples/orders.log"
-
-test "the example of both options finds the reply with the wrong id" with scenarios {
-  stdout = """
-    [r2] mismatch: message 3 is unexpected
-
-    LOG      FOUND                 |  DIAGRAM  COULD HAVE COME NEXT
-    l.log:8  Pay -> Shop: paid 17  |  d.txt:8  Pay -> Shop: paid 18 \{*}
-
-    2 conversations: 1 matched, 1 failed
-
-    """
-  expect seqcheck("--values --each d.txt l.log", orders_example, orders_log) == mismatched(stdout)
-}
-
-const payment = """
-  Client           Shop             Pay
-    |--- order ---->|                |
-    |               |--- charge ---->|
-    |               |<-- paid -------|
-    |<-- done ------|                |
-  """
-
-test "a message may be repeated, whatever its spacing, and even if it's the last" with scenarios {
-  log = """
-    Client -> Shop: order
-    Shop -> Pay: charge
-    # no reply yet
-
-    Shop->Pay:   charge
-    Shop -> Pay: charge
-    Pay -> Shop: paid
-    Shop -> Client: done
-    Shop -> Client: done
-    """
-  expect seqcheck("--retries d.txt l.log", payment, log) == matched("7 messages")
-}
-
-test "without --retries, a repeat is unexpected" with scenarios {
-  log = """
-    Client -> Shop: order
-    Shop -> Pay: charge
-    Shop -> Pay: charge
-    Pay -> Shop: paid
-    Shop -> Client: done
-    """
-  stdout = """
-    mismatch: message 3 is unexpected
-
-    LOG      FOUND                |  DIAGRAM  COULD HAVE COME NEXT
-    l.log:3  Shop -> Pay: charge  |  d.txt:4  Pay -> Shop: paid
-
-    """
-  expect seqcheck("d.txt l.log", payment, log) == mismatched(stdout)
-}
-
-test "a message that comes back after another isn't a repeat" with scenarios {
-  log = """
-    Client -> Shop: order
-    Client -> Shop: order
-    Shop -> Pay: charge
-    Pay -> Shop: paid
-    Shop -> Pay: charge
-    Shop -> Client: done
-    """
-  stdout = """
-    mismatch: message 5 is unexpected
-
-    LOG      FOUND                |  DIAGRAM  COULD HAVE COME NEXT
-    l.log:5  Shop -> Pay: charge  |  d.txt:5  Shop -> Client: done
-
-    """
-  expect seqcheck("--retries d.txt l.log", payment, log) == mismatched(stdout)
-}
-
-test "a repeat is counted in a log that ends too early" with scenarios {
-  log = """
-    Client -> Shop: order
-    Shop -> Pay: charge
-    Shop -> Pay: charge
-    """
-  stdout = """
-    mismatch: the log ends too early, after 3 messages
-
-    LOG    FOUND               |  DIAGRAM  COULD HAVE COME NEXT
-    l.log  (no more messages)  |  d.txt:4  Pay -> Shop: paid
-
-    """
-  expect seqcheck("--retries d.txt l.log", payment, log) == mismatched(stdout)
-}
-
-test "an unexpected message is reported the first time, though it's repeated" with scenarios {
-  log = """
-    Client -> Shop: order
-    Pay -> Shop: paid
-    Pay -> Shop: paid
-    Shop -> Client: done
-    """
-  stdout = """
-    mismatch: message 2 is unexpected
-
-    LOG      FOUND              |  DIAGRAM  COULD HAVE COME NEXT
-    l.log:2  Pay -> Shop: paid  |  d.txt:3  Shop -> Pay: charge
-
-    """
-  expect seqcheck("--retries d.txt l.log", payment, log) == mismatched(stdout)
-}
-
-test "a repeat may take an arrow of its own, and needn't" with scenarios {
-  drawing = """
-    A           B
-    |-- ping -->|
-    |-- ping -->|
-    |<-- ok ----|
-    """
-  stdout = """
-    mismatch: the log ends too early, after 2 messages
-
-    LOG    FOUND               |  DIAGRAM  COULD HAVE COME NEXT
-    l.log  (no more messages)  |  d.txt:3  A -> B: ping
-                               |  d.txt:4  B -> A: ok
-
-    """
-  ping = "A -> B: ping\n"
-  expect seqcheck("--retries d.txt l.log", drawing, ping.repeat(2)) == mismatched(stdout)
-  for count in 2..5 {
-    log = ping.repeat(count) + "B -> A: ok"
-    expect seqcheck("--retries d.txt l.log", drawing, log) == matched("{count + 1} messages")
-  }
-}
-
-const charge = """
-     Shop                 Pay
-       |-- charge \{id} --->|
-       |                   |
-    +- alt ----------------|--+
-    |  |<-- paid \{id} -----|  |
-    +- else ---------------|--+
-    |  |<-- refused \{id} --|  |
-    +--|-------------------|--+
-  """
-
-test "a message with another value isn't a repeat, though it fits the same arrow" with scenarios {
-  log = """
-    Shop -> Pay: charge 17
-    Shop -> Pay: charge 17
-    Shop -> Pay: charge 18
-    Pay -> Shop: paid 18
-    """
-  stdout = """
-    mismatch: message 3 is unexpected
-
-    LOG      FOUND                   |  DIAGRAM  COULD HAVE COME NEXT
-    l.log:3  Shop -> Pay: charge 18  |  d.txt:5  Pay -> Shop: paid 17
-                                     |  d.txt:7  Pay -> Shop: refused 17
-
-    """
-  expect seqcheck("--values --retries d.txt l.log", charge, log) == mismatched(stdout)
-}
-
-test "with --each, a repeat may be logged at another time" with scenarios {
-  log = """
-    10:00:01 [r1] Shop -> Pay: charge 17
-    10:00:03 [r1] Shop -> Pay: charge 17
-    10:00:04 [r1] Pay -> Shop: paid 17
-    10:00:05 [r2] Shop -> Pay: charge 18
-    10:00:07 [r2] Shop -> Pay: charge 18
-    10:00:08 [r2] Pay -> Shop: paid 17
-    """
-  stdout = """
-    [r2] mismatch: message 3 is unexpected
-
-    LOG      FOUND                 |  DIAGRAM  COULD HAVE COME NEXT
-    l.log:6  Pay -> Shop: paid 17  |  d.txt:5  Pay -> Shop: paid 18
-                                   |  d.txt:7  Pay -> Shop: refused 18
-
-    2 conversations: 1 matched, 1 failed
-
-    """
-  expect seqcheck("--values --each --retries d.txt l.log", charge, log) == mismatched(stdout)
-}
-
-test "with --each, a repeat is of the last message in its own conversation" with scenarios {
-  log = """
-    [a] A -> B: hi
-    [b] A -> B: hi
-    [b] B -> A: ok
-    [a] A -> B: hi
-    [a] B -> A: ok
-    [c] B -> A: ok
-    """
-  stdout = """
-    [c] mismatch: message 1 is unexpected
-
-    LOG      FOUND       |  DIAGRAM  COULD HAVE COME NEXT
-    l.log:6  B -> A: ok  |  d.txt:2  A -> B: hi
-
-    3 conversations: 2 matched, 1 failed
-
-    """
-  expect seqcheck("--each --retries d.txt l.log", greeting, log) == mismatched(stdout)
-}
-
-const retried_log: Str = embed "../examples/retried.log"
-
-test "the example of a retry matches" with scenarios {
-  expect seqcheck("--retries d.txt l.log", shop, retried_log) == matched("3 messages")
-}
-
-test "a value in a JSON label doesn't run on into the next field" with scenarios {
-  drawing = """
-    A                        B
-    |-- \{*}"id":\{id},\{*} --->|
-    |<- ok \{id} -------------|
-    """
-  log = """
-    A -> B: [\{"id":1,"n":5},\{"id":2,"n":6}]
-    B -> A: ok 3
-    """
-  stdout = """
-    mismatch: message 2 is unexpected
-
-    LOG      FOUND         |  DIAGRAM  COULD HAVE COME NEXT
-    l.log:2  B -> A: ok 3  |  d.txt:3  B -> A: ok 1
-                           |  d.txt:3  B -> A: ok 2
-
-    """
-  expect seqcheck("--values d.txt l.log", drawing, log) == mismatched(stdout)
-}
-
-test "a value may have commas, colons and quotes" with scenarios {
-  drawing = """
-    A                             B
-    |-- \{"key":\{k},"sum":\{s}} --->|
-    |<- ok \{k} \{s} ---------------|
-    """
-  log = """
-    A -> B: \{"key":"a:b","sum":1,000}
-    B -> A: ok "a:b" 1,000
-    """
-  expect seqcheck("--values d.txt l.log", drawing, log) == matched("2 messages")
 }
 
 test "text that could label a hook or the arrow below it is refused" with scenarios {
