@@ -1,3 +1,5 @@
+import server/scenarios
+import ./command { refused, seqcheck }
 import ./participants { take_from }
 
 // Returns the messages that are drawn below a header of two lines, or else the mistake.
@@ -218,4 +220,17 @@ test "whatever has a shaft at one line and a head at the next is an arrow or is 
   found = drawn(body)
   is_refused = found.bytes[0].is_digit()
   expect is_refused or found.count("; ") == 1
+}
+
+test "text that could label a hook or the arrow below it is refused" with scenarios {
+  drawing = """
+    A           B           C
+    |--+        |           |
+    |  | check  |           |
+    |<-+        |   save    |
+    |           |---------->|
+    """
+  log = each("A -> A: check save\nB -> C\n", "A -> A: check\nB -> C: save\n")
+  explanation = "this could label the hook or the arrow below it; move it, or put a row between"
+  expect seqcheck("d.txt l.log", drawing, log) == refused("d.txt:4:17: {explanation}")
 }

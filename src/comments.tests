@@ -1,8 +1,11 @@
 // Puts comments among messages and arrows. Nothing else may be skipped along with them.
 import random
+import server/scenarios
+import ./command { lone_return, matched, refused, seqcheck }
 import ./diagram
 import ./drawing { Page, any_page }
 import ./messages { Message }
+import ./samples { greeting }
 
 table Entry | written: Str {
   message   | " A -> B: #1"
@@ -119,4 +122,38 @@ test "a row that begins with # is only skipped where no label could be" (seed: u
     expect not could_be_label
     expect found == page.arrows.map(arrow => arrow.message)
   }
+}
+
+test "a comment doesn't swallow what follows a carriage return" with scenarios {
+  expect seqcheck("d.txt l.log", "A   B\n|   |", "# log\rB -> A: boom\r")
+    == refused("l.log:1: {lone_return}")
+
+  drawing = "A          B\n|          |\n|--- go -->|\n# reply\r|<-- ok ---|\n"
+  expect seqcheck("d.txt -", drawing, "A -> B: go\n") == refused("d.txt:4:8: {lone_return}")
+}
+
+test "a carriage return isn't looked for after the first unexpected message" with scenarios {
+  expect seqcheck("d.txt -", greeting, "A -> B: bye\r\n# log\rB -> A: ok\r").exit_code == 1
+}
+
+test "a label that begins with # isn't dropped as a comment" with scenarios {
+  drawing = "A            B\n|            |\n  #1 hello\n|----------->|\n"
+  expect seqcheck("d.txt -", drawing, "A -> B\n") == refused(
+    "d.txt:3:3: a comment goes at the left margin, and a label needs the lines drawn beside it"
+  )
+}
+
+test "a comment may be above the names, in or left of the first line, or in a log" with scenarios {
+  drawing = """
+          # a title, above the names
+       A            B
+       |            |
+    # at the margin
+       # in the column of the first line
+       | #1 hello   |
+       |----------->|
+
+    """
+  expect seqcheck("d.txt -", drawing.replace("\n", "\r\n"), "      # log\r\nA -> B: #1 hello\r\n")
+    == matched("1 message")
 }

@@ -1,6 +1,8 @@
 // Writes conditions and draws arrows on a frame's edges. Only the arrows may be refused.
 import random
 import unicode
+import server/scenarios
+import ./command { matched, mismatched, refused, seqcheck }
 import ./diagram
 import ./drawing { Page, Send }
 
@@ -101,4 +103,43 @@ test "an arrow on an edge is refused, however little of its shaft and lines show
 
     expect_refused(page, line)
   }
+}
+
+test "a condition in brackets may hold what looks like an arrow" with scenarios {
+  drawing = """
+       A                        B
+       |                        |
+    +- alt [x < -1] ------------|--+
+    |  |--- low --------------->|  |
+    +- [p->next] ---------------|--+
+    |  |--- more -------------->|  |
+    +- else [idle -> busy] -----|--+
+    |  |<-- busy ---------------|  |
+    +--|------------------------|--+
+       |                        |
+    """
+  stdout = """
+    mismatch: message 1 is unexpected
+
+    LOG      FOUND         |  DIAGRAM  COULD HAVE COME NEXT
+    stdin:1  A -> B: high  |  d.txt:4  A -> B: low
+                           |  d.txt:6  A -> B: more
+                           |  d.txt:8  B -> A: busy
+
+    """
+  expect seqcheck("d.txt -", drawing, "B -> A: busy\n") == matched("1 message")
+  expect seqcheck("d.txt -", drawing, "A -> B: high\n") == mismatched(stdout)
+}
+
+test "an arrow between a condition and other brackets is still refused" with scenarios {
+  drawing = """
+       A           B            C
+       |           |            |
+    +- opt [a -> b]|--- x[0] -->|--+
+    |  |--- go --->|            |  |
+    +--|-----------|------------|--+
+       |           |            |
+    """
+  expect seqcheck("d.txt -", drawing, "A -> B: go\n")
+    == refused("d.txt:3:4: an arrow can't share a row with a frame's edge")
 }

@@ -1,3 +1,7 @@
+import server/scenarios
+import ./command { refused, seqcheck }
+import ./samples { greeting }
+
 test "spacing doesn't matter" {
   line = each("Web App -> DB: get user", "Web App->DB:get user", " Web  App\t->  DB :  get   user ")
   expect parse_line(line) == Message { sender: "Web App", receiver: "DB", label: "get user" }
@@ -71,4 +75,11 @@ test "an arrow is just \"->\", and a name only has its marks if a space parts th
     expect parse_line(line) == message
     expect parse_tagged_line("[r] {line}") == Tagged { id: "r", message }
   }
+}
+
+test "a line with another kind of arrow is unreadable, and names nobody" with scenarios {
+  line = "B {each("-->", "->>", "<->")} A: ok"
+  expected = refused("l.log:2: expected a message, such as \"Client -> Server: hello\"")
+  expect seqcheck("d.txt l.log", greeting, "A -> B: hi\n{line}\n") == expected
+  expect seqcheck("--each d.txt l.log", greeting, "[a] A -> B: hi\n[a] {line}\n") == expected
 }

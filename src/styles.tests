@@ -2,6 +2,8 @@
 // ordinary text in the same places has to be read.
 import random
 import unicode
+import server/scenarios
+import ./command { matched, refused, seqcheck }
 import ./diagram
 
 const strokes = "-=.~_*#^:·…⎯‐—─•∙⋯≈⇢－"
@@ -135,4 +137,43 @@ test "an ordinary title is read, wherever it falls against the lines" {
 
   header = "  A           B           C\n  |           |           |"
   expect diagram.read("{header}\n{top.utf8_lossy()}\n+{"-".repeat(50)}+").frames.size == 1
+}
+
+const other_style = `an arrow needs a shaft of "-", "=" or ".", and "<" or ">" as its head`
+
+test "an arrow in another style isn't lost in a frame's title" with scenarios {
+  drawing = """
+           A           B
+           |           |
+    +- opt {each("|~~ ping ~~>|", "|—— ping ——>|")}--+
+    |      |-- a ----->|  |
+    +---------------------+
+    """
+  expected = refused("d.txt:3:4: an arrow can't share a row with a frame's edge")
+  expect seqcheck("d.txt l.log", drawing, "A -> B: a\n") == expected
+}
+
+test "an arrow in another style isn't the next arrow's label" with scenarios {
+  row = each("|<··· ready ···|", "|--lost--x|", "|--ping--)|", "|──ping──▸|")
+  room = row.char_count() - 2
+  drawing = "A{" ".repeat(room)}B\n{row}\n|{"-".repeat(room - 1)}>|\n"
+  expect seqcheck("d.txt l.log", drawing, "B -> A: ready\nA -> B\n")
+    == refused("d.txt:2:2: {other_style}")
+}
+
+test "labels and titles that only have angle brackets or dots are read" with scenarios {
+  drawing = """
+       A                B
+       |--+ check       |
+       |<-+ the cache   |
+       |-- go --------->|
+    +- loop while x > 5 ---+
+    |  |     <ack>      |  |
+    |  |<---------------|  |
+    |  |     wait…      |  |
+    |  |--------------->|  |
+    +----------------------+
+    """
+  log = "A -> A: check the cache\nA -> B: go\nB -> A: <ack>\nA -> B: wait…\n"
+  expect seqcheck("d.txt l.log", drawing, log) == matched("4 messages")
 }
