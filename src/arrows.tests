@@ -1,5 +1,5 @@
 import server/scenarios
-import ./command { refused, seqcheck }
+import ./command { mismatched, refused, seqcheck }
 import ./participants { take_from }
 
 // Returns the messages that are drawn below a header of two lines, or else the mistake.
@@ -47,6 +47,24 @@ test "an arrow that passes over a line doesn't involve its participant" {
   )
   expect drawn(row) == "A -> C: hi"
   expect drawn("|<--------|-- hi ---|") == "C -> A: hi"
+}
+
+test "a log can't send a message to a participant that its arrow passes over" with scenarios {
+  drawing = """
+    ┌─────┐   ┌─────┐   ┌─────┐
+    │ Web │   │ API │   │ Log │
+    └──┬──┘   └──┬──┘   └──┬──┘
+       │         │         │
+       │── note ─┼────────▶│
+    """
+  stdout = """
+    mismatch: message 1 is unexpected
+
+    LOG      FOUND             |  DIAGRAM  COULD HAVE COME NEXT
+    l.log:1  Web -> API: note  |  d.txt:5  Web -> Log: note
+
+    """
+  expect seqcheck("d.txt l.log", drawing, "Web -> API: note\n") == mismatched(stdout)
 }
 
 test "a label keeps its punctuation, wherever it falls" {

@@ -20,6 +20,18 @@ test "only the first unexpected message is shown" with scenarios {
     == mismatched(stdout)
 }
 
+test "a line after the first unexpected message needn't be readable" with scenarios {
+  stdout = """
+    mismatch: message 2 is unexpected
+
+    LOG      FOUND        |  DIAGRAM  COULD HAVE COME NEXT
+    stdin:2  A -> B: bye  |  d.txt    (no more messages)
+
+    """
+  log = "A -> B: hi\nA -> B: bye\nnot a message\n"
+  expect seqcheck("d.txt -", "A          B\n|--- hi -->|\n", log) == mismatched(stdout)
+}
+
 test "a log that stops early doesn't match" with scenarios {
   stdout = """
     mismatch: the log ends too early, after 1 message

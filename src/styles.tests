@@ -161,6 +161,11 @@ test "an arrow in another style isn't the next arrow's label" with scenarios {
     == refused("d.txt:2:2: {other_style}")
 }
 
+test "an arrow whose shaft stops short of its head isn't the next arrow's label" with scenarios {
+  expect seqcheck("d.txt l.log", "A         B\n|- hello >|\n|-------->|\n", "A -> B\n")
+    == refused(`d.txt:2:2: an arrow needs a shaft of "-", "=" or "." up to its head`)
+}
+
 test "labels and titles that only have angle brackets or dots are read" with scenarios {
   drawing = """
        A                B

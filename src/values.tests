@@ -103,6 +103,27 @@ test "each way to split a label is shown" with scenarios {
   expect seqcheck("--values d.txt l.log", drawing, log) == mismatched(stdout)
 }
 
+test "a name between two stars may take any word, and each value is shown once" with scenarios {
+  drawing = """
+    A                         B
+    |-- \{*} \{id} \{*} done --->|
+    |<- ok \{id} --------------|
+    """
+  log = """
+    A -> B: 30 4 x/y 30 done
+    B -> A: ok 5
+    """
+  stdout = """
+    mismatch: message 2 is unexpected
+
+    LOG      FOUND         |  DIAGRAM  COULD HAVE COME NEXT
+    l.log:2  B -> A: ok 5  |  d.txt:3  B -> A: ok 30
+                           |  d.txt:3  B -> A: ok 4
+
+    """
+  expect seqcheck("--values d.txt l.log", drawing, log) == mismatched(stdout)
+}
+
 test "a value in a JSON label doesn't run on into the next field" with scenarios {
   drawing = """
     A                        B
