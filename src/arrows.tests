@@ -6,7 +6,7 @@ import ./participants { take_from }
 fn drawn(body: Str) -> Text {
   var rows = grid.read_rows("A         B         C\n|         |         |\n{body}")
   found = take_from(edit rows, comments: [])
-  arrows = read(rows, found) catch e { return "{e.position}: {e.explanation}" }
+  arrows = read(rows, found) catch e { return "{e}" }
   arrows.filter_map(arrow => arrow?.message.log_line()).join("; ")
 }
 

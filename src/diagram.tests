@@ -1,9 +1,6 @@
-const header = "    A         B\n    |         |\n"
+import ./reading { mistake_in }
 
-fn mistake_in(body: Str) -> Text {
-  _ = read(header + body) catch e { return "{e.position}: {e.explanation}" }
-  "none"
-}
+const header = "    A         B\n    |         |\n"
 
 // A frame on lines 3 to 6, with `row` on line 4.
 fn framed(keyword: Str, row: Str) -> Text {
@@ -11,34 +8,34 @@ fn framed(keyword: Str, row: Str) -> Text {
 }
 
 test "only an alt has branches, and it has at least two" {
-  expect mistake_in(framed("alt", "+- else ----------+")) == "none"
-  expect mistake_in(framed("alt", "|   |-- a --->|   |"))
+  expect mistake_in(header + framed("alt", "+- else ----------+")) == "none"
+  expect mistake_in(header + framed("alt", "|   |-- a --->|   |"))
     == "3:1: an alt needs an else; for a single branch, use opt"
-  expect mistake_in(framed("loop", "+- else ----------+"))
+  expect mistake_in(header + framed("loop", "+- else ----------+"))
     == "4:1: only an alt has branches, and this divides the loop at 3:1"
-  expect mistake_in(framed("alt", "+- and -----------+"))
+  expect mistake_in(header + framed("alt", "+- and -----------+"))
     == "4:4: expected \"else\", a [condition] or nothing on this edge"
 }
 
 test "a frame of an unknown kind is refused" {
-  expect mistake_in(framed(each("par", "lop", ""), "|   |-- a --->|   |"))
+  expect mistake_in(header + framed(each("par", "lop", ""), "|   |-- a --->|   |"))
     == "3:1: this isn't a label, one whole arrow, or part of a loop, opt or alt"
 }
 
 test "an arrow on a frame's edge isn't lost" {
-  expect mistake_in(framed("alt", "+- else - a ->|---+"))
+  expect mistake_in(header + framed("alt", "+- else - a ->|---+"))
     == "4:4: an arrow can't share a row with a frame's edge"
 
   arrow = each(". . . .>|", "= = = =>-", "== a => |", "<= a ===|")
-  expect mistake_in(framed("alt", "+[b]| {arrow}---+"))
+  expect mistake_in(header + framed("alt", "+[b]| {arrow}---+"))
     == "4:2: an arrow can't share a row with a frame's edge"
-  expect mistake_in(framed("alt", "+- [x <= 5] --|---+")) == "none"
+  expect mistake_in(header + framed("alt", "+- [x <= 5] --|---+")) == "none"
 }
 
 test "an arrow with one stroke at its head isn't lost, even if the edge hides its line" {
   arrow =
     each("|==== a =>-", "|===== a =>", "|.... a .>-", "|======= >-", "-<= a ====|", "--<. a ..--")
-  expect mistake_in(framed("alt", "+[b]{arrow}---+"))
+  expect mistake_in(header + framed("alt", "+[b]{arrow}---+"))
     == "4:2: an arrow can't share a row with a frame's edge"
 }
 
@@ -52,10 +49,12 @@ test "a comparison in a title isn't an arrow, even where the edge hides a line" 
 test "an arrow can't be partly inside a frame, or beside it" {
   top = "  +- opt -+   |\n"
   bottom = "\n  +-------+   |"
-  expect mistake_in(top + "  | |-- a --->|" + bottom) == "4:11: expected the side of the opt at 3:3"
-  expect mistake_in(top + "  | |- a -|-->|" + bottom) == "4:14: this is outside the opt at 3:3"
+  expect mistake_in(header + top + "  | |-- a --->|" + bottom)
+    == "4:11: expected the side of the opt at 3:3"
+  expect mistake_in(header + top + "  | |- a -|-->|" + bottom)
+    == "4:14: this is outside the opt at 3:3"
   beside = "    |         | +-opt-+\n    |-- a --->| |     |\n    |         | +-----+"
-  expect mistake_in(beside) == "4:6: this is outside the opt at 3:17"
+  expect mistake_in(header + beside) == "4:6: this is outside the opt at 3:17"
 }
 
 test "a frame on a line is named, inside another frame or around one" {
@@ -75,8 +74,8 @@ test "a frame on a line is named, inside another frame or around one" {
     +-------------+
     """
   advice = "side is on a participant's line, and has to be moved clear"
-  expect mistake_in(inside) == "4:5: this opt's {advice}"
-  expect mistake_in(around) == "3:1: this alt's {advice}"
+  expect mistake_in(header + inside) == "4:5: this opt's {advice}"
+  expect mistake_in(header + around) == "3:1: this alt's {advice}"
 }
 
 test "a frame that's on a line and overlaps another is told of both" {
@@ -86,7 +85,7 @@ test "a frame that's on a line and overlaps another is told of both" {
     +-|-----------|---+
       +-----------+
     """
-  expect mistake_in(body)
+  expect mistake_in(header + body)
     == "4:3: this opt's side is on a participant's line, and has to be moved clear; "
       + "also, frames partly overlap: the loop at 3:1 and the opt at 4:3"
 }
@@ -106,7 +105,7 @@ test "a frame can't be in two branches" {
     | +-------------+ |
     +-----------------+
     """
-  expect mistake_in(body)
+  expect mistake_in(header + body)
     == "4:3: a frame partly overlaps a branch of another: " + "the alt at 3:1 and the loop at 4:3"
 }
 
@@ -120,13 +119,14 @@ test "a frame that ends on another's divider overlaps it" {
       | |-- c --->|        |
       +--------------------+
     """
-  expect mistake_in(body) == "5:3: frames partly overlap: the loop at 3:1 and the alt at 5:3"
+  expect mistake_in(header + body)
+    == "5:3: frames partly overlap: the loop at 3:1 and the alt at 5:3"
 }
 
 test "a divider doesn't close an alt" {
   divider = each("+- else ----------+", "+-----------------+")
   top = "+- alt -----------+\n+- else ----------+\n"
-  expect mistake_in(top + divider + "\n|   |-- a --->|   |")
+  expect mistake_in(header + top + divider + "\n|   |-- a --->|   |")
     == "3:1: this alt isn't closed; it needs sides and bottom corners in columns 1 and 19"
 }
 
@@ -139,7 +139,8 @@ test "an edge that crosses a frame doesn't divide it" {
     | +---------------+ |
     +-------------------+
     """
-  expect mistake_in(body).ends_with("frames partly overlap: the loop at 3:3 and the opt at 5:1")
+  expect mistake_in(header + body)
+    .ends_with("frames partly overlap: the loop at 3:3 and the opt at 5:1")
 }
 
 test "a corner may be right beside a line that joins its edge" {
@@ -153,7 +154,7 @@ test "a corner may be right beside a line that joins its edge" {
       |+--------------+|
       +----------------+
     """
-  expect mistake_in(body) == "none"
+  expect mistake_in(header + body) == "none"
 }
 
 test "a frame can't begin on the bottom edge of an empty branch" {
@@ -164,7 +165,8 @@ test "a frame can't begin on the bottom edge of an empty branch" {
     +- opt -+---------+
     +-------+
     """
-  expect mistake_in(body) == "6:1: frames partly overlap: the alt at 3:1 and the opt at 6:1"
+  expect mistake_in(header + body)
+    == "6:1: frames partly overlap: the alt at 3:1 and the opt at 6:1"
 }
 
 test "frames that overlap are both named, even if an arrow or a title hides a side" {
@@ -196,7 +198,7 @@ test "a plus in a label or a title isn't a frame's corner" {
     "+- loop [n += opt] -+\n+-------------------+",
     opt + "+- loop [up to n+1] -+\n+--------------------+",
   )
-  expect mistake_in(body) == "none"
+  expect mistake_in(header + body) == "none"
 }
 
 test "a frame isn't named by another's corner, even if an arrow hides the side above it" {
@@ -209,7 +211,7 @@ test "a frame isn't named by another's corner, even if an arrow hides the side a
           +-----------+--------+
                       +--------+
     """
-  expect mistake_in(body).ends_with("the alt at 3:7 and the alt at 5:19")
+  expect mistake_in(header + body).ends_with("the alt at 3:7 and the alt at 5:19")
 }
 
 test "an arrow that crosses both sides of a frame isn't its bottom edge" {
@@ -220,7 +222,8 @@ test "an arrow that crosses both sides of a frame isn't its bottom edge" {
           +-----+
           +-----+
     """
-  expect mistake_in(body) == "5:7: frames partly overlap: the opt at 3:7 and the opt at 5:7"
+  expect mistake_in(header + body)
+    == "5:7: frames partly overlap: the opt at 3:7 and the opt at 5:7"
 }
 
 test "a line that joins an alt's edges, beside its corners, isn't its side" {
@@ -232,7 +235,7 @@ test "a line that joins an alt's edges, beside its corners, isn't its side" {
        ||-- a --->|   |
        +--------------+
     """
-  expect mistake_in(body) == "none"
+  expect mistake_in(header + body) == "none"
 }
 
 test "frames that overlap are both named, even if no stroke or side touches a corner" {
@@ -244,7 +247,8 @@ test "frames that overlap are both named, even if no stroke or side touches a co
     +--||---------|--|-+
        +|---------|--+
     """
-  expect mistake_in(body) == "4:1: frames partly overlap: the opt at 3:4 and the loop at 4:1"
+  expect mistake_in(header + body)
+    == "4:1: frames partly overlap: the opt at 3:4 and the loop at 4:1"
 }
 
 test "an arrow across both sides of an alt doesn't end it" {
@@ -258,7 +262,7 @@ test "an arrow across both sides of an alt doesn't end it" {
            +---+
            +---+
     """
-  expect mistake_in(body).contains("frames partly overlap: the alt at 3:8 and the opt at ")
+  expect mistake_in(header + body).contains("frames partly overlap: the alt at 3:8 and the opt at ")
 }
 
 test "frames that overlap are both named, even if a corner comes right after a title" {
@@ -268,7 +272,8 @@ test "frames that overlap are both named, even if a corner comes right after a t
     +---|--|------|---+  |
         |  +------|------+
     """
-  expect mistake_in(body) == "3:8: frames partly overlap: the opt at 3:1 and the loop at 3:8"
+  expect mistake_in(header + body)
+    == "3:8: frames partly overlap: the opt at 3:1 and the loop at 3:8"
 }
 
 test "a hook's side doesn't join two frames that are in the same columns" {
@@ -283,7 +288,7 @@ test "a hook's side doesn't join two frames that are in the same columns" {
       |+-------------+  |
       +-----------------+
     """
-  expect mistake_in(body) == "none"
+  expect mistake_in(header + body) == "none"
 }
 
 test "frames in the same columns are read one after the other, whatever is between them" {
@@ -307,7 +312,7 @@ test "frames in the same columns are read one after the other, whatever is betwe
   rows = inside.map(row => "{margin}|{row[margin.size + 1..].pad_end(30)}|")
   edge = "-".repeat(26)
   body = "{margin}+loop{edge}+\n{rows.join("\n")}\n{margin}+----{edge}+"
-  expect mistake_in(body) == "none"
+  expect mistake_in(header + body) == "none"
   expect read(header + body).frames.size == 3
 }
 
@@ -320,5 +325,6 @@ test "a frame that begins on an alt's bottom edge is named, even with an arrow b
     |   |---|---->|
     +-------+
     """
-  expect mistake_in(body) == "6:1: frames partly overlap: the alt at 3:1 and the opt at 6:1"
+  expect mistake_in(header + body)
+    == "6:1: frames partly overlap: the alt at 3:1 and the opt at 6:1"
 }

@@ -81,6 +81,8 @@ pub fn Page.of(parts: [Part], seed: u64) -> Page {
   page
 }
 
+pub fn empty_page(edit rng: random.Rng) -> Page { Page(u64(rng.below(1_000_000))) }
+
 pub fn any_page(edit rng: random.Rng, seed: u64) -> Page {
   Page.of(any_parts(edit rng, List.filled_by(3, _ => any_send(edit rng))), seed)
 }

@@ -3,14 +3,14 @@ import random
 import unicode
 import server/scenarios
 import ./command { matched, mismatched, refused, seqcheck }
-import ./diagram
-import ./drawing { Page, Send }
+import ./drawing { Page, Send, empty_page }
+import ./reading { read_page, expect_refused }
 
 const right_side = 90
 
 // An alt around all the lines, whose top, divider and bottom are the page's last three lines.
 fn empty_alt(edit rng: random.Rng) -> Page {
-  var page = Page(u64(rng.below(1_000_000)))
+  var page = empty_page(edit rng)
   for _ in 0..3 { page.draw_edge(page.add_line(), 0, right_side) }
   page.write(page.lines.size - 3, 2, "alt")
   page
@@ -44,23 +44,8 @@ test "nothing in brackets changes a frame, wherever it falls against the lines" 
       if page.lines[line][each_line] == :blank { page.lines[line][each_line] = :mark('|') }
     }
 
-    found = diagram.read(page.text()) catch e {
-      page.print_changes(plain)
-      panic("{e.position}: {e.explanation}")
-    }
-
-    expect found == diagram.read(plain.text())
+    expect read_page(page) == read_page(plain)
   }
-}
-
-fn expect_refused(page: Page, line: Int) {
-  _ = diagram.read(page.text()) catch e {
-    expect e.position.line_number == line + 1
-    return
-  }
-
-  page.print_near(line + 1)
-  panic("the arrow was lost")
 }
 
 test "an arrow on an edge is refused, whatever brackets are around its head" (seed: u64) {
@@ -76,7 +61,7 @@ test "an arrow on an edge is refused, whatever brackets are around its head" (se
       [("[a]", "[b]"), ("[a]", "b]"), ("[a", "[b]"), ("[[a]", ""), ("[a]]", "[b")][rng.below(5)]
     page.write(line, 6, before)
     page.write(line, 60, after + any_condition(edit rng, max_pieces: 3))
-    expect_refused(page, line)
+    expect_refused(page.text(), line + 1)
   }
 }
 
@@ -101,7 +86,7 @@ test "an arrow on an edge is refused, however little of its shaft and lines show
       }
     }
 
-    expect_refused(page, line)
+    expect_refused(page.text(), line + 1)
   }
 }
 

@@ -1,6 +1,6 @@
 fn found(drawing: Str) -> Text {
   rows = grid.read_rows(drawing)
-  frames = find(rows, lines: []) catch e { return "{e.position}: {e.explanation}" }
+  frames = find(rows, lines: []) catch e { return "{e}" }
   frames
     .map(frame => {
       "the {frame.kind.keyword} from {frame.start(rows)} to {rows[frame.bottom].position(frame.right)}"

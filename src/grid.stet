@@ -11,6 +11,10 @@ Position is Shown {
 
 pub data BadDrawing { position: Position, explanation: Text }
 
+BadDrawing is Shown {
+  fn text(self) -> Text { "{@position}: {@explanation}" }
+}
+
 // `marks` has one ASCII character for each column, so that readers needn't know about box-drawing
 // or wide characters. Each reader erases what it has understood, and what's left over is a mistake.
 pub type Row {

@@ -37,7 +37,7 @@ fn read_diagram(file: cli.File, name: Str) -> Diagram {
   diagram.read(io.read_text(file.path())) catch e {
     explanation = match e {
       io.Error(reason) => reason.unquoted()
-      grid.BadDrawing(mistake) => "{name}:{mistake.position}: {mistake.explanation}"
+      grid.BadDrawing(mistake) => "{name}:{mistake}"
     }
 
     fail BadInput { explanation }

@@ -1,8 +1,9 @@
 // Compares what the program makes of a random drawing with a slow model that never sees it.
 import random
 import ./diagram
-import ./drawing { Page, Part, Send, any_parts, any_send }
+import ./drawing { Page, Part, Send, any_parts, any_send, empty_page }
 import ./messages { Message }
+import ./reading { read_page }
 import ./routes { Walk }
 
 // The model: how many of the log's messages a route could have used up after `parts`, given how
@@ -62,11 +63,7 @@ test "a drawing allows exactly the logs that its conversation does" (seed: u64) 
   sends = Set.of(List.filled_by(3, _ => any_send(edit rng))).keys()
   parts = any_parts(edit rng, sends)
   page = Page.of(parts, seed)
-  steps = diagram.read(page.text()).steps() catch e {
-    page.print_near(e.position.line_number)
-    panic("{e.position}: {e.explanation}")
-  }
-
+  steps = read_page(page).steps()
   found = steps.filter_map(step => if step is :arrow(arrow) { arrow } else { none })
   for index, drawn in page.arrows {
     if found.get(index) != drawn { page.print_near(drawn.line_number) }
@@ -80,7 +77,7 @@ test "a drawing allows exactly the logs that its conversation does" (seed: u64) 
 test "two frames pass only if they nest or follow, and otherwise both are named" (seed: u64) {
   var rng = random.new(seed)
   for _ in 0..20 {
-    var page = Page(u64(rng.below(1000)))
+    var page = empty_page(edit rng)
     while page.lines.size < 14 { _ = page.add_line() }
 
     // The columns are chosen so that no title is drawn over a corner, or a side over a title.
@@ -109,7 +106,7 @@ test "arrows on neighboring rows are read one by one, whatever their labels are"
   var rng = random.new(seed)
   labels: List<Text> = ["", "'ok'", "+1", "a.b.c", "c++", ".env", "it's", "x > 1"]
   for _ in 0..20 {
-    var page = Page(u64(rng.below(1_000_000))), drawn = List<Message>()
+    var page = empty_page(edit rng), drawn = List<Message>()
     for _ in 0..5 {
       send = Send { ..any_send(edit rng), label: labels[rng.below(labels.size)] }
       if send.from == send.to { continue }
@@ -119,11 +116,6 @@ test "arrows on neighboring rows are read one by one, whatever their labels are"
       drawn.push(page.message(send))
     }
 
-    found = diagram.read(page.text()).arrows catch e {
-      page.print_near(e.position.line_number)
-      panic("{e.position}: {e.explanation}")
-    }
-
-    expect found.filter_map(arrow => arrow?.message) == drawn
+    expect read_page(page).arrows.filter_map(arrow => arrow?.message) == drawn
   }
 }

@@ -3,7 +3,8 @@ import random
 import server/scenarios
 import ./command { refused, seqcheck }
 import ./diagram
-import ./drawing { Page, any_send }
+import ./drawing { Page, any_send, empty_page }
+import ./reading { mistake_in }
 
 // `edges` are the lines of its top, any dividers and its bottom. `titles` has the writing on each.
 data Sketch { edges: List<Int>, titles: List<Text>, left: Int, right: Int }
@@ -82,8 +83,6 @@ fn clashes(a: Sketch, b: Sketch) -> Bool {
   shares_a_line = max(a.top(), b.top()) <= min(a.bottom(), b.bottom())
   shares_a_line and not a.surrounds(b) and not b.surrounds(a)
 }
-
-fn empty_page(edit rng: random.Rng) -> Page { Page(u64(rng.below(1_000_000))) }
 
 fn beside_lines(page: Page, edit rng: random.Rng) -> List<Int> {
   page.columns.map(column => column + [-2, -1, -1, 1, 2][rng.below(5)])
@@ -282,8 +281,7 @@ fn Sketch.is_on_line(self, page: Page) -> Bool {
 // Expects a refusal at the first frame that has a side on a line, which blames nothing else.
 fn check_on_line(page: Page, sketches: [Sketch]) {
   sketch = sketches.filter(each => each.is_on_line(page)).min_by(each => each.top()) else return
-  var refusal = "none"
-  _ = diagram.read(page.text()) catch e { refusal = "{e.position}: {e.explanation}" }
+  refusal = mistake_in(page.text())
   expected = "{sketch.top() + 1}:{sketch.left + 1}: this {sketch.titles[0].trim()}'s side is on a "
     + "participant's line, and has to be moved clear"
   if refusal != expected { page.print_lines(first_line, first_line + line_count) }

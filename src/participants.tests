@@ -1,7 +1,7 @@
 // Returns the participants and the numbers of the lines that are left, or else the mistake.
 fn read(drawing: Str) -> Text {
   var rows = grid.read_rows(drawing)
-  found = take_from(edit rows, comments: []) catch e { return "{e.position}: {e.explanation}" }
+  found = take_from(edit rows, comments: []) catch e { return "{e}" }
   listed = found.map(participant => "{participant.name}@{participant.column}").join(", ")
   "{listed} {rows.map(row => row.line_number)}"
 }

@@ -5,6 +5,7 @@ import unicode
 import server/scenarios
 import ./command { matched, refused, seqcheck }
 import ./diagram
+import ./reading { expect_refused }
 
 const strokes = "-=.~_*#^:·…⎯‐—─•∙⋯≈⇢－"
 
@@ -42,7 +43,9 @@ fn any_arrow(edit rng: random.Rng) -> Text {
 
 type Place = above_arrow | after_label | beside_hook | top_edge | divider
 
-// A drawing whose fourth line has `text`, which fills the room between the lines of B and C.
+const text_line = 4
+
+// A drawing with `text` on `text_line`, where it fills the room between the lines of B and C.
 // `lines` are what's drawn at those two.
 fn drawing_with(text: Str, place: Place, lines: Str = "||") -> Text {
   room = unicode.display_width(text)
@@ -60,27 +63,18 @@ fn drawing_with(text: Str, place: Place, lines: Str = "||") -> Text {
   "  A       B{blank}C\n  |       |{blank}|\n{rows.join("\n")}"
 }
 
-fn expect_refused(drawing: Str) {
-  _ = diagram.read(drawing) catch e {
-    expect e.position.line_number == 4
-    return
-  }
-
-  Console.print(drawing)
-  panic("the arrow was lost")
-}
-
 test "an arrow in any style, from one line to another, is never a label or a title" (seed: u64) {
   var rng = random.new(seed)
   for _ in 0..10 {
     text = " ".repeat(rng.below(2)) + any_arrow(edit rng) + " ".repeat(rng.below(2))
-    for place in Place.all { expect_refused(drawing_with(text, place)) }
+    for place in Place.all { expect_refused(drawing_with(text, place), text_line) }
   }
 }
 
 test "such an arrow isn't a title, even if the edge hides its lines" {
   arrow = each("~~ ping ~~>", "<··· ready ···", "——ping——x")
-  expect_refused(drawing_with(arrow, each(Place.top_edge, :divider), each("|-", "-|", "--", "++")))
+  drawing = drawing_with(arrow, each(Place.top_edge, :divider), each("|-", "-|", "--", "++"))
+  expect_refused(drawing, text_line)
 }
 
 test "in brackets, such an arrow is part of a title" {
