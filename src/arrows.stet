@@ -1,12 +1,9 @@
 // Reads the arrows and their labels, from rows where everything else has been erased.
-import ./grid { Row, Span, is_stroke, reach }
+import ./grid { Row, Span, is_shaft, is_stroke, reach }
 import ./messages { Message }
 import ./participants { Participant, are_distinct }
 import ./routes { Arrow }
-import ./styles
-
-// A label with one of these in it is more likely a broken arrow, or two arrows on one row.
-const line_fragments: List<Text> = ["|", "---", " -- ", "- -", "===", "....", "+-", "-+"]
+import ./shapes { check_unbroken, plain_head }
 
 // Indexes into the list of participants.
 data Ends { left: Int, right: Int }
@@ -120,7 +117,7 @@ pub fn read(rows: [Row], participants: [Participant]) -> List<Arrow?> {
 fn read_caption(row: Row, span: Span, participants: [Participant]) -> Caption {
   proved require are_distinct(participants)
 
-  text = label_text(row, span)
+  text = read_label(row, span)
   is_shaft_alone = is_stroke(row.at(span.first)) and is_stroke(row.at(span.last))
   if is_shaft_alone and ends_of(span, participants) is not none {
     fail row.mistake(span.first, "this arrow has no head")
@@ -158,10 +155,10 @@ fn read_arrow(row: Row, participants: [Participant]) -> Arrow? {
   }
 
   span = try row.ink()
-  left_head = row.head_width(span.first, '<', 1)
-  right_head = row.head_width(span.last, '>', -1)
+  left_head = plain_head(row, span.first, -1)?.width else 0
+  right_head = plain_head(row, span.last, 1)?.width else 0
   if left_head == 0 and right_head == 0 { return none }
-  if left_head > 0 and right_head > 0 { fail second_head(row, span.first) }
+  if left_head > 0 and right_head > 0 { fail shapes.second_head(row, span.first) }
 
   ends = ends_of(span, participants)
     else fail row.mistake(span.first, "both ends of an arrow have to reach a participant's line")
@@ -214,7 +211,7 @@ fn read_hook(rows: [Row], top: Int, participants: [Participant]) -> Hook? {
 
 // An arrow and its reply can look like a hook, if what's in their labels lines up like its corners.
 fn are_two_arrows(out: Row, back: Row) -> Bool {
-  has_head = out.ink() is some(span) and out.head_width(span.last, '>', -1) > 0
+  has_head = out.ink() is some(span) and plain_head(out, span.last, 1) is not none
   has_tail = back.ink() is some(span) and is_stroke(back.at(span.last))
   has_head and has_tail
 }
@@ -232,7 +229,7 @@ fn hook_label(edit rows: [Row], out: Span, back: Span) -> Text {
   rows[last].erase(back.first, back.last)
   for edit row in rows {
     row.erase(out.last, out.last)
-    if row.ink() is some(span) { label += " " + label_text(row, span) }
+    if row.ink() is some(span) { label += " " + read_label(row, span) }
   }
 
   label.trim()
@@ -241,9 +238,7 @@ fn hook_label(edit rows: [Row], out: Span, back: Span) -> Text {
 // The last row of a hook, from its head to its corner.
 fn way_back(row: Row) -> Span? {
   first = (try row.ink()).first
-  head = row.head_width(first, '<', 1)
-  if head == 0 { return none }
-
+  head = (try plain_head(row, first, -1)).width
   var last = first + head
   while last < row.marks.size and is_shaft(row.at(last)) { last += 1 }
   if row.at(last) is not ('+' | '\'') { return none }
@@ -251,9 +246,6 @@ fn way_back(row: Row) -> Span? {
   is_bare = label_on(row, Span { first: first + head, last: last - 1 }).is_empty()
   if is_bare { Span { first, last } } else { none }
 }
-
-// A shaft has gaps where it's dashed, and where it passes a participant's line.
-fn is_shaft(mark: u8) -> Bool { is_stroke(mark) or mark == ' ' }
 
 // The participants at the two ends of an arrow that covers `span`.
 fn ends_of(span: Span, participants: [Participant]) -> Ends? {
@@ -299,17 +291,8 @@ fn label_on(row: Row, shaft: Span) -> Text {
   while first <= last and shaft_marks.has(row.at(last)) { last -= 1 }
   if first > last { return "" }
 
-  for column in first..=last {
-    touches_line = (row.at(column) == '>' and row.is_erased(column + 1))
-      or (row.at(column) == '<' and row.is_erased(column - 1))
-    if touches_line { fail second_head(row, column) }
-  }
-
-  // With no space to set it off, this is the head of the shaft that it touches.
-  if row.at(first) == '>' and is_stroke(row.at(first - 1)) { fail second_head(row, first) }
-  if row.at(last) == '<' and is_stroke(row.at(last + 1)) { fail second_head(row, last) }
-
-  label_text(row, Span {
+  shapes.check_label_in_shaft(row, Span { first, last })
+  read_label(row, Span {
     first: word_end(row, first, shaft.first, -1),
     last: word_end(row, last, shaft.last, 1),
   })
@@ -322,68 +305,7 @@ fn word_end(row: Row, column: Int, shaft_end: Int, outward: Int) -> Int {
   if end == shaft_end or row.is_erased(end + outward) { column } else { end }
 }
 
-fn label_text(row: Row, span: Span) -> Text {
-  marks = concat([" ", row.marks[span.first..span.last + 1], " "])
-  if grid.has_arrowhead(marks) or line_fragments.any(fragment => marks.contains(fragment)) {
-    fail row.mistake(
-      span.first,
-      "this isn't a label, one whole arrow, or part of a loop, opt or alt",
-    )
-  }
-
-  for column in span.first..=span.last {
-    if ends_arrow(row, column, -1) or ends_arrow(row, column, 1) { fail second_head(row, column) }
-  }
-
-  if is_unknown_arrow(row, span) {
-    fail row.mistake(span.first, "an arrow needs a shaft of \"-\", \"=\" or \".\" up to its head")
-  }
-
-  check_unbroken(row, span)
-  if styles.has_other_arrow(row, span) {
-    fail row.mistake(
-      span.first,
-      `an arrow needs a shaft of "-", "=" or ".", and "<" or ">" as its head`,
-    )
-  }
-
+fn read_label(row: Row, span: Span) -> Text {
+  shapes.check_label(row, span)
   row.words(span.first, span.last)
-}
-
-// Whether this runs from one line to another, and looks like an arrow in a style that isn't read.
-fn is_unknown_arrow(row: Row, span: Span) -> Bool {
-  points_right = row.at(span.last) == '>'
-    and [span.first, span.last - 1].all(column => may_be_shaft(row.at(column)))
-  points_left = row.at(span.first) == '<'
-    and [span.last, span.first + 1].all(column => may_be_shaft(row.at(column)))
-  (points_right or points_left) and row.meets_line(span.first, -1) and row.meets_line(span.last, 1)
-}
-
-// A long dash has the mark "~".
-fn may_be_shaft(mark: u8) -> Bool { is_shaft(mark) or mark is '~' | '_' }
-
-// Whether an arrow runs from one line to another, with its head at `tip`. Without such a tail, a
-// head with a single stroke is only text, as in "x <= 5".
-fn ends_arrow(row: Row, tip: Int, outward: Int) -> Bool {
-  if not row.points_at_line(tip, outward) { return false }
-
-  for tail, mark in row.marks {
-    is_behind = (tip - tail) * outward > 0
-    if is_behind and is_stroke(mark) and row.meets_line(tail, -outward) { return true }
-  }
-
-  false
-}
-
-fn second_head(row: Row, column: Int) -> grid.BadDrawing {
-  row.mistake(column, "a row can hold one arrow, with one head")
-}
-
-// A gap of three columns parts two things, unless it's a line with a space on each side.
-fn check_unbroken(row: Row, span: Span) {
-  for column in span.first + 1..span.last {
-    if row.marks[column - 1..column + 2] == "   ".bytes and not row.is_erased(column) {
-      fail row.mistake(column - 1, "this gap is too wide to be inside one arrow or one label")
-    }
-  }
 }

@@ -2,8 +2,8 @@
 //
 // Frames that overlap are drawn over one another, so this goes by their corners alone. Whether the
 // rest of a frame is whole is only asked once they're known to nest.
-import ./grid { BadDrawing, Position, Row, Span, is_stroke, reach }
-import ./styles
+import ./grid { BadDrawing, Position, Row, Span, is_stroke }
+import ./shapes { ends_in_head, ends_in_tail }
 
 pub table Kind | keyword: Str {
   repeated     | "loop"
@@ -55,17 +55,6 @@ pub fn find(rows: [Row], lines: [Int]) -> List<Frame> {
   }
 
   frames
-}
-
-// Such a row is an arrow and not an edge, even if it crosses two sides with a "+".
-fn ends_in_head(row: Row) -> Bool {
-  between_sides = row.marks.trim_chars(ascii_set("| "))
-  between_sides.starts_with("<") or between_sides.ends_with(">")
-}
-
-fn ends_in_tail(row: Row) -> Bool {
-  between_sides = row.marks.trim_chars(ascii_set("| "))
-  [between_sides.first(), between_sides.last()].any(end => end is some(mark) and is_stroke(mark))
 }
 
 fn has_word(row: Row, column: Int, word: Str) -> Bool {
@@ -382,47 +371,12 @@ fn check_sides(row: Row, frame: Frame, name: Str) {
 
 fn check_edge(row: Row, frame: Frame, lines: [Int], is_top: Bool) {
   text = edge_text(row, frame.left, frame.right) else return
-  has_arrow = grid.has_arrowhead(row.marks)
-    or points_at_line(row, text, lines)
-    or styles.has_other_arrow(row, Span { first: frame.left, last: frame.right }, lines)
-  if has_arrow {
+  edge = Span { first: frame.left, last: frame.right }
+  if shapes.has_arrow_on_edge(row, edge, text, lines) {
     fail row.mistake(text.first, "an arrow can't share a row with a frame's edge")
   }
 
   if not (is_top or opens_branch(row, text)) {
     fail row.mistake(text.first, "expected \"else\", a [condition] or nothing on this edge")
   }
-}
-
-// A head with a single stroke, as in "x <= 5", is only an arrow's if it ends at a participant's
-// line.
-fn points_at_line(row: Row, text: Span, lines: [Int]) -> Bool {
-  for tip in text.first..=text.last {
-    for outward in [-1, 1] {
-      if row.points_at_line(tip, outward) or joins_lines(row, lines, tip, outward) { return true }
-    }
-  }
-
-  false
-}
-
-// Whether an arrow runs from one line's column to another's, with its head at `tip`. The edge may
-// hide both lines, so the arrow is known by a stroke that begins at its tail.
-fn joins_lines(row: Row, lines: [Int], tip: Int, outward: Int) -> Bool {
-  width = row.head_width(tip, head: if outward < 0 { '<' } else { '>' }, inward: -outward)
-  if width == 0 or not lines.any(line => 0 <= (line - tip) * outward <= reach) { return false }
-
-  behind_head = tip - width * outward
-  neck = if row.at(behind_head) == ' ' { behind_head - outward } else { behind_head }
-  stroke = row.at(neck)
-  for line in lines {
-    if row.at(line - outward) == stroke { continue }
-
-    for distance in 0..=reach {
-      tail = line + distance * outward
-      if (neck - tail) * outward > 0 and row.at(tail) == stroke { return true }
-    }
-  }
-
-  false
 }

@@ -48,12 +48,8 @@ pub const reach = 2
 // Whether a horizontal line can be drawn with this mark.
 pub fn is_stroke(mark: u8) -> Bool { mark is '-' | '=' | '.' }
 
-const arrowheads: List<Text> = [
-  "->", "- >", "==>", "= =>", "..>", ". .>",
-  "<-", "< -", "<==", "<= =", "<..", "<. .",
-]
-
-pub fn has_arrowhead(marks: [u8]) -> Bool { arrowheads.any(head => marks.contains(head)) }
+// A shaft has gaps where it's dashed, and where it passes a participant's line.
+pub fn is_shaft(mark: u8) -> Bool { is_stroke(mark) or mark == ' ' }
 
 const tab_width = 8
 
@@ -179,27 +175,10 @@ pub fn Row.has_shaft(self, column: Int, outward: Int) -> Bool {
   mark == '-' or (is_stroke(mark) and (next == mark or next is '<' | '>' | '+'))
 }
 
-// How many columns the head at `tip` takes, or 0 if there's none. `inward` steps toward the tail.
-pub fn Row.head_width(self, tip: Int, head: u8, inward: Int) -> Int {
-  claim result == 0 or (result > 0 and @at(tip) == head)
-
-  var column = tip
-  while @at(column) == head { column += inward }
-
-  neck = if @at(column) == ' ' { column + inward } else { column }
-  if is_stroke(@at(neck)) { (column - tip).abs() } else { 0 }
-}
-
 // Whether a line was erased on that side of `column`, with at most a space between.
 pub fn Row.meets_line(self, column: Int, outward: Int) -> Bool {
   @is_erased(column + outward)
     or (@at(column + outward) == ' ' and @is_erased(column + 2 * outward))
-}
-
-// Whether an arrowhead ends at `tip`, and points at a line on that side.
-pub fn Row.points_at_line(self, tip: Int, outward: Int) -> Bool {
-  head: u8 = if outward < 0 { '<' } else { '>' }
-  @meets_line(tip, outward) and @head_width(tip, head, inward: -outward) > 0
 }
 
 // From the first mark that's left to the last, or none if the row is blank.

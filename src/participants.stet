@@ -1,6 +1,7 @@
 // Finds the participants' names at the top of the drawing, and the line that hangs from each.
 import ./grid { BadDrawing, Position, Row, Span, is_stroke }
 import ./messages
+import ./shapes
 
 pub data Participant { name: Text, column: Int }
 
@@ -73,7 +74,7 @@ fn is_joint(row: Row, column: Int) -> Bool {
 // Whether an arrow begins at `column`, and goes toward that side.
 fn is_tail(row: Row, column: Int, side: Int) -> Bool {
   is_clear_behind = [1, 2].all(distance => row.at(column - distance * side) is ' ' | '|')
-  is_clear_behind and is_stroke(row.at(column + side)) and grid.has_arrowhead(row.marks)
+  is_clear_behind and is_stroke(row.at(column + side)) and shapes.has_arrowhead(row.marks)
 }
 
 fn is_box_edge(row: Row) -> Bool { row.marks.all(mark => "+-.,'` ".has(mark)) }
