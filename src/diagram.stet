@@ -1,11 +1,13 @@
 // Recovers a diagram's arrows and frames from its drawing.
 import ./arrows
+import ./erasing
 import ./frames { Frame }
 import ./grid { BadDrawing, Row }
 import ./meaning { Diagram, is_well_formed }
 import ./nesting { Clash }
 import ./participants
 import ./routes { Arrow }
+import ./tracing
 
 pub fn read(drawing: Str) -> Diagram {
   claim if succeeds { is_well_formed(result) }
@@ -13,7 +15,7 @@ pub fn read(drawing: Str) -> Diagram {
   // It has all the arrows and frames that were found, and no others.
   claim if succeeds {
     (any arrows.read returned all_arrows { result.arrows == all_arrows })
-      and any frames.find returned all_frames { result.frames == all_frames }
+      and any tracing.find_frames returned all_frames { result.frames == all_frames }
   }
 
   // No frame has a side on a participant's line.
@@ -28,9 +30,9 @@ pub fn read(drawing: Str) -> Diagram {
   var rows = grid.read_rows(drawing)
   cast = participants.take_from(edit rows, grid.find_comments(drawing))
   lines = cast.map(participant => participant.column)
-  boxes = frames.find(rows, lines)
+  boxes = tracing.find_frames(rows, lines)
   check_placement(boxes, rows, lines)
-  for frame in boxes { frames.erase(edit rows, frame, lines) }
+  for frame in boxes { erasing.erase_frame(edit rows, frame, lines) }
 
   found = arrows.read(rows, cast)
   if not are_edges_clear(boxes, found) { panic("the edges were erased, so no arrow is on one") }
