@@ -30,31 +30,64 @@ pub fn find_frames(rows: [Row], lines: [Int]) -> List<Frame> {
   frames
 }
 
+// What was found between the corners that are clear of the participants' lines.
+type Attempt =
+  | whole(Frame)
+  | broken(Frame)  // It has a bottom, but there's a gap in a side.
+  | unclosed(left: Int, right: Int)
+  | no_corners
+
 // Returns none if the keyword isn't between two corners, as when it's only an arrow's label.
 fn frame_titled(rows: [Row], lines: [Int], kind: Kind, top: Int, keyword_at: Int) -> Frame? {
   claim if succeeds and result is some(frame) { frame.top == top and frame.bottom < rows.size }
 
+  attempt = frame_clear_of_lines(rows, lines, kind, top, keyword_at)
+
+  // A corner or a side that seems to be missing may be on a line, which is the better thing to say.
+  if attempt is not :whole(_) and frame_on_line(rows, lines, kind, top, keyword_at) is some(frame) {
+    return frame
+  }
+
+  match attempt {
+    :whole(frame) | :broken(frame) => frame  // Erasing a broken one says where it's broken.
+    :unclosed(left, right) => fail unclosed(rows[top], kind, left, right)
+    :no_corners => none
+  }
+}
+
+fn frame_clear_of_lines(
+  rows: [Row],
+  lines: [Int],
+  kind: Kind,
+  top: Int,
+  keyword_at: Int,
+) -> Attempt {
+  claim if result is :whole(frame) | :broken(frame) {
+    frame.top == top and frame.bottom < rows.size
+  }
+
   row = rows[top]
   var lefts = corners(rows, lines, top, edge_start(row, keyword_at), keyword_at).reversed()
-  if lefts.is_empty() { return frame_on_line(rows, lines, kind, top, keyword_at) }
+  if lefts.is_empty() { return :no_corners }
   var rights = corners(rows, lines, top, keyword_at, row.marks.size)
-  if rights.is_empty() { return frame_on_line(rows, lines, kind, top, keyword_at) }
+  if rights.is_empty() { return :no_corners }
 
   // The nearest corners are likeliest, unless lines run on through them.
   lefts.sort_by(column => is_run_through(rows, top, column, outward: -1))
   rights.sort_by(column => is_run_through(rows, top, column, outward: 1))
-  var broken: Frame? = none  // If nothing better is found, erasing this says where it's broken.
+  var best: Attempt = :unclosed(lefts[0], rights[0])
   for left in lefts {
     for right in rights {
       frame = trace_down(rows, kind, top, left, right) else continue
-      if rows[top..frame.bottom].all(each => may_have_sides(each, left, right)) { return frame }
-      if broken is none { broken = frame }
+      if rows[top..frame.bottom].all(each => may_have_sides(each, left, right)) {
+        return :whole(frame)
+      }
+
+      if best is not :broken(_) { best = :broken(frame) }
     }
   }
 
-  found = frame_on_line(rows, lines, kind, top, keyword_at) else broken
-  if found is none { fail unclosed(row, kind, lefts[0], rights[0]) }
-  found
+  best
 }
 
 // Follows both sides as far as they go. The last edge that joins them is the bottom, whatever is
@@ -72,10 +105,11 @@ fn trace_down(rows: [Row], kind: Kind, top: Int, left: Int, right: Int) -> Frame
       and not ends_in_head(row)
     if not is_edge { continue }
 
-    fewest_edges = if kind is :alternative { 2 } else { 1 }
-    is_complete =
-      edges.size >= fewest_edges and not has_branch_title(rows[edges[edges.size - 1]], left, right)
-    if is_complete and begins_frame(rows, index, left, right) { break }
+    // A new title in the same columns begins the next frame, but only once this one could have
+    // ended. Before that the two overlap, and both have to be found so that both can be named.
+    if could_end(rows, kind, edges, left, right) and begins_frame(rows, index, left, right) {
+      break
+    }
 
     edges.push(index)
   }
@@ -87,6 +121,13 @@ fn trace_down(rows: [Row], kind: Kind, top: Int, left: Int, right: Int) -> Frame
     edge => not has_stroke(rows[edge], left, -1) and not has_stroke(rows[edge], right, 1)
   )
   Frame { kind, top, bottom, left, right, dividers: edges }
+}
+
+// Whether the frame would be complete if the last of `edges`, below its top, were its bottom. An
+// alt needs a divider as well as a bottom, and an edge that opens a branch can't be the bottom.
+fn could_end(rows: [Row], kind: Kind, edges: [Int], left: Int, right: Int) -> Bool {
+  fewest_edges = if kind is :alternative { 2 } else { 1 }
+  edges.size >= fewest_edges and not has_branch_title(rows[edges[edges.size - 1]], left, right)
 }
 
 // The frame with this keyword, if it has one side or both on a participant's line.
