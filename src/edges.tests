@@ -3,8 +3,10 @@ import random
 import unicode
 import server/scenarios
 import ./command { matched, mismatched, refused, seqcheck }
+import ./diagram
 import ./drawing { Page, Send, empty_page }
-import ./reading { read_page, expect_refused }
+import ./reading { mistake_in, read_page, expect_refused }
+import ./samples { framed, header }
 
 const right_side = 90
 
@@ -48,6 +50,69 @@ test "nothing in brackets changes a frame, wherever it falls against the lines" 
   }
 }
 
+test "a condition in brackets may hold what looks like an arrow" with scenarios {
+  drawing = """
+       A                        B
+       |                        |
+    +- alt [x < -1] ------------|--+
+    |  |--- low --------------->|  |
+    +- [p->next] ---------------|--+
+    |  |--- more -------------->|  |
+    +- else [idle -> busy] -----|--+
+    |  |<-- busy ---------------|  |
+    +--|------------------------|--+
+       |                        |
+    """
+  stdout = """
+    mismatch: message 1 is unexpected
+
+    LOG      FOUND         |  DIAGRAM  COULD HAVE COME NEXT
+    stdin:1  A -> B: high  |  d.txt:4  A -> B: low
+                           |  d.txt:6  A -> B: more
+                           |  d.txt:8  B -> A: busy
+
+    """
+  expect seqcheck("d.txt -", drawing, "B -> A: busy\n") == matched("1 message")
+  expect seqcheck("d.txt -", drawing, "A -> B: high\n") == mismatched(stdout)
+}
+
+test "a comparison in a title isn't an arrow, even where the edge hides a line" {
+  stroke: u8 = each('-', '=')
+  title = " ".pad_start(each(1..=20), stroke) + each("x <= 5 ", "x => y ")
+  frame = "+opt{title.pad_end(28, stroke)}+\n+{"-".repeat(31)}+"
+  expect diagram.read("        A         B\n        |         |\n{frame}").frames.size == 1
+}
+
+test "an arrow on a frame's edge isn't lost" {
+  expect mistake_in(header + framed("alt", "+- else - a ->|---+"))
+    == "4:4: an arrow can't share a row with a frame's edge"
+
+  arrow = each(". . . .>|", "= = = =>-", "== a => |", "<= a ===|")
+  expect mistake_in(header + framed("alt", "+[b]| {arrow}---+"))
+    == "4:2: an arrow can't share a row with a frame's edge"
+  expect mistake_in(header + framed("alt", "+- [x <= 5] --|---+")) == "none"
+}
+
+test "an arrow with one stroke at its head isn't lost, even if the edge hides its line" {
+  arrow =
+    each("|==== a =>-", "|===== a =>", "|.... a .>-", "|======= >-", "-<= a ====|", "--<. a ..--")
+  expect mistake_in(header + framed("alt", "+[b]{arrow}---+"))
+    == "4:2: an arrow can't share a row with a frame's edge"
+}
+
+test "an arrow between a condition and other brackets is still refused" with scenarios {
+  drawing = """
+       A           B            C
+       |           |            |
+    +- opt [a -> b]|--- x[0] -->|--+
+    |  |--- go --->|            |  |
+    +--|-----------|------------|--+
+       |           |            |
+    """
+  expect seqcheck("d.txt -", drawing, "A -> B: go\n")
+    == refused("d.txt:3:4: an arrow can't share a row with a frame's edge")
+}
+
 test "an arrow on an edge is refused, whatever brackets are around its head" (seed: u64) {
   var rng = random.new(seed)
   for _ in 0..50 {
@@ -88,43 +153,4 @@ test "an arrow on an edge is refused, however little of its shaft and lines show
 
     expect_refused(page.text(), line + 1)
   }
-}
-
-test "a condition in brackets may hold what looks like an arrow" with scenarios {
-  drawing = """
-       A                        B
-       |                        |
-    +- alt [x < -1] ------------|--+
-    |  |--- low --------------->|  |
-    +- [p->next] ---------------|--+
-    |  |--- more -------------->|  |
-    +- else [idle -> busy] -----|--+
-    |  |<-- busy ---------------|  |
-    +--|------------------------|--+
-       |                        |
-    """
-  stdout = """
-    mismatch: message 1 is unexpected
-
-    LOG      FOUND         |  DIAGRAM  COULD HAVE COME NEXT
-    stdin:1  A -> B: high  |  d.txt:4  A -> B: low
-                           |  d.txt:6  A -> B: more
-                           |  d.txt:8  B -> A: busy
-
-    """
-  expect seqcheck("d.txt -", drawing, "B -> A: busy\n") == matched("1 message")
-  expect seqcheck("d.txt -", drawing, "A -> B: high\n") == mismatched(stdout)
-}
-
-test "an arrow between a condition and other brackets is still refused" with scenarios {
-  drawing = """
-       A           B            C
-       |           |            |
-    +- opt [a -> b]|--- x[0] -->|--+
-    |  |--- go --->|            |  |
-    +--|-----------|------------|--+
-       |           |            |
-    """
-  expect seqcheck("d.txt -", drawing, "A -> B: go\n")
-    == refused("d.txt:3:4: an arrow can't share a row with a frame's edge")
 }

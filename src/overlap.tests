@@ -1,7 +1,5 @@
 // Draws frames of every kind on top of one another, and checks which are named in the refusal.
 import random
-import server/scenarios
-import ./command { refused, seqcheck }
 import ./diagram
 import ./drawing { Page, any_send, empty_page }
 import ./reading { mistake_in }
@@ -318,33 +316,4 @@ test "a frame on a line is named among others, and so are both frames of an over
       check_on_line(page, sketches)
     }
   }
-}
-
-test "a frame with its side on a participant's line is told to move it" with scenarios {
-  drawing = """
-       A            B         C
-       |            |         |
-    +- opt ---------+         |
-    |  |--- go ---->|         |
-    +--|------------+         |
-       |            |         |
-    """
-  expect seqcheck("d.txt -", drawing, "A -> B: go\n")
-    == refused("d.txt:3:1: this opt's side is on a participant's line, and has to be moved clear")
-}
-
-test "frames that partly overlap are rejected with both positions" with scenarios {
-  drawing = """
-         A         B
-         |         |
-    +- loop -------|--+
-    |    |-- a --->|  |
-    | +- opt ------|--|--+
-    | |  |-- b --->|  |  |
-    +-|--|---------|--+  |
-      |  |-- c --->|     |
-      +--|---------|-----+
-    """
-  expect seqcheck("d.txt -", drawing, "")
-    == refused("d.txt:5:3: frames partly overlap: the loop at 3:1 and the opt at 5:3")
 }

@@ -22,6 +22,14 @@ pub const orders = """
     +--|-------------------------------|--------------------|--+
   """
 
+// Two participants, on lines 1 and 2.
+pub const header = "    A         B\n    |         |\n"
+
+// A frame on lines 3 to 6, with `row` on line 4.
+pub fn framed(keyword: Str, row: Str) -> Text {
+  "+- {keyword.pad_end(4)} ----------+\n{row}\n|   |         |   |\n+-----------------+"
+}
+
 // The files that README.md shows.
 pub const shop: Str = embed "../examples/shop.txt"
 pub const good_log: Str = embed "../examples/good.log"

@@ -1,3 +1,7 @@
+import ./diagram
+import ./reading { mistake_in }
+import ./samples { framed, header }
+
 fn found(drawing: Str) -> Text {
   rows = grid.read_rows(drawing)
   frames = find_frames(rows, lines: []) catch e { return "{e}" }
@@ -90,4 +94,93 @@ test "a frame has to be closed" {
   rest = each("", "+--------+", "   hi\n+- opt -+\n+-------+")
   expect found("+- opt -+\n|       |\n{rest}")
     == "1:1: this opt isn't closed; it needs sides and bottom corners in columns 1 and 9"
+}
+
+// These draw the participants too, and read the whole drawing.
+
+test "a frame of an unknown kind is refused" {
+  expect mistake_in(header + framed(each("par", "lop", ""), "|   |-- a --->|   |"))
+    == "3:1: this isn't a label, one whole arrow, or part of a loop, opt or alt"
+}
+
+test "a plus in a label or a title isn't a frame's corner" {
+  opt = "+- opt ---------+\n|   |-- a --->| |\n+---------------+\n"
+  body = each(
+    "    |--+ loop i += 1\n    |<-+",
+    "+- loop [n += opt] -+\n+-------------------+",
+    opt + "+- loop [up to n+1] -+\n+--------------------+",
+  )
+  expect mistake_in(header + body) == "none"
+}
+
+test "hooks that leave their line with a plus aren't a frame, whatever their labels are" {
+  back = each("    ├◀──────┘", "    |       |\n    |<------+", "    |<------'")
+  body = "    +- {each("opt", "alt")} -+\n{back}\n    +-------+\n{back}"
+  expect diagram.read(header + body).arrows.count(arrow => arrow is not none) == 2
+}
+
+test "a corner may be right beside a line that joins its edge" {
+  body = """
+       ++ alt --------+
+       ++ else -------+
+       +--------------+
+      +- loop ---------+
+      |++ opt --------+|
+      |||-- a --->|   ||
+      |+--------------+|
+      +----------------+
+    """
+  expect mistake_in(header + body) == "none"
+}
+
+test "a line that joins an alt's edges, beside its corners, isn't its side" {
+  body = """
+       +- opt --------+
+       +--------------+
+       ++ alt --------+
+       ++ else -------+
+       ||-- a --->|   |
+       +--------------+
+    """
+  expect mistake_in(header + body) == "none"
+}
+
+test "a hook's side doesn't join two frames that are in the same columns" {
+  body = """
+      +- loop ----------+
+      |+- opt -------+  |
+      |+-------------+  |
+      | |         |--+  |
+      | |         |  |  |
+      | |         |<-+  |
+      |+- opt -------+  |
+      |+-------------+  |
+      +-----------------+
+    """
+  expect mistake_in(header + body) == "none"
+}
+
+test "frames in the same columns are read one after the other, whatever is between them" {
+  left = each(1, 2, 3, 5, 6, 7)
+  right = each(12, 13, 15, 16, 17, 18)
+  between = each(
+    "|-------->|",
+    "|<- + - - |",
+    "| a long label\n|<--------|",
+    "|--+ i += 1 or so\n|<-+ a + b or so",
+    "|--+ a long label\n|  | on each row\n|<-+ of the hook",
+    "|         |--+\n|         |  |\n|         |<-+",
+    "|         |--+\n|         |  |\n|         |<-+ wait...",
+    "|------------+\n|         |  |\n|<-----------+",
+  )
+
+  // The loop leaves just room for the frames, or for the first line.
+  margin = " ".repeat(min(left, 4) - 1)
+  frame = ["+opt", "+"].map(start => " ".repeat(left) + start.pad_end(right - left, '-') + "+")
+  inside = frame + between.lines().map(row => "    {row}") + frame
+  rows = inside.map(row => "{margin}|{row[margin.size + 1..].pad_end(30)}|")
+  edge = "-".repeat(26)
+  body = "{margin}+loop{edge}+\n{rows.join("\n")}\n{margin}+----{edge}+"
+  expect mistake_in(header + body) == "none"
+  expect diagram.read(header + body).frames.size == 3
 }
