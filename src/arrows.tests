@@ -10,6 +10,8 @@ fn drawn(body: Str) -> Text {
   arrows.filter_map(arrow => arrow?.message.log_line()).join("; ")
 }
 
+// Straight arrows
+
 test "an arrow goes from its tail to its head" {
   expect drawn("|-- hi -->|         |") == "A -> B: hi"
   expect drawn("|         |<-- hi --|") == "C -> B: hi"
@@ -28,6 +30,11 @@ test "the style of an arrow doesn't matter" {
     "│◀── ok ──┤",
   )
   expect drawn(row) == "B -> A: ok"
+}
+
+test "an arrow may be drawn with heavy dashes" {
+  expect drawn("|┅┅┅┅┅┅┅┅▶|\n|<--------|") == "A -> B; B -> A"
+  expect drawn("┇┉┉┉┉┉┉┉┉▶┋\n|<--------|") == "A -> B; B -> A"
 }
 
 test "an arrow that passes over a line doesn't involve its participant" {
@@ -67,6 +74,19 @@ test "a log can't send a message to a participant that its arrow passes over" wi
   expect seqcheck("d.txt l.log", drawing, "Web -> API: note\n") == mismatched(stdout)
 }
 
+test "an arrow that misses a line is refused" {
+  expect drawn(each("|----->   |", "|---------|->       |", "|-------->| and ->"))
+    == "3:2: both ends of an arrow have to reach a participant's line"
+  expect drawn("|  ------>|") == "3:4: both ends of an arrow have to reach a participant's line"
+}
+
+test "text beside an arrow doesn't lengthen it" {
+  expect drawn("| hello   |-------->|")
+    == "3:3: a label goes on its arrow or above it, and not beside it"
+}
+
+// Labels
+
 test "a label keeps its punctuation, wherever it falls" {
   label = each(
     "-1",
@@ -96,11 +116,22 @@ test "a label may be above its arrow, and have a line through it" {
 
 test "wide characters take two columns" { expect drawn("|- 注文 ->|         |") == "A -> B: 注文" }
 
-test "an arrow that misses a line is refused" {
-  expect drawn(each("|----->   |", "|---------|->       |", "|-------->| and ->"))
-    == "3:2: both ends of an arrow have to reach a participant's line"
-  expect drawn("|  ------>|") == "3:4: both ends of an arrow have to reach a participant's line"
+test "a comparison isn't an arrow, even beside a line" {
+  expect drawn("|       x | <= 5\n|------------------>|") == "A -> C: x <= 5"
+  expect drawn("|- >= 5 ->|") == "A -> B: >= 5"
 }
+
+test "a label may fill the room between two lines" {
+  label = each("<<start>>", "List<Int>", "<b> so...", "_ids<Int>")
+  expect drawn("|{label}|\n|-------->|") == "A -> B: {label}"
+}
+
+test "text that labels nothing is refused" {
+  below = each("", "|         |", "| more    |", "|-- x --->|", "|         |-------->|")
+  expect drawn("| hi      |\n{below}") == "3:3: \"hi\" isn't just above an arrow that lacks a label"
+}
+
+// Arrows that could be taken for labels
 
 test "two arrows on a row aren't taken for one long one" {
   expect drawn(each("|-------->|-------->|", "|-- a --->|-- b --->|", "|------ a>|-------->|"))
@@ -123,16 +154,6 @@ test "an arrow is never read as part of another's label" {
   expect drawn(body).ends_with("a row can hold one arrow, with one head")
 }
 
-test "a comparison isn't an arrow, even beside a line" {
-  expect drawn("|       x | <= 5\n|------------------>|") == "A -> C: x <= 5"
-  expect drawn("|- >= 5 ->|") == "A -> B: >= 5"
-}
-
-test "text beside an arrow doesn't lengthen it" {
-  expect drawn("| hello   |-------->|")
-    == "3:3: a label goes on its arrow or above it, and not beside it"
-}
-
 test "a broken arrow isn't taken for a label" {
   row = each("|---------|", "|-- abc --|", "|- - - - -|", "|-------->| note", "| hi       |")
   expect drawn("{row}\n|-------->|")
@@ -144,10 +165,35 @@ test "an arrow with no head isn't taken for the next one's label" {
   expect drawn("{row}\n|-------->|").ends_with("this arrow has no head")
 }
 
-test "text that labels nothing is refused" {
-  below = each("", "|         |", "| more    |", "|-- x --->|", "|         |-------->|")
-  expect drawn("| hi      |\n{below}") == "3:3: \"hi\" isn't just above an arrow that lacks a label"
+test "an arrow in an unknown style isn't taken for the next one's label" {
+  row = each("|~~~~~~~~>|", "|<—— ok ——|", "|- hello >|")
+  expect drawn("{row}\n|-------->|")
+    == `3:2: an arrow needs a shaft of "-", "=" or "." up to its head`
 }
+
+test "whatever has a shaft at one line and a head at the next is an arrow or is refused" {
+  stroke = each("-", "=", ".", "~", "_", "–", "—", "―", "−", "┅")
+  shaft = each(stroke.repeat(8), "{stroke} abc {stroke.repeat(2)}", "{stroke} abcde ")
+  row = each("|{shaft}>|", "|<{shaft.char_list().reversed().map(part => "{part}").join("")}|")
+  body = each("{row}\n|-------->|", "|--+      {row}\n|<-+", "|--+\n|<-+      {row}")
+  found = drawn(body)
+  is_refused = found.bytes[0].is_digit()
+  expect is_refused or found.count("; ") == 1
+}
+
+test "things with a wide gap between them aren't joined" {
+  body = each(
+    "|--       |-------->|",
+    "|-----x   |-------->|",
+    "| ...     |-------->|",
+    "|--    --+\n|<-------+",
+    "|--------+\n|<-     -+",
+    "| hi      |         | a note\n|-------->|",
+  )
+  expect drawn(body).ends_with("this gap is too wide to be inside one arrow or one label")
+}
+
+// Hooks
 
 test "a participant can send a message to itself" {
   hook = each(
@@ -157,6 +203,23 @@ test "a participant can send a message to itself" {
     "|--- try again --+\n|<--------|------+",
   )
   expect drawn("{hook}\n|-- ok -->|") == "A -> A: try again; A -> B: ok"
+}
+
+test "a hook has to be whole, and return to the line that it left" {
+  rest = each(
+    "",
+    "|<---------------+",
+    "|           |\n|<-----------+",
+    "|         |<-+",
+    "|<-- ... ----+",
+  )
+  expect drawn("|------------+\n{rest}")
+    == "3:2: this isn't a label, one whole arrow, or part of a loop, opt or alt"
+}
+
+test "an arrow and its reply aren't taken for a hook" {
+  expect drawn("|........>|\n|<- 'ok' -|") == "A -> B; B -> A: 'ok'"
+  expect drawn("|- a.b -->|\n|<- +1 ---|") == "A -> B: a.b; B -> A: +1"
 }
 
 test "text on a hook's rows is its label, unless it could be the next arrow's" {
@@ -183,61 +246,6 @@ test "text on a hook's rows is its label, unless it could be the next arrow's" {
   } else {
     expect found == "A -> A: hi; {message}"
   }
-}
-
-test "a hook has to be whole, and return to the line that it left" {
-  rest = each(
-    "",
-    "|<---------------+",
-    "|           |\n|<-----------+",
-    "|         |<-+",
-    "|<-- ... ----+",
-  )
-  expect drawn("|------------+\n{rest}")
-    == "3:2: this isn't a label, one whole arrow, or part of a loop, opt or alt"
-}
-
-test "things with a wide gap between them aren't joined" {
-  body = each(
-    "|--       |-------->|",
-    "|-----x   |-------->|",
-    "| ...     |-------->|",
-    "|--    --+\n|<-------+",
-    "|--------+\n|<-     -+",
-    "| hi      |         | a note\n|-------->|",
-  )
-  expect drawn(body).ends_with("this gap is too wide to be inside one arrow or one label")
-}
-
-test "an arrow and its reply aren't taken for a hook" {
-  expect drawn("|........>|\n|<- 'ok' -|") == "A -> B; B -> A: 'ok'"
-  expect drawn("|- a.b -->|\n|<- +1 ---|") == "A -> B: a.b; B -> A: +1"
-}
-
-test "an arrow may be drawn with heavy dashes" {
-  expect drawn("|┅┅┅┅┅┅┅┅▶|\n|<--------|") == "A -> B; B -> A"
-  expect drawn("┇┉┉┉┉┉┉┉┉▶┋\n|<--------|") == "A -> B; B -> A"
-}
-
-test "an arrow in an unknown style isn't taken for the next one's label" {
-  row = each("|~~~~~~~~>|", "|<—— ok ——|", "|- hello >|")
-  expect drawn("{row}\n|-------->|")
-    == `3:2: an arrow needs a shaft of "-", "=" or "." up to its head`
-}
-
-test "a label may fill the room between two lines" {
-  label = each("<<start>>", "List<Int>", "<b> so...", "_ids<Int>")
-  expect drawn("|{label}|\n|-------->|") == "A -> B: {label}"
-}
-
-test "whatever has a shaft at one line and a head at the next is an arrow or is refused" {
-  stroke = each("-", "=", ".", "~", "_", "–", "—", "―", "−", "┅")
-  shaft = each(stroke.repeat(8), "{stroke} abc {stroke.repeat(2)}", "{stroke} abcde ")
-  row = each("|{shaft}>|", "|<{shaft.char_list().reversed().map(part => "{part}").join("")}|")
-  body = each("{row}\n|-------->|", "|--+      {row}\n|<-+", "|--+\n|<-+      {row}")
-  found = drawn(body)
-  is_refused = found.bytes[0].is_digit()
-  expect is_refused or found.count("; ") == 1
 }
 
 test "text that could label a hook or the arrow below it is refused" with scenarios {
