@@ -1,12 +1,15 @@
-// Judges each of the conversations that are mixed in a log on its own.
+// Judges a conversation. A log is just one, or with --each, several that are judged on their own.
 import ./messages { Message, Tagged }
-import ./report { Unexpected, Verdict }
 import ./routes { Step, Walk, reaches }
+
+pub data Unexpected { message: Message, line_number: Int }
+
+pub type Verdict = matches | ends_early | unexpected(Unexpected)
 
 pub type Conversation {
   pub readonly walk: Walk,
-  pub readonly accepted: Int = 0,
-  unexpected: Unexpected? = none,
+  pub readonly accepted: Int = 0,  // How many messages `walk` has accounted for.
+  pub readonly unexpected: Unexpected? = none,
   pub readonly log: ProofOnly<List<Message>> = proof_only([]),  // All of its messages so far.
 }
   claim @accepted == @walk.log.size
@@ -24,12 +27,21 @@ pub spec fn is_first_unexpected(walk: Walk, log: [Message], message: Message) ->
   }
 }
 
+pub fn Conversation.new(take start: Walk) -> Conversation {
+  proved require start.log.size == 0
+  claim result.walk.steps == (old start).steps and result.walk.retries == (old start).retries
+  claim result.log.size == 0 and result.unexpected is none
+
+  Conversation { walk: start }
+}
+
 // Nothing after the first unexpected message is judged.
-fn Conversation.add(edit self, message: Message, line_number: Int) {
+pub fn Conversation.add(edit self, message: Message, line_number: Int) {
   claim @log == old @log + [message] and @walk.steps == (old @walk).steps
   claim @walk.retries == (old @walk).retries
   claim if old @unexpected is none {
-    @unexpected is none or @unexpected == Unexpected { message, line_number }
+    @unexpected is none
+      or (@unexpected == Unexpected { message, line_number } and @walk.log == old @log)
   } else {
     @unexpected == old @unexpected
   }
@@ -98,7 +110,7 @@ pub fn Conversations.add(edit self, tagged: Tagged, line_number: Int) {
   claim @log == old @log + [tagged] and @start.steps == (old @start).steps
   claim @start.retries == (old @start).retries
 
-  edit conversation = @by_id.get_or_insert_by(tagged.id, () => Conversation { walk: @start })
+  edit conversation = @by_id.get_or_insert_by(tagged.id, () => Conversation(@start))
   conversation.add(tagged.message, line_number)
   @log = proof_only(@log + [tagged])
 }

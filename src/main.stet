@@ -5,13 +5,13 @@
 import cli
 import io
 import system
-import ./conversations { Conversations, ids_of, messages_of, passes }
+import ./conversations { Conversation, Conversations, ids_of, messages_of, passes }
 import ./diagram
 import ./grid
 import ./meaning { Diagram, is_well_formed }
 import ./messages { Message, Tagged }
 import ./repeats
-import ./report { FileNames, Unexpected, Verdict }
+import ./report { FileNames }
 import ./routes { Walk, reaches }
 import ./scopes
 
@@ -53,11 +53,9 @@ spec fn logged() -> [Message] {
   })
 }
 
-// Reads the log a line at a time, up to its first unexpected message. Returns the verdict and the
-// number of messages that were accepted.
-fn follow_log(edit walk: Walk, file: cli.FileOrDash, name: Str) -> (Verdict, Int) {
-  proved require walk.log.size == 0
-  claim walk.steps == (old walk).steps and walk.retries == (old walk).retries
+// Reads the log a line at a time, up to its first unexpected message.
+fn follow_log(start: Walk, file: cli.FileOrDash, name: Str) -> Conversation {
+  proved require start.log.size == 0
 
   // Each line is parsed once, just as it was read, and one that can't be isn't skipped.
   claim before messages.parse_line(line) {
@@ -70,45 +68,40 @@ fn follow_log(edit walk: Walk, file: cli.FileOrDash, name: Str) -> (Verdict, Int
     messages.parse_line never failed and io.Reader.read_line never failed
   }
 
-  claim if succeeds { result.1 == walk.log.size }
   claim if succeeds {
-    if result.0 is :unexpected(found) {
-      // It's the last message that was read, and routes explain all the others but not it.
-      logged() == walk.log + [found.message]
+    result.walk.steps == start.steps
+      and result.walk.retries == start.retries
+      and result.log == logged()
+  }
+
+  claim if succeeds {
+    if result.unexpected is some(found) {
+      // It's the last message that was read.
+      logged() == result.walk.log + [found.message]
         and found.line_number == io.Reader.read_line.calls.size
-        and (any place: Int { reaches(walk.steps.value, walk.log, place, walk.retries) })
-        and (every place: Int { not reaches(walk.steps.value, logged(), place, walk.retries) })
     } else {
       // The whole log was read.
       last io.Reader.read_line returned none
         and io.Reader.read_line.calls.size == messages.parse_line.calls.size + 1
-        and logged() == walk.log
-        and (result.0 is :matches)
-          == reaches(walk.steps.value, logged(), walk.steps.size, walk.retries)
     }
   }
 
-  var line_number = 0, accepted = 0
+  var found = Conversation(start), line_number = 0
   {
     var input = io.reader_or_stdin(file.path())
     loop {
-      invariant walk.steps == (old walk).steps
-        and walk.retries == (old walk).retries
-        and walk.log == logged()
-        and accepted == walk.log.size
+      invariant found.walk.steps == start.steps
+        and found.walk.retries == start.retries
+        and found.log == logged()
+        and found.unexpected is none
       invariant line_number == io.Reader.read_line.calls.size
       invariant line_number == messages.parse_line.calls.size
       invariant messages.parse_line never failed and io.Reader.read_line never failed
 
-      line = input.read_line()
-        else return (if walk.can_end() { :matches } else { :ends_early }, accepted)
+      line = input.read_line() else break
       line_number += 1
-      message = messages.parse_line(line) else continue
-      if not walk.accept(message) {
-        return (:unexpected(Unexpected { message, line_number }), accepted)
-      }
-
-      accepted += 1
+      if messages.parse_line(line) is some(message) { found.add(message, line_number) }
+      if found.unexpected is not none { break }
     }
   } catch e {
     explanation = match e {
@@ -118,6 +111,8 @@ fn follow_log(edit walk: Walk, file: cli.FileOrDash, name: Str) -> (Verdict, Int
 
     fail BadInput { explanation }
   }
+
+  found
 }
 
 // The same as `logged`, for lines that have ids.
@@ -184,6 +179,18 @@ fn follow_each(start: Walk, file: cli.FileOrDash, name: Str) -> Conversations {
   found
 }
 
+// Returns whether the log matches, as one conversation.
+fn check_alone(start: Walk, file: cli.FileOrDash, names: FileNames) -> Bool {
+  proved require start.log.size == 0
+  claim if succeeds {
+    result == reaches(start.steps.value, logged(), start.steps.size, start.retries)
+  }
+
+  conversation = follow_log(start, file, names.log)
+  io.with_stdout(add => add(report.text(conversation, names)))
+  conversation.verdict() is :matches
+}
+
 // Returns whether every conversation matches.
 fn check_each(start: Walk, file: cli.FileOrDash, names: FileNames) -> Bool {
   proved require start.log.size == 0
@@ -207,9 +214,8 @@ fn check_each(start: Walk, file: cli.FileOrDash, names: FileNames) -> Bool {
   failed = found.count_failed()
   io.with_stdout(add => {
     for id, conversation in found.by_id {
-      verdict = conversation.verdict()
-      if verdict is :matches { continue }
-      add(report.with_id(id, report.text(verdict, conversation.accepted, conversation.walk, names)))
+      if conversation.verdict() is :matches { continue }
+      add(report.with_id(id, report.text(conversation, names)))
     }
 
     add(report.summary(found.by_id.size, failed))
@@ -254,7 +260,7 @@ fn run(options: Options) -> Bool {
   var steps = drawing.steps()
   proof repeats.steps_mean_frames(steps, drawing, options.retries)
   if options.values { scopes.allow_placeholders(edit steps, drawing.frames) }
-  var walk = Walk(steps, options.retries)
+  walk = Walk(steps, options.retries)
   if options.each {
     is_match = check_each(walk, options.log, names)
     prove options.values or every id in ids_of(logged_with_ids()) {
@@ -266,14 +272,13 @@ fn run(options: Options) -> Bool {
     return is_match
   }
 
-  (verdict, accepted) = follow_log(edit walk, options.log, names.log)
+  is_match = check_alone(walk, options.log, names)
   spec whole = meaning.Log { messages: logged() }
   prove options.values
     or reaches(walk.steps.value, whole.messages, walk.steps.size, walk.retries)
       == repeats.allows(drawing, whole.messages, options.retries)
 
-  io.with_stdout(add => add(report.text(verdict, accepted, walk, names)))
-  verdict is :matches
+  is_match
 }
 
 fn main() -> u8 {

@@ -1,19 +1,16 @@
 // Words the result of a check.
 import printf
 import unicode
-import ./messages { Message }
+import ./conversations { Conversation }
 import ./routes { Walk }
-
-pub data Unexpected { message: Message, line_number: Int }
-
-pub type Verdict = matches | ends_early | unexpected(Unexpected)
 
 pub data FileNames { diagram: Text, log: Text }
 
-// `accepted` is the number of messages that `walk` has accounted for.
-pub fn text(verdict: Verdict, accepted: Int, walk: Walk, names: FileNames) -> Text {
+pub fn text(conversation: Conversation, names: FileNames) -> Text {
+  walk = conversation.walk
+  accepted = conversation.accepted
   counted = accepted.with_noun("message", "messages")
-  match verdict {
+  match conversation.verdict() {
     :matches => "match: the log follows the diagram ({counted})\n"
     :ends_early => "mismatch: the log ends too early, after {counted}\n\n"
       + beside_choices(names.log, "(no more messages)", walk, names.diagram)
