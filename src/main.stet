@@ -5,11 +5,9 @@
 import cli
 import io
 import system
-import ./conversations { Conversation, Conversations, ids_of, messages_of, passes }
-import ./diagram
-import ./grid
-import ./meaning { Diagram, is_well_formed }
-import ./messages { Message, Tagged }
+import ./conversations { ids_of, messages_of, passes }
+import ./inputs { BadInput, follow_each, follow_log, logged, logged_with_ids, read_diagram }
+import ./meaning
 import ./repeats
 import ./report { FileNames }
 import ./routes { Walk, reaches }
@@ -25,159 +23,6 @@ data Options {
 }
 
 Options is cli.Cli { diagram as "DIAGRAM", log as "LOG" }
-
-type BadInput { explanation: Text }
-
-fn read_diagram(file: cli.File, name: Str) -> Diagram {
-  claim if succeeds { is_well_formed(result) }
-  claim if succeeds {
-    any diagram.read returned drawn { result == drawn }
-  }
-
-  diagram.read(io.read_text(file.path())) catch e {
-    explanation = match e {
-      io.Error(reason) => reason.unquoted()
-      grid.BadDrawing(mistake) => "{name}:{mistake}"
-    }
-
-    fail BadInput { explanation }
-  }
-}
-
-// The messages on the lines that have been parsed so far.
-spec fn logged() -> [Message] {
-  messages.parse_line.calls.flat_map(call => if call.result is some(some(message)) {
-    [message]
-  } else {
-    []
-  })
-}
-
-// Reads the log a line at a time, up to its first unexpected message.
-fn follow_log(start: Walk, file: cli.FileOrDash, name: Str) -> Conversation {
-  proved require start.log.size == 0
-
-  // Each line is parsed once, just as it was read, and one that can't be isn't skipped.
-  claim before messages.parse_line(line) {
-    last io.Reader.read_line returned some(latest)
-      and latest == line
-      and io.Reader.read_line.calls.size == messages.parse_line.calls.size + 1
-  }
-
-  claim if succeeds {
-    messages.parse_line never failed and io.Reader.read_line never failed
-  }
-
-  claim if succeeds {
-    result.walk.steps == start.steps
-      and result.walk.retries == start.retries
-      and result.log == logged()
-  }
-
-  claim if succeeds {
-    if result.unexpected is some(found) {
-      // It's the last message that was read.
-      logged() == result.walk.log + [found.message]
-        and found.line_number == io.Reader.read_line.calls.size
-    } else {
-      // The whole log was read.
-      last io.Reader.read_line returned none
-        and io.Reader.read_line.calls.size == messages.parse_line.calls.size + 1
-    }
-  }
-
-  var found = Conversation(start), line_number = 0
-  {
-    var input = io.reader_or_stdin(file.path())
-    loop {
-      invariant found.walk.steps == start.steps
-        and found.walk.retries == start.retries
-        and found.log == logged()
-        and found.unexpected is none
-      invariant line_number == io.Reader.read_line.calls.size
-      invariant line_number == messages.parse_line.calls.size
-      invariant messages.parse_line never failed and io.Reader.read_line never failed
-
-      line = input.read_line() else break
-      line_number += 1
-      if messages.parse_line(line) is some(message) { found.add(message, line_number) }
-      if found.unexpected is not none { break }
-    }
-  } catch e {
-    explanation = match e {
-      io.Error(reason) => reason.unquoted()
-      messages.BadLine(bad) => "{name}:{line_number}: {bad.explanation}"
-    }
-
-    fail BadInput { explanation }
-  }
-
-  found
-}
-
-// The same as `logged`, for lines that have ids.
-spec fn logged_with_ids() -> [Tagged] {
-  messages.parse_tagged_line.calls.flat_map(call => if call.result is some(some(tagged)) {
-    [tagged]
-  } else {
-    []
-  })
-}
-
-// Reads the log to its end, and follows each of its conversations from `start`.
-fn follow_each(start: Walk, file: cli.FileOrDash, name: Str) -> Conversations {
-  proved require start.log.size == 0
-
-  // Each line is parsed once, just as it was read, and one that can't be isn't skipped.
-  claim before messages.parse_tagged_line(line) {
-    last io.Reader.read_line returned some(latest)
-      and latest == line
-      and io.Reader.read_line.calls.size == messages.parse_tagged_line.calls.size + 1
-  }
-
-  claim before Conversations.add(_, _, number) { number == io.Reader.read_line.calls.size }
-  claim if succeeds {
-    messages.parse_tagged_line never failed
-      and io.Reader.read_line never failed
-      and last io.Reader.read_line returned none
-      and io.Reader.read_line.calls.size == messages.parse_tagged_line.calls.size + 1
-  }
-
-  claim if succeeds {
-    result.start.steps == start.steps
-      and result.start.retries == start.retries
-      and result.log == logged_with_ids()
-      and result.log.size > 0
-  }
-
-  var found = Conversations(start), line_number = 0
-  {
-    var input = io.reader_or_stdin(file.path())
-    loop {
-      // Every message so far has gone to its conversation.
-      invariant found.log == logged_with_ids()
-      invariant line_number == io.Reader.read_line.calls.size
-      invariant line_number == messages.parse_tagged_line.calls.size
-
-      line = input.read_line() else break
-      line_number += 1
-      if messages.parse_tagged_line(line) is some(tagged) { found.add(tagged, line_number) }
-    }
-  } catch e {
-    explanation = match e {
-      io.Error(reason) => reason.unquoted()
-      messages.BadLine(bad) => "{name}:{line_number}: {bad.explanation}"
-    }
-
-    fail BadInput { explanation }
-  }
-
-  if found.by_id.is_empty() {
-    fail BadInput { explanation: "{name}: the log has no messages" }
-  }
-
-  found
-}
 
 // Returns whether the log matches, as one conversation.
 fn check_alone(start: Walk, file: cli.FileOrDash, names: FileNames) -> Bool {
