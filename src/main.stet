@@ -5,13 +5,12 @@
 import cli
 import io
 import system
+import ./checks { check_alone, check_each, start_walk }
 import ./conversations { ids_of, messages_of, passes }
-import ./inputs { BadInput, follow_each, follow_log, logged, logged_with_ids, read_diagram }
-import ./meaning
+import ./inputs { BadInput, logged, logged_with_ids, read_diagram }
 import ./repeats
 import ./report { FileNames }
 import ./routes { Walk, reaches }
-import ./scopes
 
 // Checks whether a log of messages follows a sequence diagram that's drawn in text.
 data Options {
@@ -23,51 +22,6 @@ data Options {
 }
 
 Options is cli.Cli { diagram as "DIAGRAM", log as "LOG" }
-
-// Returns whether the log matches, as one conversation.
-fn check_alone(start: Walk, file: cli.FileOrDash, names: FileNames) -> Bool {
-  proved require start.log.size == 0
-  claim if succeeds {
-    result == reaches(start.steps.value, logged(), start.steps.size, start.retries)
-  }
-
-  conversation = follow_log(start, file, names.log)
-  io.with_stdout(add => add(report.text(conversation, names)))
-  conversation.verdict() is :matches
-}
-
-// Returns whether every conversation matches.
-fn check_each(start: Walk, file: cli.FileOrDash, names: FileNames) -> Bool {
-  proved require start.log.size == 0
-  claim if succeeds {
-    result == every id in ids_of(logged_with_ids()) {
-      passes(start.steps.value, logged_with_ids(), id, start.retries)
-    }
-  }
-
-  // Each conversation is counted once, by its own messages.
-  claim before report.summary(total, failures) {
-    total == ids_of(logged_with_ids()).size
-      and failures == ids_of(logged_with_ids())
-        .count(id => not passes(start.steps.value, logged_with_ids(), id, start.retries))
-  }
-
-  // Nothing is printed until the whole log has been read.
-  claim before io.with_stdout(_) { follow_each returned _ }
-
-  found = follow_each(start, file, names.log)
-  failed = found.count_failed()
-  io.with_stdout(add => {
-    for id, conversation in found.by_id {
-      if conversation.verdict() is :matches { continue }
-      add(report.with_id(id, report.text(conversation, names)))
-    }
-
-    add(report.summary(found.by_id.size, failed))
-  })
-
-  failed == 0
-}
 
 // Returns whether the log matches.
 fn run(options: Options) -> Bool {
@@ -102,28 +56,12 @@ fn run(options: Options) -> Bool {
   log_name = options.log.file()?.text() else "stdin"
   names = FileNames { diagram: options.diagram.text(), log: log_name }
   drawing = read_diagram(options.diagram, names.diagram)
-  var steps = drawing.steps()
-  proof repeats.steps_mean_frames(steps, drawing, options.retries)
-  if options.values { scopes.allow_placeholders(edit steps, drawing.frames) }
-  walk = Walk(steps, options.retries)
+  start = start_walk(drawing, options.values, options.retries)
   if options.each {
-    is_match = check_each(walk, options.log, names)
-    prove options.values or every id in ids_of(logged_with_ids()) {
-      alone = meaning.Log { messages: messages_of(logged_with_ids(), id) }
-      reaches(walk.steps.value, alone.messages, walk.steps.size, walk.retries)
-        == repeats.allows(drawing, alone.messages, options.retries)
-    }
-
-    return is_match
+    check_each(start, options.log, names)
+  } else {
+    check_alone(start, options.log, names)
   }
-
-  is_match = check_alone(walk, options.log, names)
-  spec whole = meaning.Log { messages: logged() }
-  prove options.values
-    or reaches(walk.steps.value, whole.messages, walk.steps.size, walk.retries)
-      == repeats.allows(drawing, whole.messages, options.retries)
-
-  is_match
 }
 
 fn main() -> u8 {
