@@ -171,7 +171,7 @@ fn past_piece(ways: Set<Partial>, piece: Piece, rest: [Piece], label: Str) -> Se
   // The next {*} can take whatever this one leaves, so this one needn't try each later stop.
   if piece is :anything and has_star_next(rest) { return to_first_stops(ways, rest, label, stops) }
 
-  colons = if is_free and piece is :named(_) { colons_after_quotes(label) } else { [] }
+  quote_colons = if is_free and piece is :named(_) { find_quote_colons(label) } else { [] }
   var further = Set<Partial>()
   for from in ways {
     invariant every to in further {
@@ -186,7 +186,7 @@ fn past_piece(ways: Set<Partial>, piece: Piece, rest: [Piece], label: Str) -> Se
     invariant has_longer(further, piece, label, stops)
 
     spec before = further
-    add_past(edit further, from, piece, label, stops, colons)
+    add_past(edit further, from, piece, label, stops, quote_colons)
     proof keeps_longer(before, further, from, piece, label, stops)
   }
 
@@ -231,10 +231,13 @@ fn add_past(
   piece: Piece,
   label: Str,
   stops: [Int],
-  colons: [Int],
+  quote_colons: [Int],
 ) {
   proved require 0 <= from.end <= label.size and are_stops(stops, label)
-  proved require if piece is :named(_) and is_open(piece, from.values) { are_colons(colons, label) }
+  proved require if piece is :named(_) and is_open(piece, from.values) {
+    are_quote_colons(quote_colons, label)
+  }
+
   proved require has_longer(ways, piece, label, stops)
   claim every to: Partial {
     ways.has(to) == ((old ways).has(to) or is_added(piece, label, stops, from, to))
@@ -250,7 +253,7 @@ fn add_past(
         return add_one(edit ways, from.values, past_text(label, start, known.value))
       }
 
-      ends = between(stops, start + 1, value_end(label, start, colons))
+      ends = between(stops, start + 1, value_end(label, start, quote_colons))
       until = placeholder.until else return add_stretches(edit ways, from.values, ends)
       add_values(edit ways, from, placeholder.name, until, label, ends)
     }
@@ -330,28 +333,29 @@ fn past_space(label: Str, at: Int) -> Int? {
 }
 
 // Where the longest value that begins at `start` ends.
-fn value_end(label: Str, start: Int, colons: [Int]) -> Int {
-  proved require 0 <= start <= label.size and are_colons(colons, label)
+fn value_end(label: Str, start: Int, quote_colons: [Int]) -> Int {
+  proved require 0 <= start <= label.size and are_quote_colons(quote_colons, label)
   claim start <= result <= label.size
   claim every end in start + 1..label.size + 1 {
     is_value(label.bytes[start..end]) == (end <= result)
   }
 
-  limit = between(colons, start + 1, label.size).first() else label.size
+  limit = between(quote_colons, start + 1, label.size).first() else label.size
   start + label.bytes[start..limit].find_in_or_end(ascii_set(" /"))
 }
 
-// These are found once for all the ways, which would otherwise each search the same text.
-fn colons_after_quotes(label: Str) -> List<Int> {
-  claim are_colons(result, label)
+// The offset of the colon in each `":`, which no value may have in it. These are found once for all
+// the ways, which would otherwise each search the same text.
+fn find_quote_colons(label: Str) -> List<Int> {
+  claim are_quote_colons(result, label)
 
   first_quote = label.bytes.find_or_end('"')
-  var colons = List<Int>()
+  var quote_colons = List<Int>()
   for at in first_quote + 1..label.size {
-    if label[at] == ':' and label[at - 1] == '"' { colons.push(at) }
+    if label[at] == ':' and label[at - 1] == '"' { quote_colons.push(at) }
   }
 
-  colons
+  quote_colons
 }
 
 // The offsets where a placeholder may end, going by the text that comes after it.

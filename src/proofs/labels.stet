@@ -13,13 +13,13 @@ spec fn are_stops(stops: [Int], label: Str) -> Bool {
   is_rising(stops) and every stop in stops { 0 <= stop <= label.size and label.is_boundary(stop) }
 }
 
-// Whether there's a quote before `at` and a colon after it, so that no value can go on past it.
-spec fn is_split(label: Str, at: Int) -> Bool {
+// Whether `at` is the colon of a `":`. No value has those two in it, so none goes on past `at`.
+spec fn is_quote_colon(label: Str, at: Int) -> Bool {
   1 <= at < label.size and label[at - 1] == '"' and label[at] == ':'
 }
 
-spec fn are_colons(colons: [Int], label: Str) -> Bool {
-  is_rising(colons) and every at: Int { colons.has(at) == is_split(label, at) }
+spec fn are_quote_colons(quote_colons: [Int], label: Str) -> Bool {
+  is_rising(quote_colons) and every at: Int { quote_colons.has(at) == is_quote_colon(label, at) }
 }
 
 // This is true wherever the rest of the pieces can cover the rest of the label.
@@ -129,7 +129,7 @@ spec fn has_longer(ways: Set<Partial>, piece: Piece, label: Str, stops: [Int]) -
       if takes_nothing(piece)
           and is_open(piece, way.values)
           and is_added(piece, label, stops, way, to)
-          and (piece is :anything or not is_split(label, way.end)) {
+          and (piece is :anything or not is_quote_colon(label, way.end)) {
         ways.has(to)
       }
     }
