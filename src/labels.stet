@@ -38,6 +38,8 @@ fn first_piece(label: Str) -> Piece {
   :text(label[..1 + label.bytes[1..].find_in_or_end(ascii_set(" \{"))])
 }
 
+pub fn Piece.is_placeholder(self) -> Bool { self is :anything | :named(_) }
+
 fn Piece.drawn(self) -> Text {
   match self {
     :text(text) => text
@@ -158,36 +160,69 @@ pub fn fit(pieces: [Piece], label: Str, values: [Binding]) -> List<List<Binding>
   ways.into_list().filter(way => way.end == label.size).map(way => way.values)
 }
 
-// Each way for `piece` to go on from one of `ways`, but for some that `rest` has no use for.
+// Each way for `piece` to go on from one of `ways`. The shortcuts below leave out some that `rest`
+// has no use for, and proofs/labels.stet shows that no answer is lost by that.
 fn past_piece(ways: Set<Partial>, piece: Piece, rest: [Piece], label: Str) -> Set<Partial> {
   proved require every from in ways { 0 <= from.end <= label.size }
   claim is_past(result, ways, piece, rest, label)
 
-  is_free = piece is :anything
-    or (piece is :named(placeholder)
-      and ways.any(from => find(from.values, placeholder.name) is none))
-  stops = if is_free { stops_before(rest, label) } else { [] }
+  match piece {
+    :text(_) | :space => move_each(ways, from => past_literal(piece, label, from.end))
+    :anything => past_star(ways, rest, label)
+    :named(placeholder) => past_name(ways, placeholder, rest, label)
+  }
+}
 
-  // The next {*} can take whatever this one leaves, so this one needn't try each later stop.
-  if piece is :anything and has_star_next(rest) { return to_first_stops(ways, rest, label, stops) }
-
-  quote_colons = if is_free and piece is :named(_) { find_quote_colons(label) } else { [] }
+// Moves each way to its one new end, or drops it if it has none.
+inline fn move_each(ways: Set<Partial>, end_of: pure fn(Partial) -> Int?) -> Set<Partial> {
   var further = Set<Partial>()
   for from in ways {
     invariant every to in further {
-      any earlier in ways { covers(piece, label, earlier, to) }
+      any earlier in ways { to.values == earlier.values and to.end == end_of(earlier) }
     }
 
     invariant every done in ways {
-      _rest.has(done) or has_all_past(further, done, piece, rest, label)
+      _rest.has(done) or every to: Partial {
+        if to.values == done.values and to.end == end_of(done) { further.has(to) }
+      }
     }
 
-    // This is what lets `add_stretches` stop early.
-    invariant has_longer(further, piece, label, stops)
+    add_one(edit further, from.values, end_of(from))
+  }
+
+  further
+}
+
+// A {*} may end at any stop that's ahead of it.
+fn past_star(ways: Set<Partial>, rest: [Piece], label: Str) -> Set<Partial> {
+  proved require every from in ways { 0 <= from.end <= label.size }
+  claim is_past(result, ways, :anything, rest, label)
+
+  stops = stops_before(rest, label)
+
+  // Shortcut: the next {*} can take whatever this one leaves, so the first stop will do. Otherwise
+  // each value that was taken before this would be kept once for every stop.
+  if has_star_next(rest) {
+    firsts = move_each(ways, from => between(stops, from.end, label.size).first())
+    prove every from in ways {
+      every stop in stops {
+        if from.end <= stop {
+          stands_for(firsts, Partial { ..from, end: stop }, rest, label)
+        }
+      }
+    }
+
+    return firsts
+  }
+
+  var further = Set<Partial>()
+  for from in ways {
+    invariant is_past_so_far(further, ways, _rest, :anything, rest, label)
+    invariant has_longer(further, :anything, label, stops)
 
     spec before = further
-    add_past(edit further, from, piece, label, stops, quote_colons)
-    proof keeps_longer(before, further, from, piece, label, stops)
+    add_stretches(edit further, from.values, between(stops, from.end, label.size))
+    proof keeps_longer(before, further, from, :anything, label, stops)
   }
 
   further
@@ -198,65 +233,68 @@ fn has_star_next(pieces: [Piece]) -> Bool {
   claim result == leads_to_star(pieces)
 
   for piece in pieces {
-    if piece is :anything | :named(_) { return piece is :anything }
+    if piece.is_placeholder() { return piece is :anything }
   }
 
   false
 }
 
-fn to_first_stops(ways: Set<Partial>, rest: [Piece], label: Str, stops: [Int]) -> Set<Partial> {
+// A name that has a value fits only that. Any other may end at each stop that leaves it a value.
+fn past_name(
+  ways: Set<Partial>,
+  placeholder: Placeholder,
+  rest: [Piece],
+  label: Str,
+) -> Set<Partial> {
   proved require every from in ways { 0 <= from.end <= label.size }
-  proved require leads_to_star(rest) and are_stops_before(stops, rest, label)
-  claim is_past(result, ways, :anything, rest, label)
+  claim is_past(result, ways, :named(placeholder), rest, label)
 
+  // Shortcut: most uses of a name come after its first, and needn't search the label for stops.
+  if ways.all(from => find(from.values, placeholder.name) is not none) {
+    return move_each(
+      ways,
+      from => past_text(label, from.end, (try find(from.values, placeholder.name)).value),
+    )
+  }
+
+  stops = stops_before(rest, label)
+  quote_colons = find_quote_colons(label)
   var further = Set<Partial>()
   for from in ways {
-    invariant every to in further {
-      any earlier in ways { covers(:anything, label, earlier, to) }
-    }
+    invariant is_past_so_far(further, ways, _rest, :named(placeholder), rest, label)
+    invariant has_longer(further, :named(placeholder), label, stops)
 
-    invariant every done in ways {
-      _rest.has(done) or has_all_past(further, done, :anything, rest, label)
-    }
-
-    add_one(edit further, from.values, between(stops, from.end, label.size).first())
+    spec before = further
+    add_past_name(edit further, from, placeholder, label, stops, quote_colons)
+    proof keeps_longer(before, further, from, :named(placeholder), label, stops)
   }
 
   further
 }
 
-fn add_past(
+fn add_past_name(
   edit ways: Set<Partial>,
   from: Partial,
-  piece: Piece,
+  placeholder: Placeholder,
   label: Str,
   stops: [Int],
   quote_colons: [Int],
 ) {
   proved require 0 <= from.end <= label.size and are_stops(stops, label)
-  proved require if piece is :named(_) and is_open(piece, from.values) {
-    are_quote_colons(quote_colons, label)
-  }
-
-  proved require has_longer(ways, piece, label, stops)
+  proved require are_quote_colons(quote_colons, label)
+  proved require has_longer(ways, :named(placeholder), label, stops)
   claim every to: Partial {
-    ways.has(to) == ((old ways).has(to) or is_added(piece, label, stops, from, to))
+    ways.has(to) == ((old ways).has(to) or is_added(:named(placeholder), label, stops, from, to))
   }
 
-  start = from.end
-  match piece {
-    :text(text) => add_one(edit ways, from.values, past_text(label, start, text))
-    :space => add_one(edit ways, from.values, past_space(label, start))
-    :anything => add_stretches(edit ways, from.values, between(stops, start, label.size))
-    :named(placeholder) => {
-      if find(from.values, placeholder.name) is some(known) {
-        return add_one(edit ways, from.values, past_text(label, start, known.value))
-      }
+  if find(from.values, placeholder.name) is some(known) {
+    return add_one(edit ways, from.values, past_text(label, from.end, known.value))
+  }
 
-      ends = between(stops, start + 1, value_end(label, start, quote_colons))
-      until = placeholder.until else return add_stretches(edit ways, from.values, ends)
-      add_values(edit ways, from, placeholder.name, until, label, ends)
-    }
+  ends = between(stops, from.end + 1, value_end(label, from.end, quote_colons))
+  match placeholder.until {
+    some(until) => add_values(edit ways, from, placeholder.name, until, label, ends)
+    none => add_stretches(edit ways, from.values, ends)
   }
 }
 
@@ -268,7 +306,7 @@ fn add_one(edit ways: Set<Partial>, values: [Binding], end: Int?) {
   if end is some(at) { ways.put(Partial { end: at, values }) }
 }
 
-// Stops at the first that's there already, since the way that added it added the longer ones too.
+// Adds a way for each end, with no new value.
 fn add_stretches(edit ways: Set<Partial>, values: [Binding], ends: [Int]) {
   proved require is_rising(ends)
   proved require every way in ways {
@@ -292,6 +330,8 @@ fn add_stretches(edit ways: Set<Partial>, values: [Binding], ends: [Int]) {
       ways.has(to) == ((old ways).has(to) or (to.values == values and ends[..index].has(to.end)))
     }
 
+    // Shortcut: the way that added this one added the longer ones too, and adding them again for
+    // every way would take quadratic time.
     if not ways.put(Partial { end, values }) { return }
   }
 }
@@ -319,6 +359,15 @@ fn add_values(
 
     taken = Binding { name, value: label[from.end..end], until }
     ways.put(Partial { end, values: from.values + [taken] })
+  }
+}
+
+// Steps over text or a space, if it fits at `at`. A placeholder could begin anywhere, and is left.
+inline fn past_literal(piece: Piece, label: Str, at: Int) -> Int? {
+  match piece {
+    :text(text) => past_text(label, at, text)
+    :space => past_space(label, at)
+    :anything | :named(_) => at
   }
 }
 
@@ -358,21 +407,19 @@ fn find_quote_colons(label: Str) -> List<Int> {
   quote_colons
 }
 
-// The offsets where a placeholder may end, going by the text that comes after it.
+// The offsets where a placeholder may end. As a shortcut, they're only those where the text after
+// it fits, since a way that ended elsewhere would copy a value just to be dropped.
 fn stops_before(rest: [Piece], label: Str) -> List<Int> {
   claim are_stops_before(result, rest, label)
 
   next = rest.first() else return [label.size]
+  later = rest[1..]
   var stops = List<Int>()
   for at in 0..label.size + 1 {
-    // The first piece alone rules out most offsets, and is quicker to try.
-    can_begin = match next {
-      :text(text) => past_text(label, at, text) is not none
-      :space => past_space(label, at) is not none
-      :anything | :named(_) => true
-    }
-
-    if can_begin and label.is_boundary(at) and has_text_at(rest, label, at) { stops.push(at) }
+    // One piece rules out most offsets, so the loop over the later ones is seldom begun.
+    end = past_literal(next, label, at) else continue
+    can_stop = next.is_placeholder() or has_text_at(later, label, end)
+    if can_stop and label.is_boundary(at) { stops.push(at) }
   }
 
   stops
@@ -385,11 +432,8 @@ fn has_text_at(pieces: [Piece], label: Str, start: Int) -> Bool {
 
   var at = start
   for piece in pieces {
-    at = match piece {
-      :text(text) => past_text(label, at, text) else return false
-      :space => past_space(label, at) else return false
-      :anything | :named(_) => return true
-    }
+    if piece.is_placeholder() { return true }
+    at = past_literal(piece, label, at) else return false
   }
 
   at == label.size

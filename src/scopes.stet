@@ -77,7 +77,7 @@ pub fn allow_placeholders(edit steps: [Step], frames: [Frame]) {
 
     :arrow(arrow) = steps[row] else continue
     var pieces = labels.parse(arrow.message.label)
-    if not pieces.any(piece => piece is :anything | :named(_)) { continue }
+    if not pieces.any(piece => piece.is_placeholder()) { continue }
 
     spec before = needs
     spec was = steps

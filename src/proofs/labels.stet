@@ -107,6 +107,23 @@ spec fn is_past(
   }) and every from in before { has_all_past(after, from, piece, rest, label) }
 }
 
+// The same, while the ways in `left` have yet to be followed.
+spec fn is_past_so_far(
+  after: Set<Partial>,
+  before: Set<Partial>,
+  left: SpecSet<Partial>,
+  piece: Piece,
+  rest: [Piece],
+  label: Str,
+) -> Bool {
+  (every to in after {
+    any from in before { covers(piece, label, from, to) }
+  })
+    and every from in before {
+      left.has(from) or has_all_past(after, from, piece, rest, label)
+    }
+}
+
 // Whether the piece may cover stretches of several sizes, given these values.
 spec fn is_open(piece: Piece, values: [Binding]) -> Bool {
   piece is :anything
