@@ -21,7 +21,7 @@ pub fn start_walk(drawing: Diagram, values: Bool, retries: Bool) -> Walk {
   }
 
   var steps = drawing.steps()
-  proof repeats.steps_mean_frames(steps, drawing, retries)
+  proof repeats.retries_keep_meaning(steps, drawing, retries)
   if values { scopes.allow_placeholders(edit steps, drawing.frames) }
   Walk(steps, retries)
 }

@@ -7,11 +7,11 @@ import ./shapes { ends_in_head, ends_in_tail }
 
 // The columns in `from..to` whose "+" is part of a line, and not of some text. A good frame's sides
 // are clear of the participants' lines, so a "+" on one of those is left out.
-pub fn corners(rows: [Row], lines: [Int], top: Int, from: Int, to: Int) -> List<Int> {
+pub fn corners(rows: [Row], line_columns: [Int], top: Int, from: Int, to: Int) -> List<Int> {
   row = rows[top]
   var columns = List<Int>()
   for column in from..to {
-    if not may_be_corner(rows, top, column) or lines.has(column) { continue }
+    if not may_be_corner(rows, top, column) or line_columns.has(column) { continue }
 
     if has_stroke(row, column, -1) or has_stroke(row, column, 1) or runs_down(rows, top, column) {
       columns.push(column)

@@ -29,10 +29,10 @@ pub fn read(drawing: Str) -> Diagram {
 
   var rows = grid.read_rows(drawing)
   cast = participants.take_from(edit rows, grid.find_comments(drawing))
-  lines = cast.map(participant => participant.column)
-  boxes = tracing.find_frames(rows, lines)
-  check_placement(boxes, rows, lines)
-  for frame in boxes { erasing.erase_frame(edit rows, frame, lines) }
+  line_columns = cast.map(participant => participant.column)
+  boxes = tracing.find_frames(rows, line_columns)
+  check_placement(boxes, rows, line_columns)
+  for frame in boxes { erasing.erase_frame(edit rows, frame, line_columns) }
 
   found = arrows.read(rows, cast)
   if not are_edges_clear(boxes, found) { panic("the edges were erased, so no arrow is on one") }
@@ -49,13 +49,15 @@ fn are_edges_clear(boxes: [Frame], found: [Arrow?]) -> Bool {
 }
 
 // If a frame is on a line and there's an overlap too, the refusal gives both.
-fn check_placement(boxes: [Frame], rows: [Row], lines: [Int]) {
+fn check_placement(boxes: [Frame], rows: [Row], line_columns: [Int]) {
   claim if succeeds {
-    every frame in boxes { not lines.has(frame.left) and not lines.has(frame.right) }
+    every frame in boxes {
+      not line_columns.has(frame.left) and not line_columns.has(frame.right)
+    }
   }
 
   clash = nesting.find_clash(boxes)
-  if boxes.first_where(each => each.is_on_line(lines)) is some(frame) {
+  if boxes.first_where(each => each.is_on_line(line_columns)) is some(frame) {
     var explanation =
       "this {frame.kind.keyword}'s side is on a participant's line, and has to be moved clear"
     if clash is some(found) { explanation += "; also, {describe(found, boxes, rows)}" }

@@ -6,7 +6,7 @@ import ./shapes
 
 // Erases a frame, once it has checked that no arrow would be lost or misplaced by that. The frames
 // around it have to be erased first.
-pub fn erase_frame(edit rows: [Row], frame: Frame, lines: [Int]) {
+pub fn erase_frame(edit rows: [Row], frame: Frame, line_columns: [Int]) {
   claim if succeeds { (frame.kind is :alternative) == (frame.dividers.size > 0) }
 
   name = frame.describe(rows)
@@ -24,7 +24,7 @@ pub fn erase_frame(edit rows: [Row], frame: Frame, lines: [Int]) {
     check_sides(row, frame, name)
     if row.at(frame.left) == '+' and row.at(frame.right) == '+' {
       if index < frame.bottom { row.mask_brackets() }  // A condition is never an arrow.
-      check_edge(row, frame, lines, is_top: index == frame.top)
+      check_edge(row, frame, line_columns, is_top: index == frame.top)
       row.erase(frame.left, frame.right)
     } else {
       for side in [frame.left, frame.right] { row.erase(side, side) }
@@ -53,10 +53,10 @@ fn check_sides(row: Row, frame: Frame, name: Str) {
   if ink.last > frame.right { fail row.mistake(ink.last, "this is outside {name}") }
 }
 
-fn check_edge(row: Row, frame: Frame, lines: [Int], is_top: Bool) {
+fn check_edge(row: Row, frame: Frame, line_columns: [Int], is_top: Bool) {
   text = edge_text(row, frame.left, frame.right) else return
   edge = Span { first: frame.left, last: frame.right }
-  if shapes.has_arrow_on_edge(row, edge, text, lines) {
+  if shapes.has_arrow_on_edge(row, edge, text, line_columns) {
     fail row.mistake(text.first, "an arrow can't share a row with a frame's edge")
   }
 

@@ -14,7 +14,9 @@ pub data Frame { kind: Kind, top: Int, bottom: Int, left: Int, right: Int, divid
     and (every divider in dividers { top < divider < bottom })
     and every index in 1..dividers.size { dividers[index - 1] < dividers[index] }
 
-pub fn Frame.is_on_line(self, lines: [Int]) -> Bool { lines.has(@left) or lines.has(@right) }
+pub fn Frame.is_on_line(self, line_columns: [Int]) -> Bool {
+  line_columns.has(@left) or line_columns.has(@right)
+}
 
 pub fn Frame.has_edge(self, row: Int) -> Bool {
   row == @top or row == @bottom or @dividers.has(row)

@@ -27,6 +27,9 @@ pub type Row {
 // Columns from `first` to `last`, including both.
 pub data Span { first: Int, last: Int }
 
+// Two marks each stand for more than themselves. "~" is a tilde or any long dash, since neither is
+// a stroke but both look like a shaft. "x" is that letter or any character that isn't listed, since
+// both are writing. `Row.character` gives what an "x" stands for.
 table mark_for(character: Char) -> u8 {
   '│' or '┃' or '║' or '┆' or '┊' or '╎' => '|'
   '┇' or '┋' or '╏' or '╽' or '╿'        => '|'

@@ -16,9 +16,19 @@ pub table BadLine | explanation: Str {
 // Removes the differences that a reader can't see: spacing, and how accents are encoded.
 pub fn normalize(text: Str) -> Text { unicode.nfc(unicode.words(text).join(" ")) }
 
-// Pasted text can have a zero-width space or a byte-order mark anywhere. Both files lose them
-// before anything else looks at a line.
-pub fn without_unseen(text: Str) -> Text { text.replace("\u{200b}", "").replace("\u{feff}", "") }
+// Pasted text can have these unseen characters anywhere. Both files lose them before anything else
+// looks at a line.
+const zero_width_space = "\u{200b}"
+const byte_order_mark = "\u{feff}"
+
+pub fn without_unseen(text: Str) -> Text {
+  text.replace(zero_width_space, "").replace(byte_order_mark, "")
+}
+
+// This only looks for their first bytes, which is quick, and rules out most lines.
+fn may_have_unseen(line: [u8]) -> Bool {
+  line.has(zero_width_space[0]) or line.has(byte_order_mark[0])
+}
 
 // Whether a line of the log could have this name as its sender and as its receiver.
 pub fn is_loggable_name(name: Str) -> Bool {
@@ -41,9 +51,7 @@ pub fn parse_tagged_line(line: [u8]) -> Tagged? { parse_with(line, parse_tagged)
 
 fn parse_with<T: Owned>(line: [u8], parse: fn(Str) -> T fails BadLine) -> T? {
   text = line.utf8() else fail BadLine.not_utf8
-
-  // Most lines needn't be copied, since they lack the first byte of either unseen character.
-  if not (line.has(0xe2) or line.has(0xef)) { return parse(try content(text)) }
+  if not may_have_unseen(line) { return parse(try content(text)) }  // This saves a copy.
   parse(try content(without_unseen(text)))
 }
 

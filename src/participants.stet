@@ -31,7 +31,10 @@ pub fn take_from(edit rows: List<Row>, comments: [Position]) -> List<Participant
   check_comments(comments, rows[names_at].position(participants[0].column))
 
   footer_at = rows.size - height
-  if footer_at > height and repeats(rows[..height], rows[footer_at..]) { rows.truncate(footer_at) }
+  if footer_at > height and has_same_names(rows[..height], rows[footer_at..]) {
+    rows.truncate(footer_at)
+  }
+
   rows.remove_range(0, height)
   for edit row in rows { erase_lines(edit row, participants) }
   participants
@@ -110,18 +113,20 @@ fn attach_lines(row: Row, below: [u8]) -> List<Participant> {
     name = row.words(span.first, span.last)
 
     // A short name can't always be centered on its line, so allow a column to either side.
-    var lines = List<Int>()
+    var line_columns = List<Int>()
     for column in span.first - 1..span.last + 2 {
-      invariant every line in lines {
+      invariant every line in line_columns {
         span.first - 1 <= line <= span.last + 1 and participants.last()?.column != line
       }
 
-      if below.get(column) == '|' and participants.last()?.column != column { lines.push(column) }
+      if below.get(column) == '|' and participants.last()?.column != column {
+        line_columns.push(column)
+      }
     }
 
-    [column] = lines else fail row.mistake(
+    [column] = line_columns else fail row.mistake(
       span.first,
-      "expected one vertical line just below the name \"{name}\", but found {lines.size}",
+      "expected one vertical line just below the name \"{name}\", but found {line_columns.size}",
     )
     if not messages.is_loggable_name(name) {
       fail row.mistake(span.first, "a name can't begin with \"#\", or contain \":\" or \"->\"")
@@ -142,7 +147,8 @@ fn names(row: Row) -> List<Text> {
   name_spans(row).map(span => row.words(span.first, span.last))
 }
 
-fn repeats(header: [Row], footer: [Row]) -> Bool {
+// Whether the rows at the bottom name the participants again.
+fn has_same_names(header: [Row], footer: [Row]) -> Bool {
   for index, row in header {
     other = footer[index]
     is_alike = if is_box_edge(row) { is_box_edge(other) } else { names(row) == names(other) }

@@ -53,7 +53,7 @@ pub proof fn retries_leave_out_repeats(steps: [Step], log: [Message], place: Int
 }
 
 // If the steps mean what the frames do without retries, they do with them.
-pub proof fn steps_mean_frames(steps: [Step], diagram: Diagram, retries: Bool) {
+pub proof fn retries_keep_meaning(steps: [Step], diagram: Diagram, retries: Bool) {
   require every log: Log {
     reaches(steps, log.messages, steps.size, retries: false)
       == meaning.allows(diagram, log.messages)

@@ -151,7 +151,7 @@ fn Walk.accept_repeat(edit self, message: Message) {
   proof has_all_targets(@steps.value, @log, @states, @retries)
   known = @states.size
   for index in @tried..known {
-    invariant has_grown(old @states, @states)
+    invariant has_only_appended(old @states, @states)
     invariant every state in @states { reaches_state(@steps.value, log, state, @retries) }
     invariant every done in 0..index {
       has_past(@steps.value, (old @states).key_at(done), message, @states)
@@ -297,7 +297,7 @@ fn add_past_arrow(edit past: Set<State>, steps: [Step], from: State, message: Me
     past.has(to) == ((old past).has(to) or explains(steps, from, message, to))
   }
 
-  claim has_grown(old past, past)
+  claim has_only_appended(old past, past)
 
   step = steps.get(from.place) else return
   match step {
@@ -326,7 +326,7 @@ fn spread(
   proved require has_arrivals(steps, log, states, retries)
   proved require 0 <= first <= states.size
   proved require every index in 0..first { has_targets(steps, states.key_at(index), states) }
-  claim has_grown(old states, states)
+  claim has_only_appended(old states, states)
   claim every state: State {
     states.has(state) == reaches_state(steps, log, state, retries)
   }
@@ -355,7 +355,7 @@ fn add_targets(edit states: Set<State>, steps: [Step], from: State) {
     states.has(to) == ((old states).has(to) or moves(steps, from, to))
   }
 
-  claim has_grown(old states, states)
+  claim has_only_appended(old states, states)
 
   some(:go_to(targets)) = steps.get(from.place) else return
   for place in targets { states.put(arrive(place, from.values)) }

@@ -96,12 +96,12 @@ pub fn allow_placeholders(edit steps: [Step], frames: [Frame]) {
 // `needs` has the rows below this one, and gets this one too.
 fn set_untils(edit pieces: [Piece], edit needs: Needs, turn_ends: [Int], row: Int) {
   proved require are_nested(turn_ends) and 0 <= row < turn_ends.size and is_within_turns(needs)
-  claim is_within_turns(needs) and has_grown(old needs, needs)
+  claim is_within_turns(needs) and keeps_needs(old needs, needs)
   claim has_pieces(needs, turn_ends, row, pieces)
   claim every index in 0..pieces.size { is_set(pieces, index, old needs, turn_ends, row) }
 
   for index in reverse 0..pieces.size {
-    invariant is_within_turns(needs) and has_grown(old needs, needs)
+    invariant is_within_turns(needs) and keeps_needs(old needs, needs)
     invariant has_pieces(needs, turn_ends, row, pieces[index..])
     invariant every done in index..pieces.size { is_set(pieces, done, old needs, turn_ends, row) }
 
@@ -114,13 +114,13 @@ fn set_untils(edit pieces: [Piece], edit needs: Needs, turn_ends: [Int], row: In
 // A value from outside a loop is needed until the loop is left, since it may turn again.
 fn add_use(edit needs: Needs, turn_ends: [Int], row: Int, name: Text) {
   proved require are_nested(turn_ends) and 0 <= row < turn_ends.size and is_within_turns(needs)
-  claim is_within_turns(needs) and has_grown(old needs, needs)
+  claim is_within_turns(needs) and keeps_needs(old needs, needs)
   claim has_use(needs, turn_ends, row, name)
 
   var last = row
   while last < turn_ends.size {
     invariant row <= last <= turn_ends.size
-    invariant is_within_turns(needs) and has_grown(old needs, needs)
+    invariant is_within_turns(needs) and keeps_needs(old needs, needs)
     invariant every above in 0..row + 1 {
       end = turn_ends[above]
       if row < end {

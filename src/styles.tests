@@ -46,10 +46,10 @@ type Place = above_arrow | after_label | beside_hook | top_edge | divider
 const text_line = 4
 
 // A drawing with `text` on `text_line`, where it fills the room between the lines of B and C.
-// `lines` are what's drawn at those two.
-fn drawing_with(text: Str, place: Place, lines: Str = "||") -> Text {
+// `ends` are what's drawn at those two.
+fn drawing_with(text: Str, place: Place, ends: Str = "||") -> Text {
   room = unicode.display_width(text)
-  between = "{lines[..1]}{text}{lines[1..]}"
+  between = "{ends[..1]}{text}{ends[1..]}"
   blank = " ".repeat(room)
   shaft = "-".repeat(room)
   rows: List<Text> = match place {
@@ -79,8 +79,8 @@ test "such an arrow isn't a title, even if the edge hides its lines" {
 
 test "in brackets, such an arrow is part of a title" {
   arrow = each("~~ ping ~~>", "<··· ready ···", "--lost--x")
-  (text, lines) = each((arrow, "[]"), ("[{arrow}]", "||"))
-  expect diagram.read(drawing_with(text, :top_edge, lines)).frames.size == 1
+  (text, ends) = each((arrow, "[]"), ("[{arrow}]", "||"))
+  expect diagram.read(drawing_with(text, :top_edge, ends)).frames.size == 1
 }
 
 test "ordinary text is read, even if it fills the room between two lines" {

@@ -10,9 +10,9 @@ import ./frames { Frame, Kind, unclosed }
 import ./grid { Row, is_stroke }
 import ./shapes { ends_in_head }
 
-// Returns the frames in the order that they begin. `lines` are the columns of the participants'
-// lines, which have to be erased first. A frame with a side on one is found too, to be refused.
-pub fn find_frames(rows: [Row], lines: [Int]) -> List<Frame> {
+// Returns the frames in the order that they begin. The participants' lines have to be erased from
+// `line_columns` first. A frame with a side on one is found too, to be refused.
+pub fn find_frames(rows: [Row], line_columns: [Int]) -> List<Frame> {
   claim if succeeds {
     every frame in result { 0 <= frame.top and frame.bottom < rows.size }
   }
@@ -23,7 +23,7 @@ pub fn find_frames(rows: [Row], lines: [Int]) -> List<Frame> {
 
     for column in 0..row.marks.size {
       kind = Kind.all.first_where(each => has_word(row, column, each.keyword)) else continue
-      if frame_titled(rows, lines, kind, top, column) is some(frame) { frames.push(frame) }
+      if frame_titled(rows, line_columns, kind, top, column) is some(frame) { frames.push(frame) }
     }
   }
 
@@ -38,13 +38,14 @@ type Attempt =
   | no_corners
 
 // Returns none if the keyword isn't between two corners, as when it's only an arrow's label.
-fn frame_titled(rows: [Row], lines: [Int], kind: Kind, top: Int, keyword_at: Int) -> Frame? {
+fn frame_titled(rows: [Row], line_columns: [Int], kind: Kind, top: Int, keyword_at: Int) -> Frame? {
   claim if succeeds and result is some(frame) { frame.top == top and frame.bottom < rows.size }
 
-  attempt = frame_clear_of_lines(rows, lines, kind, top, keyword_at)
+  attempt = frame_clear_of_lines(rows, line_columns, kind, top, keyword_at)
 
   // A corner or a side that seems to be missing may be on a line, which is the better thing to say.
-  if attempt is not :whole(_) and frame_on_line(rows, lines, kind, top, keyword_at) is some(frame) {
+  if attempt is not :whole(_)
+      and frame_on_line(rows, line_columns, kind, top, keyword_at) is some(frame) {
     return frame
   }
 
@@ -57,7 +58,7 @@ fn frame_titled(rows: [Row], lines: [Int], kind: Kind, top: Int, keyword_at: Int
 
 fn frame_clear_of_lines(
   rows: [Row],
-  lines: [Int],
+  line_columns: [Int],
   kind: Kind,
   top: Int,
   keyword_at: Int,
@@ -67,9 +68,9 @@ fn frame_clear_of_lines(
   }
 
   row = rows[top]
-  var lefts = corners(rows, lines, top, edge_start(row, keyword_at), keyword_at).reversed()
+  var lefts = corners(rows, line_columns, top, edge_start(row, keyword_at), keyword_at).reversed()
   if lefts.is_empty() { return :no_corners }
-  var rights = corners(rows, lines, top, keyword_at, row.marks.size)
+  var rights = corners(rows, line_columns, top, keyword_at, row.marks.size)
   if rights.is_empty() { return :no_corners }
 
   // The nearest corners are likeliest, unless lines run on through them.
@@ -131,21 +132,29 @@ fn could_end(rows: [Row], kind: Kind, edges: [Int], left: Int, right: Int) -> Bo
 }
 
 // The frame with this keyword, if it has one side or both on a participant's line.
-fn frame_on_line(rows: [Row], lines: [Int], kind: Kind, top: Int, keyword_at: Int) -> Frame? {
+fn frame_on_line(
+  rows: [Row],
+  line_columns: [Int],
+  kind: Kind,
+  top: Int,
+  keyword_at: Int,
+) -> Frame? {
   claim if result is some(frame) { frame.top == top and frame.bottom < rows.size }
 
   row = rows[top]
   start = edge_start(row, keyword_at)
-  lefts = lines.filter(line => start <= line < keyword_at and ends_on_line(row, line, outward: -1))
-    + corners(rows, lines, top, start, keyword_at).reversed()
+  lefts = line_columns.filter(line => start <= line < keyword_at and ends_on_line(row, line, -1))
+    + corners(rows, line_columns, top, start, keyword_at).reversed()
   if lefts.is_empty() { return none }
 
-  rights = lines.filter(line => keyword_at < line and ends_on_line(row, line, outward: 1))
-    + corners(rows, lines, top, keyword_at, row.marks.size)
+  rights = line_columns.filter(line => keyword_at < line and ends_on_line(row, line, 1))
+    + corners(rows, line_columns, top, keyword_at, row.marks.size)
   for left in lefts {
     for right in rights {
-      if not (lines.has(left) or lines.has(right)) { continue }
-      if trace_along_line(rows, lines, kind, top, left, right) is some(frame) { return frame }
+      if not (line_columns.has(left) or line_columns.has(right)) { continue }
+      if trace_along_line(rows, line_columns, kind, top, left, right) is some(frame) {
+        return frame
+      }
     }
   }
 
@@ -155,7 +164,7 @@ fn frame_on_line(rows: [Row], lines: [Int], kind: Kind, top: Int, keyword_at: In
 // A side that's on a line says nothing of where its frame ends, so this goes by the edges.
 fn trace_along_line(
   rows: [Row],
-  lines: [Int],
+  line_columns: [Int],
   kind: Kind,
   top: Int,
   left: Int,
@@ -163,14 +172,14 @@ fn trace_along_line(
 ) -> Frame? {
   claim if result is some(frame) { frame.top == top and frame.bottom < rows.size }
 
-  clear_sides = [left, right].filter(side => not lines.has(side))
+  clear_sides = [left, right].filter(side => not line_columns.has(side))
   var edges = List<Int>()
   for index in top + 1..rows.size {
     row = rows[index]
     if clear_sides.any(side => is_bare(row, side)) { break }
 
     has_corners = [(left, -1), (right, 1)].all(((side, outward)) => {
-      if lines.has(side) { ends_on_line(row, side, outward) } else { row.at(side) == '+' }
+      if line_columns.has(side) { ends_on_line(row, side, outward) } else { row.at(side) == '+' }
     })
 
     if not has_corners or ends_in_head(row) { continue }
@@ -179,7 +188,7 @@ fn trace_along_line(
   }
 
   bottom = try edges.pop()
-  if not lines.has(right) and runs_on_below(rows, bottom, right) { return none }
+  if not line_columns.has(right) and runs_on_below(rows, bottom, right) { return none }
   if edge_text(rows[bottom], left, right) is not none { return none }
 
   Frame { kind, top, bottom, left, right, dividers: edges }

@@ -4,7 +4,7 @@ import ./samples { framed, header }
 
 fn found(drawing: Str) -> Text {
   rows = grid.read_rows(drawing)
-  frames = find_frames(rows, lines: []) catch e { return "{e}" }
+  frames = find_frames(rows, line_columns: []) catch e { return "{e}" }
   frames
     .map(frame => {
       "the {frame.kind.keyword} from {frame.start(rows)} to {rows[frame.bottom].position(frame.right)}"
@@ -46,7 +46,7 @@ test "a divider has else, a condition in brackets, or nothing on it" {
     |            |
     +------------+
     """
-  expect find_frames(grid.read_rows(drawing), lines: [])
+  expect find_frames(grid.read_rows(drawing), line_columns: [])
     == [Frame { kind: :alternative, top: 0, bottom: 5, left: 0, right: 13, dividers: [1, 2, 3] }]
 }
 

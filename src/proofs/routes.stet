@@ -34,7 +34,7 @@ spec fn has_past(steps: [Step], from: State, message: Message, states: Set<State
 }
 
 // States have only been added, and at the end.
-spec fn has_grown(before: Set<State>, after: Set<State>) -> Bool {
+spec fn has_only_appended(before: Set<State>, after: Set<State>) -> Bool {
   before.size <= after.size
     and every index in 0..before.size { after.key_at(index) == before.key_at(index) }
 }

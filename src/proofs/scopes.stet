@@ -29,7 +29,8 @@ spec fn is_within_turns(needs: Needs) -> Bool {
   every key, until in needs { until <= key.1 }
 }
 
-spec fn has_grown(before: Needs, after: Needs) -> Bool {
+// Each name that was needed still is, for at least as long.
+spec fn keeps_needs(before: Needs, after: Needs) -> Bool {
   every key, until in before { after.get(key) is some(now) and until <= now }
 }
 
@@ -105,7 +106,7 @@ proof fn row_is_set(
   require every other in row + 1..steps.size { pieces_at(steps, other) == pieces_at(was, other) }
   require has_rows(before, ends, was, row + 1),
     are_set(was, ends, row + 1),
-    has_grown(before, after)
+    keeps_needs(before, after)
   require has_pieces(after, ends, row, pieces_at(steps, row))
   require every index in 0..pieces_at(steps, row).size {
     is_set(pieces_at(steps, row), index, before, ends, row)
