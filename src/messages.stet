@@ -38,6 +38,8 @@ pub fn is_loggable_name(name: Str) -> Bool {
 // The offset of a carriage return that has writing on both sides. An editor may show two lines
 // there, so a comment mustn't be allowed to run on past it.
 pub fn find_inner_return(line: Str) -> Int? {
+  if not line.has('\r') { return none }  // Most lines needn't be trimmed.
+
   offset = try unicode.trim(line).find('\r')
   (indent, _) = unicode.split_prefix_where(line, character => character.is_space())
   indent.size + offset
