@@ -193,7 +193,7 @@ inline fn move_each(ways: Set<Partial>, end_of: pure fn(Partial) -> Int?) -> Set
   further
 }
 
-// A {*} may end at any stop that's ahead of it.
+// A {*} may end at any stop that's ahead of it. A stop is an offset that `rest` could go on from.
 fn past_star(ways: Set<Partial>, rest: [Piece], label: Str) -> Set<Partial> {
   proved require every from in ways { 0 <= from.end <= label.size }
   claim is_past(result, ways, :anything, rest, label)
