@@ -10,9 +10,9 @@
 4. The message that I'm shown is the first that no route explains, and beside it are all the arrows
    that could have come next, and no others.
 5. Nothing that I drew or logged is silently dropped, and what can't be read is rejected with its
-   position. So no message, label or arrow is taken for a comment, no arrow on a frame's edge is lost
-   if its head is outside square brackets, and no hook takes the label of the arrow just below it.
-   README.md gives the limits of this, such as how far an arrow in another style is known.
+   position. So no message, label or arrow is taken for a comment, no arrow on a frame's edge is
+   lost if its head is outside square brackets, and no hook takes the label of the arrow just below
+   it. README.md gives the limits of this, such as how far an arrow in another style is known.
 6. With `--each`, every conversation is counted once, and gets the verdict that it would get alone,
    however the others are mixed in.
 7. With `--retries`, sending a message again, straight after itself, never turns a match into a
@@ -52,15 +52,16 @@
   frames, one that's named may be a neighbor of those at fault.
 - A frame with a side on a participant's line is refused at its top left corner, and told to move
   clear. If there's an overlap too, the same refusal gives both of its positions. Where the picture
-  is unclear, as when a corner has no `+` or is run through by another frame, the refusal may differ.
-- A bare edge with a title below it, in the same columns, ends one frame and begins another, unless a
-  side can be seen between them.
+  is unclear, as when a corner has no `+` or is run through by another frame, the refusal may
+  differ.
+- A bare edge with a title below it, in the same columns, ends one frame and begins another, unless
+  a side can be seen between them.
 - A `+` in a title is text, unless a stroke or a side touches it. So write `loop 1+ ---` and not
   `loop 1+---`, whose `+` may be taken for a corner.
 - Brackets in a title may nest. Each `]` matches the nearest `[` before it that's still open.
-- Outside brackets, a head with one `=` or `.`, as in `x <= 5`, is part of a title. But it's an arrow
-  if it points at a line that's drawn there, or if it reaches a line that the edge hides and the same
-  stroke begins at another line, as in `|== a =>---+`.
+- Outside brackets, a head with one `=` or `.`, as in `x <= 5`, is part of a title. But it's an
+  arrow if it points at a line that's drawn there, or if it reaches a line that the edge hides and
+  the same stroke begins at another line, as in `|== a =>---+`.
 - On an edge, an arrow in another style is refused even if the edge hides its lines, unless its
   shaft is of `-`, `=` or `.`, like an edge's own.
 
