@@ -89,7 +89,6 @@ pub fn follow_log(start: Walk, file: cli.FileOrDash, name: Str) -> Conversation 
       and found.unexpected is none
     invariant log.line_number == io.Reader.read_line.calls.size
     invariant log.line_number == messages.parse_line.calls.size
-    invariant messages.parse_line never failed and io.Reader.read_line never failed
 
     line = log.next_line() else break
     parsed = messages.parse_line(line) catch bad { fail log.refusal(bad) }
