@@ -69,7 +69,8 @@ pub fn is_bare(row: Row, column: Int) -> Bool {
 // Whether a side goes on below a corner. That makes it a crossing, or the top of a hook.
 pub fn runs_on_below(rows: [Row], index: Int, column: Int) -> Bool {
   below = rows.get(index + 1) else return false
-  below.at(column) == '|' or (below.at(column) is '+' | '\'' and ends_in_head(below))
+  has_joint = below.at(column) == '\'' or may_be_corner(rows, index + 1, column)
+  below.at(column) == '|' or (has_joint and ends_in_head(below))
 }
 
 fn has_side(row: Row, column: Int) -> Bool {

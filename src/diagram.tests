@@ -220,3 +220,13 @@ test "a frame that's on a line and overlaps another is told of both" {
     == "4:3: this opt's side is on a participant's line, and has to be moved clear; "
       + "also, frames partly overlap: the loop at 3:1 and the opt at 4:3"
 }
+
+test "a frame on a line is named, even if a label's plus is just below its corner" {
+  body = """
+        +-opt+    |
+        +----+    |
+        |- a + b->|
+    """
+  expect mistake_in(header + body)
+    == "3:5: this opt's side is on a participant's line, and has to be moved clear"
+}
